@@ -1,0 +1,21 @@
+// What counts as a character. The server decides by this, and the page previews by it.
+import unicode
+
+// Returns the distinct characters that a font needs in order to set `text`, in Unicode's order.
+pub fn needed_for(text: Str) -> List<Char> {
+  claim every c: Char {
+    result.has(c) == (composed(text).has(c) and not c.is_space())
+  }
+
+  claim every i in 1..result.size { result[i - 1] < result[i] }
+
+  in_order(Set.of(composed(text).filter(c => not c.is_space())))
+}
+
+// Some keyboards send é as one character, and others as an e and an accent. This makes them agree.
+pub fn composed(text: Str) -> List<Char> { unicode.nfc(text).chars.list() }
+
+pub fn in_order(characters: Set<Char>) -> List<Char> { characters.keys().sorted() }
+
+// The name that's used in font tools, such as U+014B.
+pub fn code_of(character: Char) -> Text { "U+{Int(character).hex(4).upper_ascii()}" }

@@ -1,0 +1,88 @@
+// Reads the lists of characters that designers type. A list has words with white space between
+// them, and each word is one of these:
+// - Some characters, as in `ŋŊ!?`.
+// - A run of letters or digits, as in `a-z` or `α-ω`.
+// - A code or a range of codes, as in `U+0301` or `U+0400-045F`.
+import unicode
+import ./characters
+
+// An OpenType font has room for no more glyphs than this.
+pub const max_characters = 65_535
+
+pub data Mistake { message: Text }
+
+pub fn read(list: Str) -> Set<Char> {
+  var found = Set<Char>()
+  for word in unicode.words(list) {
+    found.extend(read_word(word))
+    if found.size > max_characters { fail too_many() }
+  }
+
+  found
+}
+
+pub fn too_many() -> Mistake {
+  Mistake { message: "A font can have up to {max_characters.with_commas()} characters." }
+}
+
+fn read_word(word: Str) -> List<Char> {
+  if word.upper_ascii().starts_with("U+") {
+    return read_codes(word) else fail Mistake {
+      message: "“{word.first_bytes(40)}” isn’t a code such as U+014B, or a range such as U+0400-045F.",
+    }
+  }
+
+  read_run(word) else characters.needed_for(word)
+}
+
+// A range leaves out the codes that no font would draw.
+fn read_codes(word: Str) -> List<Char>? {
+  (first, rest) = word.cut('-')
+  from = try read_code(first)
+  if rest is none { return [from].filter(c => not c.is_space()) }
+  to = try read_code(try rest)
+  if from > to { return none }
+  between(from, to).filter(c => {
+    not c.is_space() and unicode.category(c) is not :control | :unassigned
+  })
+}
+
+fn read_code(code: Str) -> Char? {
+  upper = code.upper_ascii()
+  digits = upper.strip_prefix("U+") else upper[..]
+  Char.of(try u32.of(try digits.parse_digits(16)))
+}
+
+// Both ends have to be alike, so that `+-=` is three signs. A run has only their kind of character,
+// so `À-Ý` leaves out the × that Unicode puts among those letters.
+fn read_run(word: Str) -> List<Char>? {
+  [from, '-', to] = characters.composed(word) else return none
+  is_run = (unicode.is_letter(from) or unicode.is_digit(from)) and from < to and are_alike(from, to)
+  if is_run { between(from, to).filter(c => are_alike(from, c)) } else { none }
+}
+
+fn are_alike(a: Char, b: Char) -> Bool {
+  unicode.category(a) == unicode.category(b) and unicode.script(a) == unicode.script(b)
+}
+
+fn between(from: Char, to: Char) -> List<Char> {
+  var run = List<Char>()
+  for code in Int(from)..=Int(to) {
+    if Char.of(u32(code)) is some(character) { run.push(character) }
+  }
+
+  run
+}
+
+// Writes a list that `read` gives the same characters for. It uses a code for any character that
+// would be hard to see, or that composing would change.
+pub fn write(listed: [Char]) -> Text {
+  listed.map(c => if stands_alone(c) { "{c}" } else { characters.code_of(c) }).join(" ")
+}
+
+fn stands_alone(character: Char) -> Bool {
+  unicode.is_printable(character)
+    and not unicode.is_default_ignorable(character)
+    and unicode.mark_category(character) is none
+    and characters.composed("{character}") == [character]
+}
