@@ -1,6 +1,7 @@
 // What the server saves, and the rules that it follows. Rows are held in memory, and each change is
 // synced to a log on disk before the reply is sent.
 import server/members
+import server/private_rows { Private }
 import server/saved_state
 import server/store
 import ./font { Font }
@@ -14,9 +15,18 @@ pub type State {
   // By user id. Show these to others, and not email addresses.
   pub names: store.Table<Text, UserName> = store.Table(),
   pub fonts: store.Table<Text, Font> = store.Table(),  // by id
+  // The characters that are gathered for each font's next release, by the font's id.
+  pub unreleased: store.Table<Text, Private<Set<Char>>> = store.Table(),
 }
 
 pub State is store.Tables
+
+// The owner of the private rows that all designers share. No account has this id.
+pub const foundry = "the foundry"
+
+pub fn State.set_unreleased(edit self, font_id: Str, take characters: Set<Char>) {
+  @unreleased.put(font_id, Private(foundry, characters))
+}
 
 pub const database = saved_state.Database<State>.new()
 
@@ -39,14 +49,24 @@ pub State is saved_state.Stored {
   // This runs after every change, whichever mutation, job or sign-up made it. If a rule is broken,
   // nothing is saved. Each `proved require` has `stet prove` show that no mutation breaks its rule.
   fn rules(before: State, after: State, edit tx: saved_state.Tx) {
-    State { names, fonts } = after
+    State { names, fonts, unreleased } = after
     is_designer = tx.role >= Role.designer.rank()
 
     only_own_name = names.all_changes(before.names, (member_id, _, _) => member_id == tx.user_id)
     tx.guard_rule("only staff can set someone else's name", only_own_name or is_designer)
 
     same_fonts = fonts.all_changes(before.fonts, (_, _, _) => false)
+      and unreleased.all_changes(before.unreleased, (_, _, _) => false)
     kept_fonts = tx.keeps_rule("only designers change fonts", is_designer or same_fonts)
     proved require kept_fonts
+
+    history_stands = fonts.all_changes(before.fonts, (_, old_font, new_font) => {
+      earlier = old_font else return true
+      later = new_font else return not earlier.is_published()
+      font.keeps_history(earlier.releases, later.releases)
+    })
+
+    kept_history = tx.keeps_rule("a release never disappears or gains a character", history_stands)
+    proved require kept_history
   }
 }

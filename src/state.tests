@@ -1,14 +1,12 @@
 // These tests break each rule in `State.rules` on purpose. The mutations never do, so nothing else
 // would notice if a rule were weakened or removed.
-import ./font { FontDetails }
-
-fn tern() -> Font { Font { details: FontDetails { name: "Tern" } } }
+import ./font { font_with }
 
 // Returns whether the rules let `user_id` make this edit. Dee is a designer, and the rest are
 // customers.
 fn is_allowed(user_id: Str, make_edit: fn(edit State)) -> Bool {
   var before = State {}
-  before.fonts.insert("tern", tern())
+  before.fonts.insert("tern", font_with(["ab", "c"]))
   role: Role = if user_id == "dee" { :designer } else { :customer }
   var after = copy before, tx = saved_state.fake_tx(user_id, Moment.epoch(), role.rank())
   make_edit(edit after)
@@ -23,7 +21,16 @@ test "only staff can set someone else's name" {
 }
 
 test "only designers change fonts" {
-  expect is_allowed("dee", db => db.fonts.put("new", tern()))
-  expect not is_allowed("ann", db => db.fonts.put("new", tern()))
-  expect not is_allowed("ann", db => db.fonts.remove("tern"))
+  expect is_allowed("dee", db => db.fonts.put("new", font_with(["ab", "c"])))
+  expect not is_allowed("ann", db => db.fonts.put("new", font_with(["ab", "c"])))
+  expect is_allowed("dee", db => db.set_unreleased("tern", Set.of(['d'])))
+  expect not is_allowed("ann", db => db.set_unreleased("tern", Set.of(['d'])))
+}
+
+test "a release never disappears or gains a character" {
+  expect is_allowed("dee", db => db.fonts.put("tern", font_with(["ab", "c", "d"])))
+  expect is_allowed("dee", db => db.fonts.put("tern", font_with(["a", "c"])))
+  expect not is_allowed("dee", db => db.fonts.put("tern", font_with(["ab", "cd"])))
+  expect not is_allowed("dee", db => db.fonts.put("tern", font_with(["ab"])))
+  expect not is_allowed("dee", db => db.fonts.remove("tern"))
 }

@@ -1,0 +1,88 @@
+// Designers gather characters for a font's next release, and then publish it. Each `list` here is
+// as they'd type it, which share/typed_list.stet describes.
+import calls { Seen }
+import unicode
+import server/backend { Staff, Tx }
+import ../share/characters
+import ../share/typed_list
+import ./access
+import ./font { Release, ReleaseNotes, Version }
+import ./state { State }
+
+pub data NextRelease { characters: List<Char>, suggested_version: Text }
+
+export query next(designer: Staff, db: State, font_id: Text) -> NextRelease {
+  NextRelease {
+    characters: characters.in_order(access.unreleased(db, designer, font_id)),
+    suggested_version: access.font_to_work_on(db, designer, font_id).suggested_version(),
+  }
+}
+
+// This skips what's already published, so a designer can paste the font's whole list again.
+export mutation add(designer: Staff, edit db: State, font_id: Text, list: Text) {
+  font = access.font_to_work_on(db, designer, font_id)
+  additions = read_list(list).filter(character => not font.has(character))
+  if additions.is_empty() {
+    fail calls.invalid("{font.details.name} already has all of that.", field: "list")
+  }
+
+  gathered = access.unreleased(db, designer, font_id).union(additions)
+  if font.character_count() + gathered.size > typed_list.max_characters {
+    fail calls.invalid(typed_list.too_many().message, field: "list")
+  }
+
+  db.set_unreleased(font_id, gathered)
+}
+
+// Someone who is too late to stop a character from being published has to be told so.
+export mutation take_out(designer: Staff, edit db: State, font_id: Text, list: Text) {
+  font = access.font_to_work_on(db, designer, font_id)
+  (unwanted, gathered) = (read_list(list), access.unreleased(db, designer, font_id))
+  if not gathered.has_any(unwanted) and unwanted.any(character => font.has(character)) {
+    fail calls.invalid("That has already been published.", field: "list")
+  }
+
+  db.set_unreleased(font_id, gathered.difference(unwanted))
+}
+
+// `seen` is what was on the designer's screen, so a colleague's addition can't go out unread.
+export mutation publish(
+  designer: Staff,
+  edit db: State,
+  edit tx: Tx,
+  font_id: Text,
+  seen: Seen<List<Char>>,
+  version: Version,
+  notes: ReleaseNotes,
+) {
+  var font = access.font_to_work_on(db, designer, font_id)
+  additions = access.unreleased(db, designer, font_id)
+  if additions.is_empty() {
+    fail calls.invalid("There’s nothing to publish. Someone may have just done it.")
+  }
+
+  seen.check_unchanged(
+    characters.in_order(additions),
+    message: "The next release has changed since you saw it. Look it over, and publish again.",
+  )
+
+  if font.releases.any(release => unicode.name_key(release.version) == unicode.name_key(version)) {
+    fail calls.invalid("That version has already been published.", field: "version")
+  }
+
+  font.releases.push(Release { version, notes, published_at: tx.now, characters: additions })
+  db.fonts.put(font_id, font)
+  db.unreleased.remove(font_id)
+}
+
+fn read_list(list: Str) -> Set<Char> {
+  listed = typed_list.read(list) catch mistake {
+    fail calls.invalid(mistake.message, field: "list")
+  }
+
+  if listed.is_empty() {
+    fail calls.invalid("Type at least one character.", field: "list")
+  }
+
+  listed
+}
