@@ -19,6 +19,56 @@
 .me { display: flex; align-items: center; gap: 0.5rem; color: inherit; text-decoration: none }
 .narrow-form { max-width: 32rem }
 
+/* Layouts */
+.with-aside { display: grid; grid-template-columns: minmax(0, 1fr) 21rem; gap: 2rem; align-items: start }
+@media (width < 60rem) { .with-aside { grid-template-columns: minmax(0, 1fr) } }
+
+.cards {
+  display: grid; grid-template-columns: repeat(auto-fill, minmax(min(20rem, 100%), 1fr)); gap: 1rem;
+  padding: 0; list-style: none;
+}
+.cards > .card { position: relative; display: flex; flex-direction: column; gap: 0.75rem; margin: 0 }
+.cards > .card:hover { border-color: var(--input) }
+.cards footer { margin-top: auto; color: var(--muted-foreground); font-size: 0.875em }
+.cover { color: inherit; text-decoration: none }
+.cover::after { content: ""; position: absolute; inset: 0 }
+.written { white-space: pre-wrap; overflow-wrap: anywhere }
+h1, h2 { overflow-wrap: anywhere }
+
+.timeline { display: grid; padding: 0; list-style: none }
+.timeline > li {
+  position: relative; display: grid; gap: 0.25rem; margin: 0 0 0 0.3rem; padding: 0 0 1.25rem 1.1rem;
+  border-left: 1px solid var(--border);
+}
+.timeline > li:last-child { padding-bottom: 0; border-color: transparent }
+.timeline > li::before {
+  content: ""; position: absolute; top: 0.4rem; left: -0.3rem; width: 0.55rem; height: 0.55rem;
+  border-radius: 50%; background: var(--foreground);
+}
+
+/* Characters */
+.tiles { display: flex; flex-wrap: wrap; align-items: center; gap: 0.3rem }
+.tiles.compact { --tile: 1.9rem; gap: 0.2rem }
+.tile {
+  display: inline-grid; flex: none; place-items: center;
+  min-width: var(--tile, 2.6rem); height: var(--tile, 2.6rem); padding: 0 0.15rem;
+  border: 1px solid var(--border); border-radius: 4px; background: var(--card); color: var(--foreground);
+  font: calc(var(--tile, 2.6rem) * 0.55)/1 var(--font-specimen); white-space: nowrap;
+}
+.tile.labeled { font: 600 calc(var(--tile, 2.6rem) * 0.26)/1 var(--font-sans) }
+.tile-missing { border: 1px dashed; background: var(--selected); color: var(--primary-text) }
+.tile-released { border-color: transparent; background: var(--success-soft); color: var(--success) }
+.tile-unreleased { border-color: var(--warning-mark); background: var(--warning-soft) }
+.tile-declined {
+  color: var(--muted-foreground);
+  background: linear-gradient(to top right, transparent 48.5%, var(--input) 50%, transparent 51.5%) var(--secondary);
+}
+.named-tile { display: flex; align-items: center; gap: 0.75rem }
+.named-tile > div { display: grid; min-width: 0; justify-items: start }
+.named-tile code { padding: 0; border: 0; background: none }
+.named-tile small { color: var(--muted-foreground) }
+.character-map h3 { margin-bottom: 0.5rem }
+
 /* Signing in */
 .sign-in { width: 100%; max-width: 24rem; margin-inline: auto }
 .signed-out { visibility: hidden }

@@ -41,6 +41,11 @@ pub view Shell(children: view()) in Layout {
       <nav>
         if @me.is_designer {
           <a href="/desk" aria-current={current_if("desk")}><Icon name={icons.pen_tool}/>"Desk"</a>
+        }
+        <a href="/fonts" aria-current={current_if("fonts")}>
+          <Icon name={icons.book_type}/>"Fonts"
+        </a>
+        if @me.is_designer {
           <a href="/people" aria-current={current_if("people")}>
             <Icon name={icons.users}/>"People"
           </a>
