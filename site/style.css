@@ -69,6 +69,16 @@ h1, h2 { overflow-wrap: anywhere }
 .named-tile small { color: var(--muted-foreground) }
 .character-map h3 { margin-bottom: 0.5rem }
 
+textarea.specimen { font: 1.15rem/1.6 var(--font-specimen) }
+
+/* The next release */
+.next-release { max-width: 44rem }
+.next-release > form { padding-top: 1rem; border-top: 1px solid var(--border) }
+.private { display: flex; align-items: center; gap: 0.4rem; color: var(--muted-foreground); font-size: 0.875em }
+.list-preview { display: grid; gap: 0.35rem }
+.removable { width: auto; padding: 0 }
+.removable:is(:hover, :focus-visible) .tile { border-color: var(--destructive); text-decoration: line-through }
+
 /* Signing in */
 .sign-in { width: 100%; max-width: 24rem; margin-inline: auto }
 .signed-out { visibility: hidden }

@@ -3,9 +3,11 @@ import calls
 import unicode
 import server/backend { After, Staff, Tx }
 import ./access
-import ./font { Font, FontDetails }
+import ./font { Font }
 import ./ids
 import ./state { State }
+
+pub type FontDetails = font.FontDetails
 
 pub data ListedFont { key id: Text, details: FontDetails }
 

@@ -1,9 +1,11 @@
 import tasks
-import server/scenarios { TestClient }
+import test_tabs { css }
+import server/scenarios { TestClient, wait }
 import ./account { joined, signed_in }
 import ./helpers { published_font, spelled }
 import ./main { play }
 import ./people { invited }
+import ./catalog
 
 with scenarios
 
@@ -82,5 +84,63 @@ test "a customer can't see, change or publish the next release" {
     ] {
       expect ann.send(call) fails e and e.kind is :forbidden
     }
+  })
+}
+
+// ## Through the page
+
+test "a designer adds a font, types its characters and publishes them" with test_tabs {
+  play(() => {
+    tab = signed_in("admin").open_tab("/")
+    tab.click("New font")
+    tab.type("Name", "Tern")
+    tab.click("Add font")
+    tab.type("Characters to add", "a-c b U+301")
+    expect tab.texts(css(".list-preview .tile")) == ["a", "b", "c", "◌\u{301}"]
+    tab.click("Add to the release")
+    tab.click("Take out b")
+    tab.click("Publish 3 characters")
+    expect tab.value("Version") == "1.0"
+    tab.click("Publish")
+    tab.click("Characters")
+    expect tab.texts(css(".character-map .tile")) == ["a", "c", "◌\u{301}"]
+
+    tab.type("Characters to add", "a-e")
+    expect tab.texts(css(".list-preview .tile")) == ["b", "d", "e"]
+    tab.click("Add to the release")
+    tab.click("take them all out")
+    tab.click("Take out")
+    expect tab.count(css(".gathered .tile")) == 0
+  })
+}
+
+test "a colleague's addition doesn't go out with a release unread" with test_tabs {
+  play(() => {
+    admin = signed_in("admin")
+    tern = published_font(admin, "Tern")
+    admin.send(Server.releases.add(tern, "ŋ"))
+    tab = invited("dee", :designer).0.open_tab("/desk/{tern}")
+    tab.click("Publish 1 character")
+    tab.set_network(:late_request(2s))
+    tab.click("Publish")
+    admin.send(Server.releases.add(tern, "é"))
+    wait(10s)
+    expect tab.has_text(css("dialog"), "The next release has changed")
+    expect tab.texts(css("dialog .tile")) == ["é", "ŋ"] and gathered(admin, tern) == "éŋ"
+  })
+}
+
+test "a release is published once, whatever the network does" with test_tabs {
+  play(() => {
+    admin = signed_in("admin")
+    tern = published_font(admin, "Tern")
+    admin.send(Server.releases.add(tern, "ŋ"))
+    tab = admin.open_tab("/desk/{tern}")
+    tab.click("Publish 1 character")
+    tab.set_network(each(:lost_request(1), :lost_reply(1), :repeat(5s)))
+    tab.click("Publish")
+    wait(45s)
+    expect admin.send(Server.catalog.one(tern)).releases.map(it => it.version) == ["1.1", "1.0"]
+    expect tab.count(css("dialog")) == 0
   })
 }

@@ -9,6 +9,7 @@ import ./catalog_screens
 import ./desk_screen
 import ./people_screen
 import ./reset_screens
+import ./workbench_screen
 import ./sign_in { SignInForm }
 
 const config = site.Config {}
