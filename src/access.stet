@@ -3,8 +3,9 @@
 import calls
 import unicode
 import server/backend { Staff, User }
-import server/private_rows
+import server/private_rows { Private }
 import ./font { Font }
+import ./request { Request }
 import ./roles { Role }
 import ./state { State }
 
@@ -26,9 +27,13 @@ pub fn published_fonts(db: State) -> List<(Text, Font)> {
 }
 
 // Until its first release, a font is as unknown to a customer as one that doesn't exist.
-pub fn font_to_see(db: State, user: User, id: Str) -> Font {
-  if db.fonts.get(id) is some(font) and (font.is_published() or is_designer(user)) { return font }
+pub fn published_font(db: State, id: Str) -> Font {
+  if db.fonts.get(id) is some(font) and font.is_published() { return font }
   fail calls.not_found(no_such_font)
+}
+
+pub fn font_to_see(db: State, user: User, id: Str) -> Font {
+  if is_designer(user) and db.fonts.get(id) is some(font) { font } else { published_font(db, id) }
 }
 
 pub fn font_to_work_on(db: State, _designer: Staff, id: Str) -> Font {
@@ -39,4 +44,38 @@ pub fn font_to_work_on(db: State, _designer: Staff, id: Str) -> Font {
 pub fn unreleased(db: State, _designer: Staff, font_id: Str) -> Set<Char> {
   stored = db.unreleased.get(font_id) else return Set()
   stored.read(private_rows.read_as(state.foundry)) else panic("the foundry owns all of these rows")
+}
+
+// ## Requests
+
+const no_such_request = "There’s no such request. It may have been withdrawn."
+
+pub data OwnedRequest { id: Text, customer_id: Text, request: Request }
+
+// This is the only way to look inside a saved request.
+pub fn open_request(user: User, id: Str, stored: Private<Request>) -> OwnedRequest? {
+  claim (result is not none) == (stored.owner == user.id or user.role >= Role.designer.rank())
+
+  reader = private_rows.read_as(if is_designer(user) { stored.owner } else { user.id })
+  OwnedRequest { id, customer_id: stored.owner, request: try stored.read(reader) }
+}
+
+pub fn own_requests(db: State, user: User) -> List<OwnedRequest> {
+  rows = db.requests.all_with_key(it => it.customer, user.id).to_list()
+  rows.filter_map(((id, stored)) => open_request(user, id, stored))
+}
+
+// Another customer's request gets the same answer as one that doesn't exist.
+pub fn request_to_see(db: State, user: User, id: Str) -> OwnedRequest {
+  stored = db.requests.get(id) else fail calls.not_found(no_such_request)
+  open_request(user, id, stored) else fail calls.not_found(no_such_request)
+}
+
+pub fn request_to_change(db: State, user: User, id: Str) -> Request {
+  owned = request_to_see(db, user, id)
+  if owned.customer_id != user.id {
+    fail calls.forbidden("Only the customer who made a request can change it.")
+  }
+
+  owned.request
 }

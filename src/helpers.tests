@@ -4,6 +4,8 @@ import server/scenarios { TestClient }
 import ./font { FontDetails, FontName, Version }
 import ./fonts
 import ./releases
+import ./request { RequestDetails, SampleText, Title }
+import ./requests
 
 // Adds a font that has no release yet, and returns its id.
 pub fn new_font(designer: TestClient, name: FontName) -> Text {
@@ -22,6 +24,11 @@ pub fn published_font(designer: TestClient, name: FontName, list: Str = "a-z") -
   id = new_font(designer, name)
   release(designer, id, list)
   id
+}
+
+// Makes a request, and returns its id.
+pub fn ask(customer: TestClient, font_id: Str, text: SampleText, title: Title = "Signs") -> Text {
+  customer.send(Server.requests.ask(font_id, RequestDetails { title, text }))
 }
 
 pub fn spelled(listed: [Char]) -> Text { listed.map(c => "{c}").join("") }

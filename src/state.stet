@@ -5,6 +5,7 @@ import server/private_rows { Private }
 import server/saved_state
 import server/store
 import ./font { Font }
+import ./request { Request, RequestIndexes }
 import ./roles { Role }
 
 // A form shows the message that follows each `where`.
@@ -17,6 +18,8 @@ pub type State {
   pub fonts: store.Table<Text, Font> = store.Table(),  // by id
   // The characters that are gathered for each font's next release, by the font's id.
   pub unreleased: store.Table<Text, Private<Set<Char>>> = store.Table(),
+  // By id. Each is owned by its customer.
+  pub requests: store.Table<Text, Private<Request>, store.InMemory, RequestIndexes> = store.Table(),
 }
 
 pub State is store.Tables
@@ -49,7 +52,7 @@ pub State is saved_state.Stored {
   // This runs after every change, whichever mutation, job or sign-up made it. If a rule is broken,
   // nothing is saved. Each `proved require` has `stet prove` show that no mutation breaks its rule.
   fn rules(before: State, after: State, edit tx: saved_state.Tx) {
-    State { names, fonts, unreleased } = after
+    State { names, fonts, unreleased, requests } = after
     is_designer = tx.role >= Role.designer.rank()
 
     only_own_name = names.all_changes(before.names, (member_id, _, _) => member_id == tx.user_id)
@@ -68,5 +71,10 @@ pub State is saved_state.Stored {
 
     kept_history = tx.keeps_rule("a release never disappears or gains a character", history_stands)
     proved require kept_history
+
+    only_own_requests = requests.all_old_rows(before.requests, row => row.owner == tx.user_id)
+      and requests.all_new_values(before.requests, row => row.owner, id => id == tx.user_id)
+    kept_requests = tx.keeps_rule("only its customer makes or changes a request", only_own_requests)
+    proved require kept_requests
   }
 }

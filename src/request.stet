@@ -1,0 +1,29 @@
+// A customer's request, as it's saved. What it lacks isn't saved, but is worked out from its text
+// and its font each time, so the two can't disagree.
+import server/private_rows { Private }
+import server/store
+
+pub type Title = Text
+  where not it.is_blank() and it.char_count() <= 80, "Say what it’s for, in up to 80 characters."
+
+pub type SampleText = Text
+  where it.char_count() <= 5_000 and it.chars.any(character => not character.is_space()),
+    "Paste the text that you need to set, up to 5,000 characters."
+
+pub data RequestDetails { title: Title, text: SampleText }
+
+pub data Request {
+  font_id: Text,
+  details: RequestDetails,
+  asked_at: Moment,
+  earlier_releases: Size,  // how many the font had by then
+}
+
+pub data RequestIndexes { customer: store.Index<Text>, font: store.Index<Text> }
+
+pub RequestIndexes is store.Indexes<Text, Private<Request>> {
+  fn add_keys(edit self, _id: Text, stored: Private<Request>) {
+    @customer.add(stored.owner)
+    @font.add(stored.read_for_index(@font).font_id)
+  }
+}

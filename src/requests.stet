@@ -1,0 +1,102 @@
+// Customers ask for the characters that their text needs, and follow what comes of it.
+import calls { Edit, Seen }
+import unicode
+import server/backend { After, Tx, User }
+import server/private_rows { Private }
+import ./access { OwnedRequest }
+import ./account
+import ./ids
+import ./progress { Progress }
+import ./request { Request }
+import ./state { State }
+
+pub type RequestDetails = request.RequestDetails
+
+// Every request adds to the work of ranking, and anyone can join, so each customer has a limit.
+const max_requests = 100
+
+pub data ShownRequest {
+  key id: Text,
+  details: RequestDetails,
+  font_id: Text,
+  font_name: Text,
+  customer: Text,
+  is_mine: Bool,
+  asked_at: Moment,
+  progress: Progress,
+}
+
+// Gives the newest first.
+export query mine(user: User, db: State) -> List<ShownRequest> {
+  own = access.own_requests(db, user).sorted_by(it => it.request.asked_at)
+  own.reversed().map(it => shown(db, user, it))
+}
+
+export query one(user: User, db: State, id: Text) -> ShownRequest {
+  shown(db, user, access.request_to_see(db, user, id))
+}
+
+fn shown(db: State, user: User, owned: OwnedRequest) -> ShownRequest {
+  font = access.published_font(db, owned.request.font_id)
+  ShownRequest {
+    id: owned.id,
+    details: owned.request.details,
+    font_id: owned.request.font_id,
+    font_name: font.details.name,
+    customer: account.name_of(db, owned.customer_id),
+    is_mine: owned.customer_id == user.id,
+    asked_at: owned.request.asked_at,
+    progress: progress.of(owned.request, font),
+  }
+}
+
+// Returns the new request's id.
+export mutation ask(_: User, font_id: Text, details: RequestDetails) -> After<NewRequest, Text> {
+  After(NewRequest { id: ids.random(), font_id, details })
+}
+
+data NewRequest { id: Text, font_id: Text, details: RequestDetails }
+
+NewRequest is backend.Change {
+  fn save(self, user: User, edit db: State, edit tx: Tx) -> Text {
+    earlier_releases = access.published_font(db, @font_id).releases.size
+    if access.own_requests(db, user).size >= max_requests {
+      fail calls.invalid("You can keep {max_requests} requests. Withdraw one to make another.")
+    }
+
+    asked = Request { font_id: @font_id, details: @details, asked_at: tx.now, earlier_releases }
+    check_not_repeated(db, user, @id, asked)
+    db.requests.insert(@id, Private(user.id, asked))
+    @id
+  }
+}
+
+export mutation update(
+  user: User,
+  edit db: State,
+  id: Text,
+  change: Edit<RequestDetails>,
+) -> RequestDetails {
+  var edited = access.request_to_change(db, user, id)
+  edited.details = change.over(edited.details)
+  check_not_repeated(db, user, id, edited)
+  db.requests.put(id, Private(user.id, edited))
+  edited.details
+}
+
+export mutation withdraw(user: User, edit db: State, id: Text, seen: Seen<RequestDetails>) {
+  seen.check_unchanged(access.request_to_change(db, user, id).details)
+  db.requests.remove(id)
+}
+
+// Asking twice would count twice in the ranking. This looks only at the user's own requests, so it
+// tells them nothing about anyone else's.
+fn check_not_repeated(db: State, user: User, id: Str, asked: Request) {
+  words = unicode.words(asked.details.text)
+  for other in access.own_requests(db, user) {
+    Request { font_id, details, .. } = other.request
+    if other.id != id and font_id == asked.font_id and unicode.words(details.text) == words {
+      fail calls.invalid("You’ve already asked for this text, in “{details.title}”.", field: "text")
+    }
+  }
+}

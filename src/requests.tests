@@ -1,0 +1,113 @@
+import tasks
+import server/scenarios { TestClient, anonymous, kill, start }
+import ./account { joined, signed_in }
+import ./helpers { ask, new_font, published_font, release, spelled }
+import ./main { play }
+import ./releases
+
+with scenarios
+
+fn missing(customer: TestClient, id: Str) -> Text {
+  spelled(customer.send(Server.requests.one(id)).progress.missing)
+}
+
+fn is_fulfilled(customer: TestClient, id: Str) -> Bool {
+  customer.send(Server.requests.one(id)).progress.status is :fulfilled
+}
+
+test "a request is fulfilled only when all of it is published, capitals included" {
+  play(() => {
+    (admin, ann) = (signed_in("admin"), joined("ann"))
+    (tern, alder) = (published_font(admin, "Tern"), published_font(admin, "Alder"))
+    id = ask(ann, tern, "Ŋa\tŋa\u{a0}ŋa\n")
+    expect missing(ann, id) == "Ŋŋ"
+
+    release(admin, alder, "Ŋŋ")
+    release(admin, tern, "ŋ")
+    admin.send(Server.releases.add(tern, "Ŋ"))
+    expect missing(ann, id) == "Ŋ" and not is_fulfilled(ann, id)
+
+    release(admin, tern, "Ŋ")
+    kill()
+    start([])
+    expect missing(ann, id) == "" and is_fulfilled(ann, id)
+  })
+}
+
+test "only its customer changes a request, and only they and designers see it" {
+  play(() => {
+    (admin, ann, bo) = (signed_in("admin"), joined("ann"), joined("bo"))
+    id = ask(ann, published_font(admin, "Tern"), "ŋa")
+    details = admin.send(Server.requests.one(id)).details
+    expect bo.send(Server.requests.mine()).is_empty()
+    expect bo.send(Server.requests.one(id)) fails e and e.kind is :not_found
+    expect anonymous().send(Server.requests.one(id)) fails e and e.kind is :signed_out
+
+    change = Edit.of(details, RequestDetails { title: "Mine", text: "é" })
+    for (other, refusal) in [
+      (bo, calls.CallErrorKind.not_found),
+      (admin, calls.CallErrorKind.forbidden),
+    ] {
+      expect other.send(Server.requests.update(id, change)) fails e and e.kind == refusal
+      expect other.send(Server.requests.withdraw(id, Seen.of(details))) fails e
+        and e.kind == refusal
+    }
+  })
+}
+
+test "a request that has changed isn't overwritten or withdrawn from a page that's behind" {
+  play(() => {
+    ann = joined("ann")
+    id = ask(ann, published_font(signed_in("admin"), "Tern"), "ŋa")
+    first = ann.send(Server.requests.one(id)).details
+    _ = ann.send(Server.requests.update(id, Edit.of(first, RequestDetails { ..first, text: "é" })))
+
+    late = Edit.of(first, RequestDetails { ..first, text: "ø" })
+    expect ann.send(Server.requests.update(id, late)) fails e and e.code == "changed_elsewhere"
+    expect ann.send(Server.requests.withdraw(id, Seen.of(first))) fails e
+      and e.code == "changed_elsewhere"
+    expect missing(ann, id) == "é"
+  })
+}
+
+test "nobody can ask about a font that has no release" {
+  play(() => {
+    admin = signed_in("admin")
+    secret = new_font(admin, "Secret")
+    for user in [joined("ann"), admin] {
+      expect ask(user, secret, "a") fails e and e.message == "There’s no such font."
+    }
+  })
+}
+
+test "a customer's text counts once for a font, even if they send it from two devices at once" {
+  play(() => {
+    (admin, ann) = (signed_in("admin"), joined("ann"))
+    (tern, alder) = (published_font(admin, "Tern"), published_font(admin, "Alder"))
+    asking = Server.requests.ask(tern, RequestDetails { title: "Signs", text: "ŋa ŋa" })
+    expect tasks.map_index(2, _ => ann.post_call(asking)).count(it => it.status() == 200) == 1
+    expect ask(ann, tern, "ŋa\nŋa ") fails e
+      and e.message == "You’ve already asked for this text, in “Signs”."
+    _ = ask(ann, alder, "ŋa ŋa")
+    _ = ask(joined("bo"), tern, "ŋa ŋa")
+  })
+}
+
+test "a customer can keep a hundred requests" {
+  play(() => {
+    (ann, tern) = (joined("ann"), published_font(signed_in("admin"), "Tern"))
+    for number in 1..=100 { _ = ask(ann, tern, "{number}") }
+    expect ask(ann, tern, "101") fails e and e.message.starts_with("You can keep 100 requests.")
+  })
+}
+
+test "a request is saved once, even if the server crashes or its disk fails" {
+  play(() => {
+    (ann, tern) = (joined("ann"), published_font(signed_in("admin"), "Tern"))
+    same_call = ann.with_header("idempotency-key", "first")
+    asking = Server.requests.ask(tern, RequestDetails { title: "Signs", text: "ŋa" })
+    _ = simulate(() => same_call.post_call(asking))
+    id = same_call.send(asking)
+    expect ann.send(Server.requests.mine()).map(it => it.id) == [id]
+  })
+}
