@@ -21,7 +21,10 @@
 
 /* Layouts */
 .with-aside { display: grid; grid-template-columns: minmax(0, 1fr) 21rem; gap: 2rem; align-items: start }
-@media (width < 60rem) { .with-aside { grid-template-columns: minmax(0, 1fr) } }
+.halves { display: grid; grid-template-columns: repeat(2, minmax(0, 1fr)); gap: 2rem; align-items: start }
+.roomy { --gap: 1.75rem }
+.roomy > * { --gap: 0.75rem }
+@media (width < 60rem) { .with-aside, .halves { grid-template-columns: minmax(0, 1fr) } }
 
 .cards {
   display: grid; grid-template-columns: repeat(auto-fill, minmax(min(20rem, 100%), 1fr)); gap: 1rem;
@@ -30,6 +33,7 @@
 .cards > .card { position: relative; display: flex; flex-direction: column; gap: 0.75rem; margin: 0 }
 .cards > .card:hover { border-color: var(--input) }
 .cards footer { margin-top: auto; color: var(--muted-foreground); font-size: 0.875em }
+.card-title { display: flex; align-items: start; justify-content: space-between; gap: 0.75rem }
 .cover { color: inherit; text-decoration: none }
 .cover::after { content: ""; position: absolute; inset: 0 }
 .written { white-space: pre-wrap; overflow-wrap: anywhere }
@@ -70,6 +74,19 @@ h1, h2 { overflow-wrap: anywhere }
 .character-map h3 { margin-bottom: 0.5rem }
 
 textarea.specimen { font: 1.15rem/1.6 var(--font-specimen) }
+
+textarea.tall { min-height: 13rem; max-height: 60vh }
+
+/* Requests */
+.tiles.named { --tile: 3.4rem; display: grid; grid-template-columns: repeat(auto-fill, minmax(13rem, 1fr)); gap: 0.75rem }
+.galley { max-width: none; font: 1.3rem/1.75 var(--font-specimen); white-space: pre-wrap; overflow-wrap: anywhere }
+.galley mark {
+  padding: 0 0.06em; border-bottom: 2px solid; border-radius: 2px 2px 0 0;
+  background: var(--selected); color: var(--primary-text);
+}
+.preview .galley { max-height: 22rem; overflow: auto; padding-top: 0.75rem; border-top: 1px solid var(--border) }
+.meter { display: flex; align-items: center; gap: 0.75rem; color: var(--muted-foreground) }
+.meter progress { flex: 1; min-width: 0; accent-color: var(--success-mark); --primary: var(--success-mark) }
 
 /* The next release */
 .next-release { max-width: 44rem }

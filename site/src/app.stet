@@ -8,6 +8,9 @@ import ./account_screen
 import ./catalog_screens
 import ./desk_screen
 import ./people_screen
+import ./request_form
+import ./request_screen
+import ./requests_screen
 import ./reset_screens
 import ./workbench_screen
 import ./sign_in { SignInForm }
@@ -18,7 +21,7 @@ view Home() at "/" in Shell {
   live me = await Server.account.me()
 
   task go_to_start {
-    if @me.is_designer { router.replace("/desk") }
+    router.replace(if @me.is_designer { "/desk" } else { "/requests" })
   }
 }
 

@@ -31,6 +31,7 @@ view FontScreen(id: Text) at "/fonts/{id}" in Shell {
   <title>{@font.details.name}</title>
   <header>
     <hgroup><h1>{@font.details.name}</h1><p>{@font.details.description}</p></hgroup>
+    <a class="button primary" href="/requests/new?font={id}">"Try your text"</a>
   </header>
   <div class="with-aside">
     <div class="stack"><h2>"Characters"</h2><CharacterMap font={@font}/></div>

@@ -42,6 +42,9 @@ pub view Shell(children: view()) in Layout {
         if @me.is_designer {
           <a href="/desk" aria-current={current_if("desk")}><Icon name={icons.pen_tool}/>"Desk"</a>
         }
+        <a href="/requests" aria-current={current_if("requests")}>
+          <Icon name={icons.inbox}/>"My requests"
+        </a>
         <a href="/fonts" aria-current={current_if("fonts")}>
           <Icon name={icons.book_type}/>"Fonts"
         </a>

@@ -1,0 +1,25 @@
+// A customer's text, marked up like a printer's proof.
+import unicode
+
+data Run { text: Text, is_missing: Bool }
+
+// A letter and its accents are marked together, since they're drawn as one.
+fn runs(text: Str, missing: [Char]) -> List<Run> {
+  (composed, lacked) = (unicode.nfc(text), Set.of(missing))
+  var found = List<Run>()
+  for cluster in unicode.graphemes(composed) {
+    is_missing = cluster.chars.any(character => lacked.has(character))
+    if found.last()?.is_missing != is_missing { found.push(Run { text: "", is_missing }) }
+    found[found.size - 1].text.add(cluster)
+  }
+
+  found
+}
+
+pub view Galley(text: Str, missing: [Char], ...p) {
+  <p class="galley" dir="auto" ...>
+    for i, run in runs(text, missing) key i {
+      if run.is_missing { <mark>{run.text}</mark> } else { {run.text} }
+    }
+  </p>
+}

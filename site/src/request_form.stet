@@ -1,0 +1,134 @@
+// The screens that make a request and edit one. Both show what's missing as the text is typed.
+import editing { Draft }
+import router
+import ../../share/characters
+import ../../src/catalog { CatalogEntry, ShownFont }
+import ../../src/requests { RequestDetails }
+import ./galley { Galley }
+import ./layout { Field, Shell }
+import ./specimen
+import ./tiles { Tiles, counted }
+
+view NewRequestScreen(font: Text = "") at "/requests/new" in Shell {
+  live fonts = await Server.catalog.list()
+
+  <title>"New request"</title>
+  <header>
+    <hgroup>
+      <h1>"New request"</h1>
+      <p>"Paste what you need to set, and we’ll work out what the font is missing."</p>
+    </hgroup>
+  </header>
+  if (@fonts.first_where(it => it.id == font) else @fonts.first()) is some(suggested) {
+    <NewRequestForm fonts={@fonts} suggested_id={suggested.id}/>
+  } else {
+    <p class="empty">"The foundry hasn’t published a font yet."</p>
+  }
+}
+
+view NewRequestForm(fonts: List<CatalogEntry>, suggested_id: Text) {
+  var font_id = copy suggested_id
+  var draft = Draft<RequestDetails>.blank()
+
+  <div class="halves">
+    <form
+      edits={edit @draft}
+      key={1}
+      on.submit={
+        id = await Server.requests.ask(@font_id, form)
+        router.push("/requests/{id}")
+      }
+    >
+      <label>
+        "Font"
+        <select value={edit @font_id}>
+          for font in fonts { <option value={font.id}>{font.details.name}</option> }
+        </select>
+      </label>
+      <RequestFields details={edit @draft}/>
+      <footer><button class="primary">"Send request"</button></footer>
+    </form>
+    <Preview font_id={@font_id} text={@draft.text.text()}/>
+  </div>
+}
+
+view EditRequestScreen(id: Text) at "/requests/{id}/edit" in Shell {
+  live request = await Server.requests.one(id)
+  var draft = Draft.of(@request.details)
+
+  <title>"Edit a request"</title>
+  <header><hgroup><h1>"Edit a request"</h1><p>{@request.font_name}</p></hgroup></header>
+  <div class="halves">
+    <form
+      edits={edit @draft}
+      key={id}
+      on.submit={
+        await Server.requests.update(id, form)
+        router.push("/requests/{id}")
+      }
+    >
+      <RequestFields details={edit @draft}/>
+      <footer>
+        <button type="button" on.click={router.push("/requests/{id}")}>"Cancel"</button>
+        <button class="primary">"Save"</button>
+      </footer>
+    </form>
+    <Preview font_id={@request.font_id} text={@draft.text.text()}/>
+  </div>
+}
+
+view RequestFields(edit details: Draft<RequestDetails>) {
+  <Field
+    label="What it’s for"
+    name="title"
+    value={edit @details.title}
+    placeholder="Northern Sámi road signs"
+    autocomplete="off"
+    required
+  />
+  <div>
+    <label>
+      "Your text"
+      <textarea
+        name="text"
+        class="specimen tall"
+        aria-label="Your text"
+        dir="auto"
+        spellcheck="false"
+        value={edit @details.text}
+        required
+      ></textarea>
+      <small>"Only you and our designers can read it. If you need capitals, include them."</small>
+    </label>
+  </div>
+}
+
+// This works in the browser, so nothing that's typed is sent until the request is.
+view Preview(font_id: Text, text: Text) {
+  live font = Server.catalog.one(font_id)
+
+  <aside class="card stack preview">
+    if text.is_blank() {
+      <p class="empty">"The missing characters will show here as you type."</p>
+    } else if @font is some(font) {
+      <Findings font={font} text={text}/>
+    }
+  </aside>
+}
+
+view Findings(font: ShownFont, text: Text) {
+  live released = Set.of(specimen.released_characters(font))
+  live missing = characters.needed_for(text).filter(character => not @released.has(character))
+
+  <h2 aria-live="polite">
+    if @missing.is_empty() {
+      "{font.details.name} can already set all of this"
+    } else {
+      "{font.details.name} is missing {counted(@missing.size)}"
+    }
+  </h2>
+  if not @missing.is_empty() {
+    <Tiles characters={@missing} tone={:missing} limit={60}/>
+  }
+  <Galley text={text} missing={@missing}/>
+}

@@ -1,0 +1,89 @@
+// One request, as its customer and the designers see it.
+import calls
+import locale
+import router
+import widgets/dialog
+import ../../src/progress { Delivery }
+import ../../src/requests { ShownRequest }
+import ./galley { Galley }
+import ./layout { Shell }
+import ./request_parts { Meter, StatusBadge }
+import ./tiles { NamedTile, Tiles, counted }
+
+view RequestScreen(id: Text) at "/requests/{id}" in Shell {
+  live request = await Server.requests.one(id)
+
+  <title>{@request.details.title}</title>
+  <header>
+    <hgroup>
+      <h1>{@request.details.title}</h1>
+      <p>
+        if not @request.is_mine { "From {@request.customer}, for " } else { "For " }
+        <a href="/fonts/{@request.font_id}">{@request.font_name}</a>
+      </p>
+    </hgroup>
+    if @request.is_mine { <OwnerButtons request={@request}/> }
+  </header>
+  <div class="with-aside">
+    <div class="stack roomy">
+      <MissingList request={@request}/>
+      <Galley class="card" text={@request.details.text} missing={@request.progress.missing}/>
+    </div>
+    <History request={@request}/>
+  </div>
+}
+
+view OwnerButtons(request: ShownRequest) {
+  live decision = calls.deciding_on(request.details)
+
+  <a class="button" href="/requests/{request.id}/edit">"Edit"</a>
+  <button
+    on.click={
+      question = "Withdraw “{request.details.title}”?"
+      detail = "Its text is deleted, and it no longer counts toward what we draw next."
+      if await dialog.confirm(question, detail, accept: "Withdraw it", is_destructive: true) {
+        await Server.requests.withdraw(request.id, @decision.seen)
+        router.push("/requests")
+      }
+    }
+  >
+    "Withdraw"
+  </button>
+}
+
+view MissingList(request: ShownRequest) {
+  live missing = request.progress.missing
+
+  if @missing.is_empty() {
+    <p class="alert success">"{request.font_name} has every character in this text."</p>
+  } else {
+    <div class="stack">
+      <h2>"{counted(@missing.size)} still missing"</h2>
+      <Tiles class="named missing-list" characters={@missing} limit={48}>
+        view tile(character) { <NamedTile character={character} tone={:missing}/> }
+      </Tiles>
+    </div>
+  }
+}
+
+view History(request: ShownRequest) {
+  <aside class="card stack">
+    <div class="card-title"><h2>"Progress"</h2><StatusBadge status={request.progress.status}/></div>
+    <Meter progress={request.progress}/>
+    <ol class="timeline">
+      for delivery in request.progress.deliveries { <DeliveryEntry delivery={delivery}/> }
+      <li>
+        <h3>"Requested"</h3><small class="muted">{locale.moment_date(request.asked_at)}</small>
+      </li>
+    </ol>
+  </aside>
+}
+
+view DeliveryEntry(delivery: Delivery) {
+  <li>
+    <h3>"Version {delivery.version} brought {counted(delivery.characters.size)}"</h3>
+    <small class="muted">{locale.moment_date(delivery.published_at)}</small>
+    if not delivery.notes.is_blank() { <p class="written">{delivery.notes}</p> }
+    <Tiles class="compact" characters={delivery.characters} tone={:released} limit={24}/>
+  </li>
+}
