@@ -88,6 +88,10 @@ textarea.tall { min-height: 13rem; max-height: 60vh }
 .meter { display: flex; align-items: center; gap: 0.75rem; color: var(--muted-foreground) }
 .meter progress { flex: 1; min-width: 0; accent-color: var(--success-mark); --primary: var(--success-mark) }
 
+/* The ranking */
+.explanation { flex: 1 1 16rem; font-size: 0.875em }
+.wanted .completes { color: var(--success); font-weight: 700 }
+
 /* The next release */
 .next-release { max-width: 44rem }
 .next-release > form { padding-top: 1rem; border-top: 1px solid var(--border) }

@@ -65,6 +65,11 @@ pub fn own_requests(db: State, user: User) -> List<OwnedRequest> {
   rows.filter_map(((id, stored)) => open_request(user, id, stored))
 }
 
+pub fn requests_for(db: State, designer: Staff, font_id: Str) -> List<OwnedRequest> {
+  rows = db.requests.all_with_key(it => it.font, font_id).to_list()
+  rows.filter_map(((id, stored)) => open_request(User.of_staff(designer), id, stored))
+}
+
 // Another customer's request gets the same answer as one that doesn't exist.
 pub fn request_to_see(db: State, user: User, id: Str) -> OwnedRequest {
   stored = db.requests.get(id) else fail calls.not_found(no_such_request)

@@ -9,12 +9,6 @@ import ./state { State }
 
 pub type FontDetails = font.FontDetails
 
-pub data ListedFont { key id: Text, details: FontDetails }
-
-export query list(designer: Staff, db: State) -> List<ListedFont> {
-  access.all_fonts(db, designer).map(((id, font)) => ListedFont { id, details: font.details })
-}
-
 // Returns the new font's id.
 export mutation add(_: Staff, details: FontDetails) -> After<NewFont, Text> {
   After(NewFont { id: ids.random(), details })

@@ -1,11 +1,12 @@
 // A designer's first screen, which has every font.
 import icons { Icon }
-import ../../src/fonts
+import ../../src/desk { DeskFont }
 import ./font_forms { NewFontDialog }
 import ./layout { Shell }
+import ./tiles { Tiles }
 
 view DeskScreen() at "/desk" in Shell {
-  live fonts = await Server.fonts.list()
+  live fonts = await Server.desk.fonts()
   var is_adding = false
 
   <title>"Desk"</title>
@@ -20,8 +21,34 @@ view DeskScreen() at "/desk" in Shell {
   }
   <ul class="cards">
     for font in @fonts {
-      <li class="card"><h2><a class="cover" href="/desk/{font.id}">{font.details.name}</a></h2></li>
+      <FontCard font={font}/>
     }
   </ul>
   if @is_adding { <NewFontDialog on.close={@is_adding = false}/> }
+}
+
+view FontCard(font: DeskFont) {
+  <li class="card">
+    <div class="card-title">
+      <hgroup>
+        <h2><a class="cover" href="/desk/{font.id}">{font.details.name}</a></h2>
+        <p>
+          if font.version is some(version) { "Version {version}" } else { "Not published yet" }
+        </p>
+      </hgroup>
+      if font.unreleased > 0 {
+        <span class="badge warning">"{font.unreleased.with_commas()} unreleased"</span>
+      }
+    </div>
+    if not font.most_wanted.is_empty() {
+      <Tiles characters={font.most_wanted} tone={:missing} role="group" aria-label="Most wanted"/>
+    }
+    <footer>
+      if font.waiting == 0 {
+        "No requests waiting"
+      } else {
+        "{font.waiting.with_noun("request", "requests")} waiting"
+      }
+    </footer>
+  </li>
 }

@@ -6,6 +6,7 @@ import widgets/toasts
 import ../../share/characters { code_of }
 import ../../share/typed_list
 import ../../src/catalog { ShownFont }
+import ../../src/desk { Totals }
 import ../../src/releases { NextRelease }
 import ./layout { Field }
 import ./list_field { ListField }
@@ -13,7 +14,7 @@ import ./naming
 import ./specimen
 import ./tiles { Tile, Tiles, counted }
 
-pub view NextReleasePanel(font: ShownFont, next: NextRelease) {
+pub view NextReleasePanel(font: ShownFont, next: NextRelease, totals: Totals) {
   var is_publishing = false
 
   <aside class="card stack next-release">
@@ -27,6 +28,13 @@ pub view NextReleasePanel(font: ShownFont, next: NextRelease) {
     </hgroup>
     if not next.characters.is_empty() {
       <Gathered font_id={font.id} characters={next.characters}/>
+      if totals.waiting > 0 {
+        waiting = totals.waiting.with_noun("waiting request", "waiting requests")
+        <p>
+          "It would complete "
+          <strong>"{totals.completed_by_next_release} of {waiting}"</strong> "."
+        </p>
+      }
       <button class="primary" on.click={@is_publishing = true}>
         "Publish {counted(next.characters.size)}"
       </button>

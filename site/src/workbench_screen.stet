@@ -1,19 +1,28 @@
 // Where designers work on one font.
 import widgets/tabs
 import ../../src/catalog { ShownFont }
+import ../../src/desk { Totals }
 import ../../src/releases
 import ./layout { Shell }
 import ./next_release { NextReleasePanel }
 import ./specimen { CharacterMap, ReleaseHistory }
+import ./wanted_table { WantedTable }
 
 table Section | title: Str {
+  wanted      | "Most wanted"
   characters  | "Characters"
   releases    | "Releases"
 }
 
-view WorkbenchScreen(id: Text, edit tab: Section = :characters) at "/desk/{id}" in Shell {
+view WorkbenchScreen(
+  id: Text,
+  edit tab: Section = :wanted,
+  edit ahead: Bool = false,
+) at "/desk/{id}" in Shell {
   live next = await Server.releases.next(id)
   live font = await Server.catalog.one(id)
+  live totals = await Server.desk.totals(id)
+  live ranking = await Server.desk.wanted(id, @ahead)
 
   <title>{@font.details.name}</title>
   <header>
@@ -22,27 +31,40 @@ view WorkbenchScreen(id: Text, edit tab: Section = :characters) at "/desk/{id}" 
   <div class.with-aside={not @font.releases.is_empty()}>
     if not @font.releases.is_empty() {
       <div class="stack">
-        <tabs.Tabs
-          id="sections"
-          aria-label="Sections"
-          items={Section.all}
-          selected={@tab}
-          on.select={@tab = value}
-        >
-          view label(section) { {section.title} }
-        </tabs.Tabs>
+        <Figures font={@font} totals={@totals}/>
+        <SectionTabs selected={edit @tab}/>
         <tabs.Panel id="sections" class="stack">
-          <SectionBody section={@tab} font={@font}/>
+          match @tab {
+            :wanted => <WantedTable font_id={id} ranking={@ranking} looks_ahead={edit @ahead}/>
+            :characters => <CharacterMap font={@font}/>
+            :releases => <ReleaseHistory font={@font}/>
+          }
         </tabs.Panel>
       </div>
     }
-    <NextReleasePanel font={@font} next={@next}/>
+    <NextReleasePanel font={@font} next={@next} totals={@totals}/>
   </div>
 }
 
-view SectionBody(section: Section, font: ShownFont) {
-  match section {
-    :characters => <CharacterMap font={font}/>
-    :releases => <ReleaseHistory font={font}/>
-  }
+view SectionTabs(edit selected: Section) {
+  <tabs.Tabs
+    id="sections"
+    aria-label="Sections"
+    items={Section.all}
+    selected={@selected}
+    on.select={@selected = value}
+  >
+    view label(section) { {section.title} }
+  </tabs.Tabs>
+}
+
+view Figures(font: ShownFont, totals: Totals) {
+  <dl class="stats">
+    <div><dt>"Requests waiting"</dt><dd>{totals.waiting.with_commas()}</dd></div>
+    <div><dt>"Requests fulfilled"</dt><dd>{totals.fulfilled.with_commas()}</dd></div>
+    <div>
+      <dt>"Characters published"</dt>
+      <dd>{font.releases.sum(release => release.characters.size).with_commas()}</dd>
+    </div>
+  </dl>
 }

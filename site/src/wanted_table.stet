@@ -1,0 +1,77 @@
+// A font's missing characters, with those that would do the most good first.
+import icons { Icon }
+import extra/data_table
+import ../../share/characters { code_of }
+import ../../src/desk { Ranking, Wanted }
+import ./naming
+import ./tiles { NamedTile }
+import ../../src/releases
+
+pub view WantedTable(font_id: Text, ranking: Ranking, edit looks_ahead: Bool) {
+  live columns = [
+    data_table.column("place", "#", cell_class: "wide-only"),
+    data_table.column("character", "Character", cell_class: "card-top"),
+    data_table.column("completes", "Completes", cell_class: "figure"),
+    data_table.column("helps", "Helps", cell_class: "figure"),
+    data_table.column("customers", "Customers", cell_class: "figure"),
+    data_table.actions_column("Actions", width: 150),
+  ]
+  live table = data_table.table(ranking.rows, row => code_of(row.character), @columns)
+
+  <div class="row">
+    <p class="muted explanation">
+      "A character helps each request that lacks it, and completes those that lack nothing else."
+    </p>
+    <label class="end">
+      <input type="checkbox" role="switch" checked={edit @looks_ahead}/>
+      "Look past the next release"
+    </label>
+  </div>
+  <data_table.Table
+    table={@table}
+    label="Missing characters"
+    empty="No character is waiting to be drawn."
+    class="wanted"
+  >
+    view cell(row, field) {
+      <WantedCell font_id={font_id} row={row} field={field}/>
+    }
+  </data_table.Table>
+  if @table.page_count > 1 { <data_table.Footer table={@table}/> }
+  if ranking.total > ranking.rows.size {
+    <p class="muted">
+      "These are the first {ranking.rows.size.with_commas()} of {ranking.total.with_commas()}."
+    </p>
+  }
+}
+
+view WantedCell(font_id: Text, row: Wanted, field: Text) {
+  match field {
+    "place" => <span class="muted">"{row.place}"</span>
+    "character" => <NamedTile
+      character={row.character}
+      tone={if row.is_in_next_release { :unreleased } else { :missing }}
+    />
+    "completes" => <span class={if row.completes > 0 { "completes" } else { "muted" }}>
+      "{row.completes}"
+    </span>
+    "helps" => "{row.helps}"
+    "customers" => "{row.customers}"
+    else => <WantedButtons font_id={font_id} row={row}/>
+  }
+}
+
+view WantedButtons(font_id: Text, row: Wanted) {
+  if row.is_in_next_release {
+    <span class="badge warning">"In next release"</span>
+  } else {
+    <button
+      class="small"
+      aria-label="Add {naming.face(row.character)}"
+      on.click={await Server.releases.add(font_id, code_of(row.character))}
+    >
+      <Icon name={icons.plus}/>
+      "Add"
+    </button>
+  }
+}

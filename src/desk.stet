@@ -1,0 +1,101 @@
+// What designers see of the requests as a whole.
+import fields
+import server/backend { Staff }
+import ./access { OwnedRequest }
+import ./font { Font, FontDetails }
+import ./progress
+import ./ranking { Demand, Gap }
+import ./state { State }
+
+// A request for Chinese can lack thousands of characters, and the rest of them can wait.
+const max_ranked = 1_000
+const max_on_card = 6
+
+pub data DeskFont {
+  key id: Text,
+  details: FontDetails,
+  version: Text?,
+  waiting: Int,  // how many requests aren't fulfilled
+  most_wanted: List<Char>,
+  unreleased: Int,
+}
+
+pub data Wanted {
+  place: Int,
+  character: Char,
+  completes: Int,
+  helps: Int,
+  customers: Int,
+  is_in_next_release: Bool,
+}
+
+pub Wanted is fields.Fields
+
+// `total` counts the characters that didn't fit in `rows` too.
+pub data Ranking { rows: List<Wanted>, total: Int }
+
+pub data Totals { waiting: Int, fulfilled: Int, completed_by_next_release: Int }
+
+export query fonts(designer: Staff, db: State) -> List<DeskFont> {
+  access.all_fonts(db, designer).map(((id, font)) => {
+    gaps = gaps_in(font, access.requests_for(db, designer, id))
+    DeskFont {
+      id,
+      details: font.details,
+      version: font.latest_version(),
+      waiting: gaps.count(gap => not gap.missing.is_empty()),
+      most_wanted: first(ranking.rank(gaps), max_on_card).map(demand => demand.character),
+      unreleased: access.unreleased(db, designer, id).size,
+    }
+  })
+}
+
+export query totals(designer: Staff, db: State, font_id: Text) -> Totals {
+  gaps = gaps_for(db, designer, font_id)
+  fulfilled = gaps.count(gap => gap.missing.is_empty())
+  Totals {
+    waiting: gaps.size - fulfilled,
+    fulfilled,
+    completed_by_next_release: ranking.completed_by(gaps, access.unreleased(db, designer, font_id)),
+  }
+}
+
+// With `looks_ahead`, this ranks what would still be missing once the next release was out.
+export query wanted(designer: Staff, db: State, font_id: Text, looks_ahead: Bool) -> Ranking {
+  unreleased = access.unreleased(db, designer, font_id)
+  var gaps = gaps_for(db, designer, font_id)
+  if looks_ahead {
+    for edit gap in gaps {
+      gap.missing.retain(character => not unreleased.has(character))
+    }
+  }
+
+  demands = ranking.rank(gaps)
+  var rows = List<Wanted>()
+  for i, Demand { character, completes, helps, customers } in first(demands, max_ranked) {
+    is_in_next_release = unreleased.has(character)
+    rows.push(Wanted { place: i + 1, character, completes, helps, customers, is_in_next_release })
+  }
+
+  Ranking { rows, total: demands.size }
+}
+
+fn gaps_for(db: State, designer: Staff, font_id: Str) -> List<Gap> {
+  gaps_in(access.font_to_work_on(db, designer, font_id), access.requests_for(db, designer, font_id))
+}
+
+fn gaps_in(font: Font, requests: [OwnedRequest]) -> List<Gap> {
+  claim result.size == requests.size
+  claim every i, gap in result {
+    every c: Char {
+      gap.missing.has(c) == progress.lacks(font, requests[i].request.details.text, c)
+    }
+  }
+
+  requests.map(owned => Gap {
+    customer_id: owned.customer_id,
+    missing: Set.of(progress.missing_from(font, owned.request.details.text)),
+  })
+}
+
+fn first<T>(items: [T], count: Size) -> [T] { items[..min(count, items.size)] }

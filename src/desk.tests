@@ -1,0 +1,92 @@
+// The designers' screens, read back against answers that were worked out by hand.
+import test_tabs { BrowserTab, css }
+import server/scenarios { TestClient, becomes_true }
+import ./account { joined, signed_in }
+import ./helpers { ask, new_font, published_font, release }
+import ./main { play }
+import ./releases
+
+with scenarios, test_tabs
+
+// Returns the id of Tern, which has a to z. Its requests lack ø, ŋ, áŋ, áč, áč and áđ.
+pub fn busy_font(designer: TestClient) -> Text {
+  (tern, ann, bo) = (published_font(designer, "Tern"), joined("ann"), joined("bo"))
+  for (title, text) in [("Menu", "øl øl øl"), ("Map", "eŋ"), ("Sign", "máŋ"), ("Book", "čá")] {
+    _ = ask(ann, tern, text, title)
+  }
+
+  for (title, text) in [("Song", "áč"), ("Poem", "áđ"), ("List", "plain")] {
+    _ = ask(bo, tern, text, title)
+  }
+
+  _ = ask(bo, published_font(designer, "Alder"), "đ", "Logo")
+  tern
+}
+
+// Gives each row as its character, what it completes, what it helps and its customers.
+pub fn ranking_on(tab: BrowserTab) -> List<Text> {
+  (faces, cells) = (tab.texts(css(".wanted .tile")), tab.texts(css(".wanted .figure")))
+  List.filled_by(faces.size, i => "{faces[i]} {cells[3 * i..3 * i + 3].join(" ")}")
+}
+
+test "the ranking puts completing before helping, and follows each release" {
+  play(() => {
+    admin = signed_in("admin")
+    tern = busy_font(admin)
+    tab = admin.open_tab("/desk/{tern}")
+    expect ranking_on(tab) == ["ŋ 1 2 1", "ø 1 1 1", "á 0 4 2", "č 0 2 2", "đ 0 1 1"]
+    expect tab.texts(css(".stats dd")) == ["6", "1", "26"]
+
+    release(admin, tern, "áø")
+    expect becomes_true(15s, () => ranking_on(tab) == ["č 2 2 2", "ŋ 2 2 1", "đ 1 1 1"])
+    expect tab.texts(css(".stats dd")) == ["5", "2", "28"]
+  })
+}
+
+test "a designer plans a release from the ranking" {
+  play(() => {
+    admin = signed_in("admin")
+    tab = admin.open_tab("/desk/{busy_font(admin)}")
+    tab.click("Add á")
+    tab.click("Add ŋ")
+    expect tab.is_visible("It would complete 2 of 6 waiting requests.")
+    expect ranking_on(tab).size == 5 and tab.count(css(".wanted .badge")) == 2
+
+    tab.click("Look past the next release")
+    expect ranking_on(tab) == ["č 2 2 2", "ø 1 1 1", "đ 1 1 1"]
+  })
+}
+
+test "the desk sums up each font" {
+  play(() => {
+    admin = signed_in("admin")
+    admin.send(Server.releases.add(busy_font(admin), "ŋŊ"))
+    _ = new_font(admin, "Wren")
+    tab = admin.open_tab("/")
+    expect tab.texts(css(".card hgroup p")) == ["Version 1.0", "Version 1.0", "Not published yet"]
+    expect tab.texts(css(".card .tile")) == ["đ", "ŋ", "ø", "á", "č", "đ"]
+    expect tab.texts(css(".card footer"))
+      == ["1 request waiting", "6 requests waiting", "No requests waiting"]
+    expect tab.texts(css(".card .badge")) == ["2 unreleased"]
+  })
+}
+
+test "a ranking of thousands says that it's cut short" {
+  play(() => {
+    admin = signed_in("admin")
+    tern = published_font(admin, "Tern")
+    han = List.filled_by(1_200, i => Char.of(u32(0x4e00 + i)) else never)
+    _ = ask(joined("ann"), tern, helpers.spelled(han))
+    expect admin.open_tab("/desk/{tern}").is_visible("These are the first 1,000 of 1,200.")
+  })
+}
+
+test "a customer can't open the desk" {
+  play(() => {
+    (tern, ann) = (published_font(signed_in("admin"), "Tern"), joined("ann"))
+    expect ann.send(Server.desk.fonts()) fails e and e.kind is :forbidden
+    expect ann.send(Server.desk.totals(tern)) fails e and e.kind is :forbidden
+    expect ann.send(Server.desk.wanted(tern, false)) fails e and e.kind is :forbidden
+    expect not ann.open_tab("/").is_visible("Desk")
+  })
+}
