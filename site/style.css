@@ -88,6 +88,9 @@ textarea.tall { min-height: 13rem; max-height: 60vh }
 .meter { display: flex; align-items: center; gap: 0.75rem; color: var(--muted-foreground) }
 .meter progress { flex: 1; min-width: 0; accent-color: var(--success-mark); --primary: var(--success-mark) }
 
+.reason { display: grid; gap: 0.5rem; justify-items: start; padding: 1rem; border-radius: var(--radius); background: var(--secondary) }
+.reason blockquote { margin: 0; padding: 0; border: 0; color: inherit; font-family: var(--font-specimen) }
+
 /* The ranking */
 .explanation { flex: 1 1 16rem; font-size: 0.875em }
 .wanted .completes { color: var(--success); font-weight: 700 }

@@ -5,6 +5,7 @@ import ./account { joined, signed_in }
 import ./helpers
 import ./main { play }
 import ./people { invited }
+import ./declines
 
 // This fails if a user can see or change what's another's, or use what's only for staff. It finds
 // each export by itself. What the app is meant to share is listed here.
@@ -50,10 +51,16 @@ fn set_up_users(name: Str) -> Customer {
   // Fonts are common to all customers, so this one isn't named after the user.
   font_id = helpers.published_font(admin, "Font {name.size}")
   _ = helpers.ask(user, font_id, "{name}’s ŋ", title: "Signs of {name}")
+  admin.send(Server.declines.add(font_id, "ŋ", "No room."))
+  decision = copy admin.send(Server.declines.list(font_id))[0].decision
+  admin.send(Server.declines.reconsider(font_id, calls.Seen.of(decision)))
   Customer {
     people: [user],
     staff: [copy admin, copy clerk],  // They may see every user's data.
-    staff_only: ["/_calls/people/*", "/_calls/desk/*", "/_calls/fonts/*", "/_calls/releases/*"],
+    staff_only: [
+      "/_calls/people/*", "/_calls/declines/*", "/_calls/desk/*", "/_calls/fonts/*",
+      "/_calls/releases/*",
+    ],
     refused: [(signed_out, "/_calls/account/me"), (clerk, only_for_admins)],
     leavers: [(leaver, admin.new_call(Server.people.set_disabled(leaver_id, true)))],
   }

@@ -2,6 +2,7 @@
 import fields
 import server/backend { Staff }
 import ./access { OwnedRequest }
+import ./decline { Decline }
 import ./font { Font, FontDetails }
 import ./progress
 import ./ranking { Demand, Gap }
@@ -15,7 +16,7 @@ pub data DeskFont {
   key id: Text,
   details: FontDetails,
   version: Text?,
-  waiting: Int,  // how many requests aren't fulfilled
+  waiting: Int,
   most_wanted: List<Char>,
   unreleased: Int,
 }
@@ -39,12 +40,13 @@ pub data Totals { waiting: Int, fulfilled: Int, completed_by_next_release: Int }
 export query fonts(designer: Staff, db: State) -> List<DeskFont> {
   access.all_fonts(db, designer).map(((id, font)) => {
     gaps = gaps_in(font, access.requests_for(db, designer, id))
+    declines = db.declines_for(id)
     DeskFont {
       id,
       details: font.details,
       version: font.latest_version(),
-      waiting: gaps.count(gap => not gap.missing.is_empty()),
-      most_wanted: first(ranking.rank(gaps), max_on_card).map(demand => demand.character),
+      waiting: count_waiting(gaps, declines),
+      most_wanted: first(still_wanted(gaps, declines), max_on_card).map(demand => demand.character),
       unreleased: access.unreleased(db, designer, id).size,
     }
   })
@@ -52,10 +54,9 @@ export query fonts(designer: Staff, db: State) -> List<DeskFont> {
 
 export query totals(designer: Staff, db: State, font_id: Text) -> Totals {
   gaps = gaps_for(db, designer, font_id)
-  fulfilled = gaps.count(gap => gap.missing.is_empty())
   Totals {
-    waiting: gaps.size - fulfilled,
-    fulfilled,
+    waiting: count_waiting(gaps, db.declines_for(font_id)),
+    fulfilled: gaps.count(gap => gap.missing.is_empty()),
     completed_by_next_release: ranking.completed_by(gaps, access.unreleased(db, designer, font_id)),
   }
 }
@@ -70,7 +71,7 @@ export query wanted(designer: Staff, db: State, font_id: Text, looks_ahead: Bool
     }
   }
 
-  demands = ranking.rank(gaps)
+  demands = still_wanted(gaps, db.declines_for(font_id))
   var rows = List<Wanted>()
   for i, Demand { character, completes, helps, customers } in first(demands, max_ranked) {
     is_in_next_release = unreleased.has(character)
@@ -78,6 +79,17 @@ export query wanted(designer: Staff, db: State, font_id: Text, looks_ahead: Bool
   }
 
   Ranking { rows, total: demands.size }
+}
+
+// Declined characters are dropped after the ranking and not before it, since a request that lacks
+// one can't be completed by any other.
+fn still_wanted(gaps: [Gap], declines: [Decline]) -> List<Demand> {
+  ranking.rank(gaps).filter(demand => not decline.covers(declines, demand.character))
+}
+
+// A request is waiting while it lacks something that hasn't been declined.
+fn count_waiting(gaps: [Gap], declines: [Decline]) -> Int {
+  gaps.count(gap => gap.missing.any(character => not decline.covers(declines, character)))
 }
 
 fn gaps_for(db: State, designer: Staff, font_id: Str) -> List<Gap> {

@@ -49,7 +49,7 @@ test "a designer plans a release from the ranking" {
     tab = admin.open_tab("/desk/{busy_font(admin)}")
     tab.click("Add á")
     tab.click("Add ŋ")
-    expect tab.is_visible("It would complete 2 of 6 waiting requests.")
+    expect tab.is_visible("It would complete 2 requests.")
     expect ranking_on(tab).size == 5 and tab.count(css(".wanted .badge")) == 2
 
     tab.click("Look past the next release")

@@ -6,6 +6,7 @@ import server/backend { Staff, Tx }
 import ../share/characters
 import ../share/typed_list
 import ./access
+import ./decline
 import ./font { Release, ReleaseNotes, Version }
 import ./state { State }
 
@@ -70,12 +71,14 @@ export mutation publish(
     fail calls.invalid("That version has already been published.", field: "version")
   }
 
+  // A decline is lifted only now. If it went when its character was added, a customer could tell.
+  db.declines.put(font_id, decline.without(db.declines_for(font_id), additions))
   font.releases.push(Release { version, notes, published_at: tx.now, characters: additions })
   db.fonts.put(font_id, font)
   db.unreleased.remove(font_id)
 }
 
-fn read_list(list: Str) -> Set<Char> {
+pub fn read_list(list: Str) -> Set<Char> {
   listed = typed_list.read(list) catch mistake {
     fail calls.invalid(mistake.message, field: "list")
   }

@@ -46,7 +46,7 @@ fn shown(db: State, user: User, owned: OwnedRequest) -> ShownRequest {
     customer: account.name_of(db, owned.customer_id),
     is_mine: owned.customer_id == user.id,
     asked_at: owned.request.asked_at,
-    progress: progress.of(owned.request, font),
+    progress: progress.of(owned.request, font, db.declines_for(owned.request.font_id)),
   }
 }
 

@@ -4,6 +4,7 @@ import server/http
 import ./account
 import ./account_mail
 import ./catalog
+import ./declines
 import ./desk
 import ./fonts
 import ./people
@@ -23,6 +24,7 @@ pub fn config() -> http.Config {
 pub fn add(edit router: backend.Router) {
   account.add_routes(edit router)
   catalog.add_routes(edit router)
+  declines.add_routes(edit router)
   desk.add_routes(edit router)
   fonts.add_routes(edit router)
   people.add_routes(edit router)

@@ -4,6 +4,7 @@ import server/members
 import server/private_rows { Private }
 import server/saved_state
 import server/store
+import ./decline { Decline }
 import ./font { Font }
 import ./request { Request, RequestIndexes }
 import ./roles { Role }
@@ -18,6 +19,7 @@ pub type State {
   pub fonts: store.Table<Text, Font> = store.Table(),  // by id
   // The characters that are gathered for each font's next release, by the font's id.
   pub unreleased: store.Table<Text, Private<Set<Char>>> = store.Table(),
+  pub declines: store.Table<Text, List<Decline>> = store.Table(),  // by the font's id
   // By id. Each is owned by its customer.
   pub requests: store.Table<Text, Private<Request>, store.InMemory, RequestIndexes> = store.Table(),
 }
@@ -30,6 +32,8 @@ pub const foundry = "the foundry"
 pub fn State.set_unreleased(edit self, font_id: Str, take characters: Set<Char>) {
   @unreleased.put(font_id, Private(foundry, characters))
 }
+
+pub fn State.declines_for(self, font_id: Str) -> List<Decline> { @declines.get(font_id) else [] }
 
 pub const database = saved_state.Database<State>.new()
 
@@ -52,7 +56,7 @@ pub State is saved_state.Stored {
   // This runs after every change, whichever mutation, job or sign-up made it. If a rule is broken,
   // nothing is saved. Each `proved require` has `stet prove` show that no mutation breaks its rule.
   fn rules(before: State, after: State, edit tx: saved_state.Tx) {
-    State { names, fonts, unreleased, requests } = after
+    State { names, fonts, unreleased, declines, requests } = after
     is_designer = tx.role >= Role.designer.rank()
 
     only_own_name = names.all_changes(before.names, (member_id, _, _) => member_id == tx.user_id)
@@ -60,6 +64,7 @@ pub State is saved_state.Stored {
 
     same_fonts = fonts.all_changes(before.fonts, (_, _, _) => false)
       and unreleased.all_changes(before.unreleased, (_, _, _) => false)
+      and declines.all_changes(before.declines, (_, _, _) => false)
     kept_fonts = tx.keeps_rule("only designers change fonts", is_designer or same_fonts)
     proved require kept_fonts
 

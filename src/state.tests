@@ -33,6 +33,8 @@ test "only designers change fonts" {
   expect not is_allowed("ann", db => db.fonts.put("new", font_with(["ab", "c"])))
   expect is_allowed("dee", db => db.set_unreleased("tern", Set.of(['d'])))
   expect not is_allowed("ann", db => db.set_unreleased("tern", Set.of(['d'])))
+  expect is_allowed("dee", db => db.declines.put("tern", []))
+  expect not is_allowed("ann", db => db.declines.put("tern", []))
 }
 
 test "a release never disappears or gains a character" {

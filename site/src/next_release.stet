@@ -28,12 +28,9 @@ pub view NextReleasePanel(font: ShownFont, next: NextRelease, totals: Totals) {
     </hgroup>
     if not next.characters.is_empty() {
       <Gathered font_id={font.id} characters={next.characters}/>
-      if totals.waiting > 0 {
-        waiting = totals.waiting.with_noun("waiting request", "waiting requests")
-        <p>
-          "It would complete "
-          <strong>"{totals.completed_by_next_release} of {waiting}"</strong> "."
-        </p>
+      if not font.releases.is_empty() {
+        completed = totals.completed_by_next_release.with_noun("request", "requests")
+        <p>"It would complete " <strong>{completed}</strong> "."</p>
       }
       <button class="primary" on.click={@is_publishing = true}>
         "Publish {counted(next.characters.size)}"

@@ -3,11 +3,11 @@ import calls
 import locale
 import router
 import widgets/dialog
-import ../../src/progress { Delivery }
+import ../../src/progress { Delivery, Refusal }
 import ../../src/requests { ShownRequest }
 import ./galley { Galley }
 import ./layout { Shell }
-import ./request_parts { Meter, StatusBadge }
+import ./request_parts { Meter, StatusBadge, tone_of }
 import ./tiles { NamedTile, Tiles, counted }
 
 view RequestScreen(id: Text) at "/requests/{id}" in Shell {
@@ -27,6 +27,7 @@ view RequestScreen(id: Text) at "/requests/{id}" in Shell {
   <div class="with-aside">
     <div class="stack roomy">
       <MissingList request={@request}/>
+      for i, refusal in @request.progress.refusals key i { <RefusalNote refusal={refusal}/> }
       <Galley class="card" text={@request.details.text} missing={@request.progress.missing}/>
     </div>
     <History request={@request}/>
@@ -60,10 +61,20 @@ view MissingList(request: ShownRequest) {
     <div class="stack">
       <h2>"{counted(@missing.size)} still missing"</h2>
       <Tiles class="named missing-list" characters={@missing} limit={48}>
-        view tile(character) { <NamedTile character={character} tone={:missing}/> }
+        view tile(character) {
+          <NamedTile character={character} tone={tone_of(request.progress, character)}/>
+        }
       </Tiles>
     </div>
   }
+}
+
+view RefusalNote(refusal: Refusal) {
+  <div class="reason">
+    <h3>"We’ve declined {counted(refusal.characters.size)}"</h3>
+    <Tiles class="compact" characters={refusal.characters} tone={:declined} limit={24}/>
+    <blockquote class="written">{refusal.reason}</blockquote>
+  </div>
 }
 
 view History(request: ShownRequest) {

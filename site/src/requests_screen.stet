@@ -3,8 +3,8 @@ import icons { Icon }
 import locale
 import ../../src/requests { ShownRequest }
 import ./layout { Shell }
-import ./request_parts { Meter, StatusBadge, arrived }
-import ./tiles { Tiles }
+import ./request_parts { Meter, StatusBadge, arrived, tone_of }
+import ./tiles { Tile, Tiles }
 
 view RequestsScreen() at "/requests" in Shell {
   live mine = await Server.requests.mine()
@@ -44,7 +44,11 @@ view RequestCard(request: ShownRequest) {
     if @progress.status is :fulfilled {
       <Tiles characters={arrived(@progress)} tone={:released} limit={13}/>
     } else {
-      <Tiles characters={@progress.missing} tone={:missing} limit={13}/>
+      <Tiles characters={@progress.missing} limit={13}>
+        view tile(character) {
+          <Tile character={character} tone={tone_of(@progress, character)}/>
+        }
+      </Tiles>
     }
     <footer><Meter progress={@progress}/></footer>
   </li>

@@ -1,0 +1,71 @@
+// Designers decline characters, and can change their minds.
+import calls { Seen }
+import server/backend { Staff, Tx }
+import ../share/characters
+import ./access
+import ./account
+import ./decline { Decline, Reason }
+import ./releases
+import ./state { State }
+
+pub data Decision { characters: List<Char>, reason: Text }
+
+// `requests` is how many of them need one of its characters.
+pub data ListedDecline { decision: Decision, designer: Text, declined_at: Moment, requests: Int }
+
+// Gives the newest first.
+export query list(designer: Staff, db: State, font_id: Text) -> List<ListedDecline> {
+  asked = access.requests_for(db, designer, font_id)
+  needs = asked.map(owned => characters.needed_for(owned.request.details.text))
+  db.declines_for(font_id).reversed().map(saved => ListedDecline {
+    decision: decision_in(saved),
+    designer: account.name_of(db, saved.designer_id),
+    declined_at: saved.declined_at,
+    requests: needs.count(needed => needed.any(character => saved.characters.has(character))),
+  })
+}
+
+fn decision_in(saved: Decline) -> Decision {
+  Decision { characters: characters.in_order(saved.characters), reason: saved.reason }
+}
+
+// This skips what's published or already declined, so it never replaces a colleague's reason.
+export mutation add(
+  designer: Staff,
+  edit db: State,
+  edit tx: Tx,
+  font_id: Text,
+  list: Text,
+  reason: Reason,
+) {
+  font = access.font_to_work_on(db, designer, font_id)
+  var declines = db.declines_for(font_id)
+  refused =
+    releases.read_list(list).filter(c => not font.has(c) and not decline.covers(declines, c))
+  if refused.is_empty() {
+    fail calls.invalid("That has already been published or declined.", field: "list")
+  }
+
+  if refused.has_any(access.unreleased(db, designer, font_id)) {
+    fail calls.invalid("Some of that is in the next release. Take it out first.", field: "list")
+  }
+
+  declines.push(Decline {
+    characters: refused,
+    reason,
+    declined_at: tx.now,
+    designer_id: designer.id,
+  })
+
+  db.declines.put(font_id, declines)
+}
+
+// Puts a decline's characters back in the ranking.
+export mutation reconsider(designer: Staff, edit db: State, font_id: Text, seen: Seen<Decision>) {
+  _ = access.font_to_work_on(db, designer, font_id)
+  declines = db.declines_for(font_id)
+  saved = declines.first_where(it => seen.value.characters.any(c => it.characters.has(c)))
+    else fail calls.not_found("That’s no longer declined.")
+  seen.check_unchanged(decision_in(saved))
+  db.declines.put(font_id, decline.without(declines, saved.characters))
+}
