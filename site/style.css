@@ -89,6 +89,7 @@ textarea.tall { min-height: 13rem; max-height: 60vh }
 .meter progress { flex: 1; min-width: 0; accent-color: var(--success-mark); --primary: var(--success-mark) }
 
 .reason { display: grid; gap: 0.5rem; justify-items: start; padding: 1rem; border-radius: var(--radius); background: var(--secondary) }
+.reason > .row { width: 100% }
 .reason blockquote { margin: 0; padding: 0; border: 0; color: inherit; font-family: var(--font-specimen) }
 
 /* The ranking */

@@ -90,3 +90,36 @@ test "a customer can't list, add or lift declines" {
     expect ann.send(Server.declines.reconsider(tern, seen)) fails e and e.kind is :forbidden
   })
 }
+
+test "a designer declines from the ranking, gives a reason, and later reconsiders" with test_tabs {
+  play(() => {
+    admin = signed_in("admin")
+    tab = admin.open_tab("/desk/{busy_font(admin)}")
+    tab.click("Decline č")
+    tab.type("Characters to decline", "{tab.value("Characters to decline")} đ")
+    tab.type("Reason", " \u{a0}")
+    tab.click("Decline")
+    expect tab.is_visible("Give a reason, in up to 500 characters.")
+    tab.type("Reason", "Not yet.")
+    tab.click("Decline")
+    expect ranking_on(tab) == ["ŋ 1 2 1", "ø 1 1 1", "á 0 4 2"]
+
+    tab.click("Declined")
+    expect tab.texts(css(".reason .tile")) == ["č", "đ"]
+    expect tab.texts(css(".reason small")) == ["Admin, Mar 1, 2027 · holds back 3 requests"]
+    tab.click("Reconsider “Not yet.”")
+    expect tab.is_visible("No character has been declined.")
+    tab.click("Most wanted")
+    expect ranking_on(tab).size == 5
+  })
+}
+
+test "a designer is warned of a declined character in the next release" with test_tabs {
+  play(() => {
+    admin = signed_in("admin")
+    tern = published_font(admin, "Tern")
+    admin.send(Server.declines.add(tern, "ŋø", "No."))
+    admin.send(Server.releases.add(tern, "ŋé"))
+    expect admin.open_tab("/desk/{tern}").texts(css(".overruled .tile")) == ["ŋ"]
+  })
+}

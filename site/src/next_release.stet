@@ -14,7 +14,8 @@ import ./naming
 import ./specimen
 import ./tiles { Tile, Tiles, counted }
 
-pub view NextReleasePanel(font: ShownFont, next: NextRelease, totals: Totals) {
+// `children` is for anything that a designer should read before they publish.
+pub view NextReleasePanel(font: ShownFont, next: NextRelease, totals: Totals, children: view()) {
   var is_publishing = false
 
   <aside class="card stack next-release">
@@ -32,6 +33,7 @@ pub view NextReleasePanel(font: ShownFont, next: NextRelease, totals: Totals) {
         completed = totals.completed_by_next_release.with_noun("request", "requests")
         <p>"It would complete " <strong>{completed}</strong> "."</p>
       }
+      children()
       <button class="primary" on.click={@is_publishing = true}>
         "Publish {counted(next.characters.size)}"
       </button>

@@ -3,18 +3,20 @@ import icons { Icon }
 import extra/data_table
 import ../../share/characters { code_of }
 import ../../src/desk { Ranking, Wanted }
+import ./decline_views { DeclineDialog }
 import ./naming
 import ./tiles { NamedTile }
 import ../../src/releases
 
 pub view WantedTable(font_id: Text, ranking: Ranking, edit looks_ahead: Bool) {
+  var declining: Char? = none
   live columns = [
     data_table.column("place", "#", cell_class: "wide-only"),
     data_table.column("character", "Character", cell_class: "card-top"),
     data_table.column("completes", "Completes", cell_class: "figure"),
     data_table.column("helps", "Helps", cell_class: "figure"),
     data_table.column("customers", "Customers", cell_class: "figure"),
-    data_table.actions_column("Actions", width: 150),
+    data_table.actions_column("Actions", width: 170),
   ]
   live table = data_table.table(ranking.rows, row => code_of(row.character), @columns)
 
@@ -34,7 +36,12 @@ pub view WantedTable(font_id: Text, ranking: Ranking, edit looks_ahead: Bool) {
     class="wanted"
   >
     view cell(row, field) {
-      <WantedCell font_id={font_id} row={row} field={field}/>
+      <WantedCell
+        font_id={font_id}
+        row={row}
+        field={field}
+        on.decline={@declining = row.character}
+      />
     }
   </data_table.Table>
   if @table.page_count > 1 { <data_table.Footer table={@table}/> }
@@ -43,9 +50,12 @@ pub view WantedTable(font_id: Text, ranking: Ranking, edit looks_ahead: Bool) {
       "These are the first {ranking.rows.size.with_commas()} of {ranking.total.with_commas()}."
     </p>
   }
+  if @declining is some(character) {
+    <DeclineDialog font_id={font_id} suggested={[character]} on.close={@declining = none}/>
+  }
 }
 
-view WantedCell(font_id: Text, row: Wanted, field: Text) {
+view WantedCell(font_id: Text, row: Wanted, field: Text, on.decline) {
   match field {
     "place" => <span class="muted">"{row.place}"</span>
     "character" => <NamedTile
@@ -57,14 +67,21 @@ view WantedCell(font_id: Text, row: Wanted, field: Text) {
     </span>
     "helps" => "{row.helps}"
     "customers" => "{row.customers}"
-    else => <WantedButtons font_id={font_id} row={row}/>
+    else => <WantedButtons font_id={font_id} row={row} on.decline={on.decline()}/>
   }
 }
 
-view WantedButtons(font_id: Text, row: Wanted) {
+view WantedButtons(font_id: Text, row: Wanted, on.decline) {
   if row.is_in_next_release {
     <span class="badge warning">"In next release"</span>
   } else {
+    <button
+      class="ghost small"
+      aria-label="Decline {naming.face(row.character)}"
+      on.click={on.decline()}
+    >
+      "Decline"
+    </button>
     <button
       class="small"
       aria-label="Add {naming.face(row.character)}"

@@ -1,8 +1,10 @@
 // Where designers work on one font.
 import widgets/tabs
 import ../../src/catalog { ShownFont }
+import ../../src/declines
 import ../../src/desk { Totals }
 import ../../src/releases
+import ./decline_views { DeclineList, Overruled }
 import ./layout { Shell }
 import ./next_release { NextReleasePanel }
 import ./specimen { CharacterMap, ReleaseHistory }
@@ -10,6 +12,7 @@ import ./wanted_table { WantedTable }
 
 table Section | title: Str {
   wanted      | "Most wanted"
+  declined    | "Declined"
   characters  | "Characters"
   releases    | "Releases"
 }
@@ -22,6 +25,7 @@ view WorkbenchScreen(
   live next = await Server.releases.next(id)
   live font = await Server.catalog.one(id)
   live totals = await Server.desk.totals(id)
+  live declines = await Server.declines.list(id)
   live ranking = await Server.desk.wanted(id, @ahead)
 
   <title>{@font.details.name}</title>
@@ -36,13 +40,16 @@ view WorkbenchScreen(
         <tabs.Panel id="sections" class="stack">
           match @tab {
             :wanted => <WantedTable font_id={id} ranking={@ranking} looks_ahead={edit @ahead}/>
+            :declined => <DeclineList font_id={id} declines={@declines}/>
             :characters => <CharacterMap font={@font}/>
             :releases => <ReleaseHistory font={@font}/>
           }
         </tabs.Panel>
       </div>
     }
-    <NextReleasePanel font={@font} next={@next} totals={@totals}/>
+    <NextReleasePanel font={@font} next={@next} totals={@totals}>
+      <Overruled characters={@next.characters} declines={@declines}/>
+    </NextReleasePanel>
   </div>
 }
 
