@@ -94,6 +94,7 @@ textarea.tall { min-height: 13rem; max-height: 60vh }
 
 /* The ranking */
 .explanation { flex: 1 1 16rem; font-size: 0.875em }
+.inbox-title { display: grid }
 .wanted .completes { color: var(--success); font-weight: 700 }
 
 /* The next release */

@@ -7,6 +7,7 @@ import ./catalog
 import ./declines
 import ./desk
 import ./fonts
+import ./inbox
 import ./people
 import ./releases
 import ./requests
@@ -27,6 +28,7 @@ pub fn add(edit router: backend.Router) {
   declines.add_routes(edit router)
   desk.add_routes(edit router)
   fonts.add_routes(edit router)
+  inbox.add_routes(edit router)
   people.add_routes(edit router)
   releases.add_routes(edit router)
   requests.add_routes(edit router)

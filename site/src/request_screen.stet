@@ -3,8 +3,12 @@ import calls
 import locale
 import router
 import widgets/dialog
+import ../../share/typed_list
+import ../../src/account
 import ../../src/progress { Delivery, Refusal }
+import ../../src/releases
 import ../../src/requests { ShownRequest }
+import ./decline_views { DeclineDialog }
 import ./galley { Galley }
 import ./layout { Shell }
 import ./request_parts { Meter, StatusBadge, tone_of }
@@ -12,6 +16,7 @@ import ./tiles { NamedTile, Tiles, counted }
 
 view RequestScreen(id: Text) at "/requests/{id}" in Shell {
   live request = await Server.requests.one(id)
+  live me = await Server.account.me()
 
   <title>{@request.details.title}</title>
   <header>
@@ -19,10 +24,15 @@ view RequestScreen(id: Text) at "/requests/{id}" in Shell {
       <h1>{@request.details.title}</h1>
       <p>
         if not @request.is_mine { "From {@request.customer}, for " } else { "For " }
-        <a href="/fonts/{@request.font_id}">{@request.font_name}</a>
+        if @me.is_designer {
+          <a href="/desk/{@request.font_id}">{@request.font_name}</a>
+        } else {
+          <a href="/fonts/{@request.font_id}">{@request.font_name}</a>
+        }
       </p>
     </hgroup>
     if @request.is_mine { <OwnerButtons request={@request}/> }
+    if @me.is_designer { <DesignerButtons request={@request}/> }
   </header>
   <div class="with-aside">
     <div class="stack roomy">
@@ -50,6 +60,27 @@ view OwnerButtons(request: ShownRequest) {
   >
     "Withdraw"
   </button>
+}
+
+view DesignerButtons(request: ShownRequest) {
+  var is_declining = false
+  live wanted = request.progress.missing.filter(it => tone_of(request.progress, it) is :missing)
+
+  if not @wanted.is_empty() {
+    <button on.click={@is_declining = true}>"Decline…"</button>
+    <button
+      class="primary"
+      on.click={
+        await Server.releases.add(request.font_id, typed_list.write(@wanted))
+        router.push("/desk/{request.font_id}")
+      }
+    >
+      "Add to the next release"
+    </button>
+  }
+  if @is_declining {
+    <DeclineDialog font_id={request.font_id} suggested={@wanted} on.close={@is_declining = false}/>
+  }
 }
 
 view MissingList(request: ShownRequest) {

@@ -65,7 +65,12 @@ view WantedCell(font_id: Text, row: Wanted, field: Text, on.decline) {
     "completes" => <span class={if row.completes > 0 { "completes" } else { "muted" }}>
       "{row.completes}"
     </span>
-    "helps" => "{row.helps}"
+    "helps" => <a
+      href="/desk/{font_id}?tab=requests&filter=lacks:{code_of(row.character)}"
+      aria-label="Requests that lack {naming.face(row.character)}"
+    >
+      "{row.helps}"
+    </a>
     "customers" => "{row.customers}"
     else => <WantedButtons font_id={font_id} row={row} on.decline={on.decline()}/>
   }

@@ -5,6 +5,7 @@ import ../../src/declines
 import ../../src/desk { Totals }
 import ../../src/releases
 import ./decline_views { DeclineList, Overruled }
+import ./inbox_table { InboxTable }
 import ./layout { Shell }
 import ./next_release { NextReleasePanel }
 import ./specimen { CharacterMap, ReleaseHistory }
@@ -12,6 +13,7 @@ import ./wanted_table { WantedTable }
 
 table Section | title: Str {
   wanted      | "Most wanted"
+  requests    | "Requests"
   declined    | "Declined"
   characters  | "Characters"
   releases    | "Releases"
@@ -21,6 +23,7 @@ view WorkbenchScreen(
   id: Text,
   edit tab: Section = :wanted,
   edit ahead: Bool = false,
+  edit filter: Text = "",
 ) at "/desk/{id}" in Shell {
   live next = await Server.releases.next(id)
   live font = await Server.catalog.one(id)
@@ -40,6 +43,7 @@ view WorkbenchScreen(
         <tabs.Panel id="sections" class="stack">
           match @tab {
             :wanted => <WantedTable font_id={id} ranking={@ranking} looks_ahead={edit @ahead}/>
+            :requests => <InboxTable font_id={id} filter={edit @filter}/>
             :declined => <DeclineList font_id={id} declines={@declines}/>
             :characters => <CharacterMap font={@font}/>
             :releases => <ReleaseHistory font={@font}/>
