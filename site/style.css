@@ -94,6 +94,8 @@ textarea.tall { min-height: 13rem; max-height: 60vh }
 
 /* The ranking */
 .explanation { flex: 1 1 16rem; font-size: 0.875em }
+.bundle { display: flex; align-items: start; gap: 0.75rem }
+.bundle > div { display: grid; flex: 1; gap: 0.25rem }
 .inbox-title { display: grid }
 .wanted .completes { color: var(--success); font-weight: 700 }
 

@@ -2,6 +2,7 @@
 import fields
 import server/backend { Staff }
 import ./access { OwnedRequest }
+import ./bundles { Bundle }
 import ./decline { Decline }
 import ./font { Font, FontDetails }
 import ./progress
@@ -33,7 +34,7 @@ pub data Wanted {
 pub Wanted is fields.Fields
 
 // `total` counts the characters that didn't fit in `rows` too.
-pub data Ranking { rows: List<Wanted>, total: Int }
+pub data Ranking { rows: List<Wanted>, total: Int, bundles: List<Bundle> }
 
 pub data Totals { waiting: Int, fulfilled: Int, completed_by_next_release: Int }
 
@@ -63,7 +64,7 @@ export query totals(designer: Staff, db: State, font_id: Text) -> Totals {
 
 // With `looks_ahead`, this ranks what would still be missing once the next release was out.
 export query wanted(designer: Staff, db: State, font_id: Text, looks_ahead: Bool) -> Ranking {
-  unreleased = access.unreleased(db, designer, font_id)
+  (unreleased, declines) = (access.unreleased(db, designer, font_id), db.declines_for(font_id))
   var gaps = gaps_for(db, designer, font_id)
   if looks_ahead {
     for edit gap in gaps {
@@ -71,14 +72,18 @@ export query wanted(designer: Staff, db: State, font_id: Text, looks_ahead: Bool
     }
   }
 
-  demands = still_wanted(gaps, db.declines_for(font_id))
+  demands = still_wanted(gaps, declines)
   var rows = List<Wanted>()
   for i, Demand { character, completes, helps, customers } in first(demands, max_ranked) {
     is_in_next_release = unreleased.has(character)
     rows.push(Wanted { place: i + 1, character, completes, helps, customers, is_in_next_release })
   }
 
-  Ranking { rows, total: demands.size }
+  suggested = bundles.best(gaps, set => {
+    not unreleased.has_all(set) and not set.any(character => decline.covers(declines, character))
+  })
+
+  Ranking { rows, total: demands.size, bundles: suggested }
 }
 
 // Declined characters are dropped after the ranking and not before it, since a request that lacks

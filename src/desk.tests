@@ -5,6 +5,7 @@ import ./account { joined, signed_in }
 import ./helpers { ask, new_font, published_font, release }
 import ./main { play }
 import ./releases
+import ./declines
 
 with scenarios, test_tabs
 
@@ -88,5 +89,19 @@ test "a customer can't open the desk" {
     expect ann.send(Server.desk.totals(tern)) fails e and e.kind is :forbidden
     expect ann.send(Server.desk.wanted(tern, false)) fails e and e.kind is :forbidden
     expect not ann.open_tab("/").is_visible("Desk")
+  })
+}
+
+test "sets are suggested, unless they're in the next release or partly declined" {
+  play(() => {
+    admin = signed_in("admin")
+    tern = busy_font(admin)
+    admin.send(Server.declines.add(tern, "đ", "No."))
+    tab = admin.open_tab("/desk/{tern}")
+    expect tab.texts(css(".bundle .tile")) == ["á", "č", "á", "ŋ"]
+    expect tab.texts(css(".bundle small")).all(it => it == "2 characters complete 2 requests")
+    tab.click("Add á č")
+    expect tab.texts(css(".gathered .tile")) == ["á", "č"]
+    expect tab.texts(css(".bundle .tile")) == ["á", "ŋ"]
   })
 }

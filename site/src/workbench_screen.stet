@@ -4,6 +4,7 @@ import ../../src/catalog { ShownFont }
 import ../../src/declines
 import ../../src/desk { Totals }
 import ../../src/releases
+import ./bundle_list { BundleList }
 import ./decline_views { DeclineList, Overruled }
 import ./inbox_table { InboxTable }
 import ./layout { Shell }
@@ -51,9 +52,12 @@ view WorkbenchScreen(
         </tabs.Panel>
       </div>
     }
-    <NextReleasePanel font={@font} next={@next} totals={@totals}>
-      <Overruled characters={@next.characters} declines={@declines}/>
-    </NextReleasePanel>
+    <div class="stack">
+      <NextReleasePanel font={@font} next={@next} totals={@totals}>
+        <Overruled characters={@next.characters} declines={@declines}/>
+      </NextReleasePanel>
+      if not @ranking.bundles.is_empty() { <BundleList font_id={id} bundles={@ranking.bundles}/> }
+    </div>
   </div>
 }
 
