@@ -21,6 +21,14 @@ pub data Release {
   struck: Set<Char> = Set(),  // those that it listed by mistake, and no longer has
 }
 
+pub fn Release.without(self, mistakes: Set<Char>) -> Release {
+  Release {
+    ..self,
+    characters: @characters.difference(mistakes),
+    struck: @characters.intersection(mistakes).union(@struck),
+  }
+}
+
 // The releases are in the order that they were published.
 pub data Font { details: FontDetails, releases: List<Release> = [] }
 

@@ -1,7 +1,8 @@
-// Designers add fonts and describe them.
-import calls
+// Designers add fonts, describe them, and delete those that were never published.
+import calls { Edit, Seen }
 import unicode
 import server/backend { After, Staff, Tx }
+import ../share/characters
 import ./access
 import ./font { Font }
 import ./ids
@@ -24,10 +25,36 @@ NewFont is backend.Change {
   }
 }
 
+export mutation update(
+  designer: Staff,
+  edit db: State,
+  id: Text,
+  change: Edit<FontDetails>,
+) -> FontDetails {
+  var saved = access.font_to_work_on(db, designer, id)
+  saved.details = change.over(saved.details)
+  check_name_is_free(db, designer, id, saved.details.name)
+  db.fonts.put(id, saved)
+  saved.details
+}
+
+// `seen` is the list for the font's first release, which goes with it.
+export mutation delete(designer: Staff, edit db: State, id: Text, seen: Seen<List<Char>>) {
+  saved = access.font_to_work_on(db, designer, id)
+  if saved.is_published() {
+    fail calls.invalid("{saved.details.name} has been published, so it can’t be deleted.")
+  }
+
+  seen.check_unchanged(characters.in_order(access.unreleased(db, designer, id)))
+  db.fonts.remove(id)
+  db.unreleased.remove(id)
+  db.declines.remove(id)
+}
+
 fn check_name_is_free(db: State, designer: Staff, id: Str, name: Str) {
   for (other_id, other) in access.all_fonts(db, designer) {
     if other_id != id and unicode.name_key(other.details.name) == unicode.name_key(name) {
-      fail calls.invalid("There's already a font called {other.details.name}.", field: "name")
+      fail calls.invalid("There’s already a font called {other.details.name}.", field: "name")
     }
   }
 }

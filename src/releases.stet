@@ -78,6 +78,19 @@ export mutation publish(
   db.unreleased.remove(font_id)
 }
 
+// Takes back characters that a release listed by mistake. The release goes on showing them as
+// struck.
+export mutation strike(designer: Staff, edit db: State, font_id: Text, list: Text) {
+  var font = access.font_to_work_on(db, designer, font_id)
+  mistakes = read_list(list)
+  if not mistakes.any(character => font.has(character)) {
+    fail calls.invalid("{font.details.name} doesn’t list any of that.", field: "list")
+  }
+
+  font.releases = font.releases.map(release => release.without(mistakes))
+  db.fonts.put(font_id, font)
+}
+
 pub fn read_list(list: Str) -> Set<Char> {
   listed = typed_list.read(list) catch mistake {
     fail calls.invalid(mistake.message, field: "list")

@@ -2,10 +2,11 @@ import tasks
 import test_tabs { css }
 import server/scenarios { TestClient, wait }
 import ./account { joined, signed_in }
-import ./helpers { published_font, spelled }
+import ./helpers { ask, published_font, release, spelled }
 import ./main { play }
 import ./people { invited }
 import ./catalog
+import ./requests
 
 with scenarios
 
@@ -142,5 +143,30 @@ test "a release is published once, whatever the network does" with test_tabs {
     wait(45s)
     expect admin.send(Server.catalog.one(tern)).releases.map(it => it.version) == ["1.1", "1.0"]
     expect tab.count(css("dialog")) == 0
+  })
+}
+
+test "striking a character that was listed by mistake reopens its requests" with test_tabs {
+  play(() => {
+    (admin, ann) = (signed_in("admin"), joined("ann"))
+    tern = published_font(admin, "Tern")
+    id = ask(ann, tern, "ŋéa")
+    release(admin, tern, "ŋé")
+    expect ann.send(Server.releases.strike(tern, "ŋ")) fails e and e.kind is :forbidden
+
+    tab = admin.open_tab("/desk/{tern}?tab=releases")
+    tab.click("Correct the list")
+    tab.type("Characters to strike", "ø")
+    tab.click("Strike")
+    expect tab.is_visible("Tern doesn’t list any of that.")
+    tab.type("Characters to strike", "ŋ")
+    tab.click("Strike")
+    expect tab.texts(css(".timeline .tile-declined")) == ["ŋ"]
+    expect tab.texts(css(".stats dd")) == ["1", "0", "27"]
+    expect ann.send(Server.requests.one(id)).progress.missing == ['ŋ']
+
+    release(admin, tern, "ŋ")
+    deliveries = ann.send(Server.requests.one(id)).progress.deliveries
+    expect deliveries.map(it => "{it.version} {spelled(it.characters)}") == ["1.2 ŋ", "1.1 é"]
   })
 }

@@ -45,5 +45,9 @@ view ReleaseEntry(release: ShownRelease) {
     </small>
     if not release.notes.is_blank() { <p class="written">{release.notes}</p> }
     <Tiles class="compact" characters={release.characters} limit={24}/>
+    if not release.struck.is_empty() {
+      <small class="muted">"Listed by mistake, and since struck:"</small>
+      <Tiles class="compact" characters={release.struck} tone={:declined} limit={24}/>
+    }
   </li>
 }

@@ -6,6 +6,7 @@ import ../../src/desk { Totals }
 import ../../src/releases
 import ./bundle_list { BundleList }
 import ./decline_views { DeclineList, Overruled }
+import ./font_forms { FontButtons }
 import ./inbox_table { InboxTable }
 import ./layout { Shell }
 import ./next_release { NextReleasePanel }
@@ -35,6 +36,7 @@ view WorkbenchScreen(
   <title>{@font.details.name}</title>
   <header>
     <hgroup><h1>{@font.details.name}</h1><p>{@font.details.description}</p></hgroup>
+    <FontButtons font={@font} next={@next}/>
   </header>
   <div class.with-aside={not @font.releases.is_empty()}>
     if not @font.releases.is_empty() {
