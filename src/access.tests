@@ -5,6 +5,7 @@ import ./account { joined, signed_in }
 import ./helpers
 import ./main { play }
 import ./people { invited }
+import ./privacy { try_remaining_calls }
 import ./declines
 
 // This fails if a user can see or change what's another's, or use what's only for staff. It finds
@@ -31,6 +32,7 @@ test "only staff can tell what a member's email address is" with scenarios {
       () => admin.post_call(Server.people.invite("Ann", "ann@example.com", :customer)),
       () => admin.post_call(Server.people.invite("Ann", "amy@example.com", :customer)),
     )
+    for outsider in [bo, anonymous()] { try_remaining_calls(outsider, "any-font") }
   })
 }
 

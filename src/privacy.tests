@@ -1,0 +1,72 @@
+// Each of these plays a scene twice, changing only a secret, and fails if any route then sends an
+// outsider something different.
+import calls { Seen }
+import server/scenarios { TestClient, anonymous }
+import server/two_worlds
+import ./account { joined, signed_in }
+import ./declines
+import ./font { FontDetails }
+import ./fonts
+import ./helpers { ask, published_font }
+import ./main { play }
+import ./releases
+import ./request { RequestDetails }
+import ./reset
+
+with scenarios
+
+// two_worlds can't make up arguments that these would accept.
+pub fn try_remaining_calls(outsider: TestClient, font_id: Str) {
+  _ = outsider.post_call(Server.releases.publish(font_id, Seen.of(['ŋ']), "2.0", ""))
+  _ = outsider.post_call(Server.releases.strike(font_id, "a"))
+  _ = outsider.post_call(Server.fonts.delete(font_id, Seen.of(['ŋ'])))
+  _ = outsider.post_call(Server.reset.set_password("a-guess", "a-password"))
+}
+
+test "a customer can't tell what's in the next release, even if it was declined" {
+  set_time_limit(5m)
+  two_worlds.run(play, worlds => {
+    (admin, ann) = (signed_in("admin"), joined("ann"))
+    tern = published_font(admin, "Tern")
+    _ = ask(ann, tern, "ŋé")
+    admin.send(Server.declines.add(tern, "é", "No room."))
+    _ = worlds.secretly(owner: admin, outsiders: [ann, anonymous()], () => {
+      admin.post_call(Server.releases.add(tern, "ŋé"))
+    })
+
+    _ = ask(ann, tern, "ŋ")
+    for outsider in [ann, anonymous()] { try_remaining_calls(outsider, tern) }
+  })
+}
+
+test "a customer can't tell that there's a font with no release" {
+  set_time_limit(5m)
+  two_worlds.run(play, worlds => {
+    (admin, ann) = (signed_in("admin"), joined("ann"))
+    _ = published_font(admin, "Tern")
+    adding = Server.fonts.add(FontDetails { name: "Wren" })
+    reply = worlds.secretly(owner: admin, outsiders: [ann], () => admin.post_call(adding))
+    wren = adding.result_in(reply.body) else panic("it returns an id")
+    expect ask(ann, wren, "ŋ") fails _
+    try_remaining_calls(ann, wren)
+  })
+}
+
+test "a customer can't tell that another has asked, even for the same text" {
+  set_time_limit(5m)
+  two_worlds.run(play, worlds => {
+    (ann, bo, tern) = (joined("ann"), joined("bo"), published_font(signed_in("admin"), "Tern"))
+    asking = Server.requests.ask(tern, RequestDetails { title: "Signs", text: "ŋa" })
+    reply = worlds.secretly(owner: ann, outsiders: [bo, anonymous()], () => ann.post_call(asking))
+    anns_id = asking.result_in(reply.body) else panic("it returns an id")
+    _ = bo.send(asking)
+    for outsider in [bo, anonymous()] {
+      _ = outsider.post_call(Server.requests.withdraw(anns_id, Seen.of(RequestDetails {
+        title: "Signs",
+        text: "ŋa",
+      })))
+
+      try_remaining_calls(outsider, tern)
+    }
+  })
+}
