@@ -8,6 +8,7 @@ import ../share/typed_list
 import ./access
 import ./decline
 import ./font { Release, ReleaseNotes, Version }
+import ./notices
 import ./state { State }
 
 pub data NextRelease { characters: List<Char>, suggested_version: Text }
@@ -56,7 +57,7 @@ export mutation publish(
   version: Version,
   notes: ReleaseNotes,
 ) {
-  var font = access.font_to_work_on(db, designer, font_id)
+  font = access.font_to_work_on(db, designer, font_id)
   additions = access.unreleased(db, designer, font_id)
   if additions.is_empty() {
     fail calls.invalid("There’s nothing to publish. Someone may have just done it.")
@@ -73,9 +74,12 @@ export mutation publish(
 
   // A decline is lifted only now. If it went when its character was added, a customer could tell.
   db.declines.put(font_id, decline.without(db.declines_for(font_id), additions))
-  font.releases.push(Release { version, notes, published_at: tx.now, characters: additions })
-  db.fonts.put(font_id, font)
   db.unreleased.remove(font_id)
+
+  var extended = copy font
+  extended.releases.push(Release { version, notes, published_at: tx.now, characters: additions })
+  notices.add(edit tx, access.requests_for(db, designer, font_id), font, extended)
+  db.fonts.put(font_id, extended)
 }
 
 // Takes back characters that a release listed by mistake. The release goes on showing them as

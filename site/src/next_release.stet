@@ -100,7 +100,7 @@ view PublishDialog(font: ShownFont, next: NextRelease, on.close) {
     <form
       on.submit={
         await Server.releases.publish(font.id, @decision.seen, form)
-        toasts.show("Published. Customers can see it now.", kind: :success)
+        toasts.show("Published. We’ll email everyone whose request it fulfills.", kind: :success)
         on.close()
       }
     >

@@ -1,0 +1,29 @@
+import server/scenarios { Checkpoint, checkpoint, last_as_reply, wait }
+import ./account { joined, signed_in }
+import ./helpers { ask, published_font, release }
+import ./main { play }
+import ./people { invited }
+
+with scenarios
+
+fn mails_to(name: Str, since: Checkpoint) -> Int {
+  since.outgoing_calls("MAIL {name}@example.com").size
+}
+
+test "a customer gets one mail when a release fulfills their requests, and no other" {
+  play(() => {
+    (admin, ann, bo, (cy, cy_id)) = (signed_in("admin"), joined("ann"), joined("bo"), invited("cy"))
+    tern = published_font(admin, "Tern")
+    for text in ["ŋa", "ŋo", "plain", "ŋø"] { _ = ask(ann, tern, text) }
+    _ = (ask(bo, tern, "ŋé"), ask(cy, tern, "ŋ"))
+    admin.send(Server.people.set_disabled(cy_id, true))
+
+    since = checkpoint()
+    release(admin, tern, "ŋ")
+    release(admin, tern, "ð")
+    wait(1m)
+    expect ["ann", "bo", "cy"].map(name => mails_to(name, since)) == [1, 0, 0]
+    expect last_as_reply(since.outgoing_calls("MAIL ann@example.com")).body.lines()
+      == ["Tern 1.1 is out, and fulfills 2 of your requests.", "", "https://app.example/requests"]
+  })
+}
