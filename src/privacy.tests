@@ -9,9 +9,9 @@ import ./font { FontDetails }
 import ./fonts
 import ./helpers { ask, published_font }
 import ./main { play }
+import ./people { invited }
 import ./releases
 import ./request { RequestDetails }
-import ./reset
 
 with scenarios
 
@@ -20,13 +20,12 @@ pub fn try_remaining_calls(outsider: TestClient, font_id: Str) {
   _ = outsider.post_call(Server.releases.publish(font_id, Seen.of(['ŋ']), "2.0", ""))
   _ = outsider.post_call(Server.releases.strike(font_id, "a"))
   _ = outsider.post_call(Server.fonts.delete(font_id, Seen.of(['ŋ'])))
-  _ = outsider.post_call(Server.reset.set_password("a-guess", "a-password"))
 }
 
 test "a customer can't tell what's in the next release, even if it was declined" {
   set_time_limit(5m)
   two_worlds.run(play, worlds => {
-    (admin, ann) = (signed_in("admin"), joined("ann"))
+    (admin, ann) = (signed_in("admin"), invited("ann").0)
     tern = published_font(admin, "Tern")
     _ = ask(ann, tern, "ŋé")
     admin.send(Server.declines.add(tern, "é", "No room."))
@@ -42,7 +41,7 @@ test "a customer can't tell what's in the next release, even if it was declined"
 test "a customer can't tell that there's a font with no release" {
   set_time_limit(5m)
   two_worlds.run(play, worlds => {
-    (admin, ann) = (signed_in("admin"), joined("ann"))
+    (admin, ann) = (signed_in("admin"), invited("ann").0)
     _ = published_font(admin, "Tern")
     adding = Server.fonts.add(FontDetails { name: "Wren" })
     reply = worlds.secretly(owner: admin, outsiders: [ann], () => admin.post_call(adding))
@@ -55,7 +54,7 @@ test "a customer can't tell that there's a font with no release" {
 test "a customer can't tell that another has asked, even for the same text" {
   set_time_limit(5m)
   two_worlds.run(play, worlds => {
-    (ann, bo, tern) = (joined("ann"), joined("bo"), published_font(signed_in("admin"), "Tern"))
+    (ann, bo, tern) = (invited("ann").0, joined("bo"), published_font(signed_in("admin"), "Tern"))
     asking = Server.requests.ask(tern, RequestDetails { title: "Signs", text: "ŋa" })
     reply = worlds.secretly(owner: ann, outsiders: [bo, anonymous()], () => ann.post_call(asking))
     anns_id = asking.result_in(reply.body) else panic("it returns an id")
