@@ -24,7 +24,8 @@
 .halves { display: grid; grid-template-columns: repeat(2, minmax(0, 1fr)); gap: 2rem; align-items: start }
 .roomy { --gap: 1.75rem }
 .roomy > * { --gap: 0.75rem }
-@media (width < 60rem) { .with-aside, .halves { grid-template-columns: minmax(0, 1fr) } }
+@media (width < 70rem) { .with-aside { grid-template-columns: minmax(0, 1fr) } }
+@media (width < 50rem) { .halves { grid-template-columns: minmax(0, 1fr) } }
 
 .cards {
   display: grid; grid-template-columns: repeat(auto-fill, minmax(min(20rem, 100%), 1fr)); gap: 1rem;
@@ -32,7 +33,8 @@
 }
 .cards > .card { position: relative; display: flex; flex-direction: column; gap: 0.75rem; margin: 0 }
 .cards > .card:hover { border-color: var(--input) }
-.cards footer { margin-top: auto; color: var(--muted-foreground); font-size: 0.875em }
+.cards h2 { font: 700 1.15rem/1.3 var(--font-heading) }
+.cards footer { justify-content: start; margin-top: auto; color: var(--muted-foreground); font-size: 0.875em }
 .card-title { display: flex; align-items: start; justify-content: space-between; gap: 0.75rem }
 .cover { color: inherit; text-decoration: none }
 .cover::after { content: ""; position: absolute; inset: 0 }
@@ -44,6 +46,7 @@ h1, h2 { overflow-wrap: anywhere }
   position: relative; display: grid; gap: 0.25rem; margin: 0 0 0 0.3rem; padding: 0 0 1.25rem 1.1rem;
   border-left: 1px solid var(--border);
 }
+.timeline :is(h3, p) { margin: 0 }
 .timeline > li:last-child { padding-bottom: 0; border-color: transparent }
 .timeline > li::before {
   content: ""; position: absolute; top: 0.4rem; left: -0.3rem; width: 0.55rem; height: 0.55rem;
@@ -52,6 +55,7 @@ h1, h2 { overflow-wrap: anywhere }
 
 /* Characters */
 .tiles { display: flex; flex-wrap: wrap; align-items: center; gap: 0.3rem }
+.empty > .tiles { margin-bottom: 0.75rem }
 .tiles.compact { --tile: 1.9rem; gap: 0.2rem }
 .tile {
   display: inline-grid; flex: none; place-items: center;
@@ -60,13 +64,12 @@ h1, h2 { overflow-wrap: anywhere }
   font: calc(var(--tile, 2.6rem) * 0.55)/1 var(--font-specimen); white-space: nowrap;
 }
 .tile.labeled { font: 600 calc(var(--tile, 2.6rem) * 0.26)/1 var(--font-sans) }
-.tile-missing { border: 1px dashed; background: var(--selected); color: var(--primary-text) }
+.tile-missing { border: 1px dashed; background: var(--destructive-soft); color: var(--primary-text) }
 .tile-released { border-color: transparent; background: var(--success-soft); color: var(--success) }
 .tile-unreleased { border-color: var(--warning-mark); background: var(--warning-soft) }
-.tile-declined {
-  color: var(--muted-foreground);
-  background: linear-gradient(to top right, transparent 48.5%, var(--input) 50%, transparent 51.5%) var(--secondary);
-}
+/* The cross goes in the corner, since a stroke through an o would make another letter of it. */
+.tile-declined { position: relative; border-color: var(--input); background: var(--secondary); color: var(--muted-foreground) }
+.tile-declined::after { content: "×" / ""; position: absolute; top: 0.05rem; right: 0.15rem; font: 700 0.7rem/1 var(--font-sans) }
 .named-tile { display: flex; align-items: center; gap: 0.75rem }
 .named-tile > div { display: grid; min-width: 0; justify-items: start }
 .named-tile code { padding: 0; border: 0; background: none }
@@ -78,15 +81,17 @@ textarea.specimen { font: 1.15rem/1.6 var(--font-specimen) }
 textarea.tall { min-height: 13rem; max-height: 60vh }
 
 /* Requests */
-.tiles.named { --tile: 3.4rem; display: grid; grid-template-columns: repeat(auto-fill, minmax(13rem, 1fr)); gap: 0.75rem }
+.tiles.named { --tile: 3.4rem; display: grid; grid-template-columns: repeat(auto-fill, minmax(10.5rem, 1fr)); gap: 0.75rem }
 .galley { max-width: none; font: 1.3rem/1.75 var(--font-specimen); white-space: pre-wrap; overflow-wrap: anywhere }
 .galley mark {
   padding: 0 0.06em; border-bottom: 2px solid; border-radius: 2px 2px 0 0;
-  background: var(--selected); color: var(--primary-text);
+  background: var(--destructive-soft); color: var(--primary-text);
 }
 .preview .galley { max-height: 22rem; overflow: auto; padding-top: 0.75rem; border-top: 1px solid var(--border) }
-.meter { display: flex; align-items: center; gap: 0.75rem; color: var(--muted-foreground) }
-.meter progress { flex: 1; min-width: 0; accent-color: var(--success-mark); --primary: var(--success-mark) }
+.meter { display: flex; flex: 1; align-items: center; gap: 0.75rem; color: var(--muted-foreground) }
+.meter progress { flex: 1; min-width: 0 }
+.meter progress::-webkit-progress-value { background: var(--success-mark) }
+.meter progress::-moz-progress-bar { background: var(--success-mark) }
 
 .reason { display: grid; gap: 0.5rem; justify-items: start; padding: 1rem; border-radius: var(--radius); background: var(--secondary) }
 .reason > .row { width: 100% }
@@ -96,6 +101,9 @@ textarea.tall { min-height: 13rem; max-height: 60vh }
 .explanation { flex: 1 1 16rem; font-size: 0.875em }
 .bundle { display: flex; align-items: start; gap: 0.75rem }
 .bundle > div { display: grid; flex: 1; gap: 0.25rem }
+.placed { display: flex; align-items: center; gap: 0.75rem }
+.placed > .number { min-width: 1.25rem; text-align: end; font-weight: 400 }
+.stats.figures { grid-template-columns: repeat(3, minmax(0, 1fr)) }
 .inbox-title { display: grid }
 .wanted .completes { color: var(--success); font-weight: 700 }
 
@@ -108,6 +116,13 @@ textarea.tall { min-height: 13rem; max-height: 60vh }
 .removable:is(:hover, :focus-visible) .tile { border-color: var(--destructive); text-decoration: line-through }
 
 /* Signing in */
+.welcome {
+  display: grid; grid-template-columns: repeat(auto-fit, minmax(min(20rem, 100%), 1fr)); gap: 2.5rem;
+  align-content: center; align-items: center; max-width: 64rem; min-height: 100dvh; margin-inline: auto; padding: 1.5rem;
+}
+.welcome h1 { font-size: clamp(2rem, 5vw, 3.25rem); line-height: 1.1 }
+.welcome h1 + p { font-size: 1.1rem }
+.welcome .galley { font-size: clamp(1.3rem, 3vw, 1.9rem) }
 .sign-in { width: 100%; max-width: 24rem; margin-inline: auto }
 .signed-out { visibility: hidden }
 .sign-in-again { width: 26rem; border: 0; background: none; box-shadow: none }

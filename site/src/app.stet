@@ -4,6 +4,7 @@ import router
 import site
 import ../../src/account
 import ./layout { Layout, Shell }
+import ./welcome { Welcome }
 import ./account_screen
 import ./catalog_screens
 import ./desk_screen
@@ -13,7 +14,6 @@ import ./request_screen
 import ./requests_screen
 import ./reset_screens
 import ./workbench_screen
-import ./sign_in { SignInForm }
 
 const config = site.Config {}
 
@@ -28,13 +28,13 @@ view Home() at "/" in Shell {
 // This takes a screen's place if there's no such address, or if a query that the screen awaits is
 // refused.
 view ErrorPage(error: CallError) at else in Layout {
-  <main class="flow narrow">
-    // If a session has just ended, the layout is already offering a sign-in.
-    if error.kind is :signed_out and not Server.session_ended {
-      <SignInForm/>
-    } else {
+  // If a session has just ended, the layout is already offering a sign-in.
+  if error.kind is :signed_out and not Server.session_ended {
+    <Welcome/>
+  } else {
+    <main class="flow narrow">
       <h1>{error.message}</h1>
       <a href="/">"Back to the start"</a>
-    }
-  </main>
+    </main>
+  }
 }

@@ -20,7 +20,9 @@ pub view ListField(label: Str, edit list: Text, known: [Char] = [], placeholder:
         autocapitalize="off"
         required
       ></textarea>
-      <small>"Type or paste them. Runs and codes work too: a-z, U+0301, U+0400-045F."</small>
+      <small>
+        "Type or paste them, with spaces around any run or code: a-z U+0301 U+0400-045F"
+      </small>
     </label>
   </div>
   if not @listed.is_empty() {

@@ -31,8 +31,10 @@ view RequestScreen(id: Text) at "/requests/{id}" in Shell {
         }
       </p>
     </hgroup>
-    if @request.is_mine { <OwnerButtons request={@request}/> }
-    if @me.is_designer { <DesignerButtons request={@request}/> }
+    <div class="row">
+      if @request.is_mine { <OwnerButtons request={@request}/> }
+      if @me.is_designer { <DesignerButtons request={@request}/> }
+    </div>
   </header>
   <div class="with-aside">
     <div class="stack roomy">

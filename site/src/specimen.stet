@@ -28,6 +28,9 @@ pub view CharacterMap(font: ShownFont) {
         <Tiles characters={members}/>
       </div>
     }
+    <small class="muted">
+      "These are drawn in one of your device’s fonts, and not in {font.details.name}."
+    </small>
   </div>
 }
 

@@ -11,8 +11,7 @@ import ../../src/releases
 pub view WantedTable(font_id: Text, ranking: Ranking, edit looks_ahead: Bool) {
   var declining: Char? = none
   live columns = [
-    data_table.column("place", "#", cell_class: "wide-only"),
-    data_table.column("character", "Character", cell_class: "card-top"),
+    data_table.column("character", "Character", sortable: false),
     data_table.column("completes", "Completes", cell_class: "figure"),
     data_table.column("helps", "Helps", cell_class: "figure"),
     data_table.column("customers", "Customers", cell_class: "figure"),
@@ -57,11 +56,13 @@ pub view WantedTable(font_id: Text, ranking: Ranking, edit looks_ahead: Bool) {
 
 view WantedCell(font_id: Text, row: Wanted, field: Text, on.decline) {
   match field {
-    "place" => <span class="muted">"{row.place}"</span>
-    "character" => <NamedTile
-      character={row.character}
-      tone={if row.is_in_next_release { :unreleased } else { :missing }}
-    />
+    "character" => <div class="placed">
+      <span class="muted number">"{row.place}"</span>
+      <NamedTile
+        character={row.character}
+        tone={if row.is_in_next_release { :unreleased } else { :missing }}
+      />
+    </div>
     "completes" => <span class={if row.completes > 0 { "completes" } else { "muted" }}>
       "{row.completes}"
     </span>

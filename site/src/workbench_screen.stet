@@ -76,7 +76,7 @@ view SectionTabs(edit selected: Section) {
 }
 
 view Figures(font: ShownFont, totals: Totals) {
-  <dl class="stats">
+  <dl class="stats figures">
     <div><dt>"Requests waiting"</dt><dd>{totals.waiting.with_commas()}</dd></div>
     <div><dt>"Requests fulfilled"</dt><dd>{totals.fulfilled.with_commas()}</dd></div>
     <div>
