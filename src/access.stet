@@ -65,9 +65,11 @@ pub fn own_requests(db: State, user: User) -> List<OwnedRequest> {
   rows.filter_map(((id, stored)) => open_request(user, id, stored))
 }
 
+// Leaves out the requests of disabled accounts, so that designers can clear away a flood of them.
 pub fn requests_for(db: State, designer: Staff, font_id: Str) -> List<OwnedRequest> {
   rows = db.requests.all_with_key(it => it.font, font_id).to_list()
-  rows.filter_map(((id, stored)) => open_request(User.of_staff(designer), id, stored))
+  counted = rows.filter(((_, stored)) => not db.disabled.has(stored.owner))
+  counted.filter_map(((id, stored)) => open_request(User.of_staff(designer), id, stored))
 }
 
 // Another customer's request gets the same answer as one that doesn't exist.

@@ -4,6 +4,7 @@ import server/scenarios { TestClient, becomes_true }
 import ./account { joined, signed_in }
 import ./helpers { ask, new_font, published_font, release }
 import ./main { play }
+import ./people { invited }
 import ./releases
 import ./declines
 
@@ -103,5 +104,19 @@ test "sets are suggested, unless they're in the next release or partly declined"
     tab.click("Add á č")
     expect tab.texts(css(".gathered .tile")) == ["á", "č"]
     expect tab.texts(css(".bundle .tile")) == ["á", "ŋ"]
+  })
+}
+
+test "a customer's requests don't count while their account is disabled" {
+  play(() => {
+    (admin, (spammer, spammer_id)) = (signed_in("admin"), invited("sam"))
+    tern = published_font(admin, "Tern")
+    _ = (ask(spammer, tern, "ŋa"), ask(spammer, tern, "ŋb"), ask(joined("ann"), tern, "ø"))
+    admin.send(Server.people.set_disabled(spammer_id, true))
+    tab = admin.open_tab("/desk/{tern}")
+    expect ranking_on(tab) == ["ø 1 1 1"]
+
+    admin.send(Server.people.set_disabled(spammer_id, false))
+    expect becomes_true(15s, () => ranking_on(tab) == ["ŋ 2 2 1", "ø 1 1 1"])
   })
 }

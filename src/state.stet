@@ -16,6 +16,8 @@ pub type UserName = Text
 pub type State {
   // By user id. Show these to others, and not email addresses.
   pub names: store.Table<Text, UserName> = store.Table(),
+  // When each disabled account was disabled, by user id.
+  pub disabled: store.Table<Text, Moment> = store.Table(),
   pub fonts: store.Table<Text, Font> = store.Table(),  // by id
   // The characters that are gathered for each font's next release, by the font's id.
   pub unreleased: store.Table<Text, Private<Set<Char>>> = store.Table(),
@@ -56,11 +58,14 @@ pub State is saved_state.Stored {
   // This runs after every change, whichever mutation, job or sign-up made it. If a rule is broken,
   // nothing is saved. Each `proved require` has `stet prove` show that no mutation breaks its rule.
   fn rules(before: State, after: State, edit tx: saved_state.Tx) {
-    State { names, fonts, unreleased, declines, requests } = after
+    State { names, disabled, fonts, unreleased, declines, requests } = after
     is_designer = tx.role >= Role.designer.rank()
 
     only_own_name = names.all_changes(before.names, (member_id, _, _) => member_id == tx.user_id)
     tx.guard_rule("only staff can set someone else's name", only_own_name or is_designer)
+
+    same_disabled = disabled.all_changes(before.disabled, (_, _, _) => false)
+    tx.guard_rule("only staff can disable someone", is_designer or same_disabled)
 
     same_fonts = fonts.all_changes(before.fonts, (_, _, _) => false)
       and unreleased.all_changes(before.unreleased, (_, _, _) => false)

@@ -28,6 +28,11 @@ test "only staff can set someone else's name" {
   expect is_allowed("dee", db => db.names.put("ann", "Ann"))
 }
 
+test "only staff can disable someone" {
+  expect is_allowed("dee", db => db.disabled.put("ann", Moment.epoch()))
+  expect not is_allowed("bo", db => db.disabled.put("ann", Moment.epoch()))
+}
+
 test "only designers change fonts" {
   expect is_allowed("dee", db => db.fonts.put("new", font_with(["ab", "c"])))
   expect not is_allowed("ann", db => db.fonts.put("new", font_with(["ab", "c"])))
