@@ -2,7 +2,7 @@ import test_tabs { BrowserTab, css }
 import server/scenarios { wait }
 import ./account { joined, signed_in }
 import ./desk { busy_font }
-import ./helpers { ask, published_font }
+import ./helpers { ask, published_font, release }
 import ./main { play }
 
 with scenarios, test_tabs
@@ -55,5 +55,20 @@ test "requests are filtered by status, and come a page at a time, but not to a c
     found = admin.send(Server.inbox.list(tern, query))
     expect found.total == 5 and found.rows.map(row => row.title) == ["No. 4", "No. 5"]
     expect ann.send(Server.inbox.list(tern, query)) fails e and e.kind is :forbidden
+  })
+}
+
+test "a designer's reason is kept while a colleague publishes part of the request" {
+  play(() => {
+    admin = signed_in("admin")
+    tern = published_font(admin, "Tern")
+    tab = admin.open_tab("/requests/{ask(joined("ann"), tern, "čá")}")
+    tab.click("Decline…")
+    tab.type("Reason", "Not yet.")
+    release(admin, tern, "á")
+    wait(15s)
+    tab.click("Decline")
+    expect tab.count(css("dialog")) == 0 and tab.texts(css(".badge")) == ["Declined"]
+    expect tab.texts(css(".reason .tile")) == ["č"] and tab.is_visible("Not yet.")
   })
 }

@@ -3,6 +3,7 @@ import server/scenarios { TestClient, anonymous, kill, start }
 import ./account { joined, signed_in }
 import ./helpers { ask, new_font, published_font, release, spelled }
 import ./main { play }
+import ./people { invited }
 import ./releases
 
 with scenarios
@@ -109,5 +110,15 @@ test "a request is saved once, even if the server crashes or its disk fails" {
     _ = simulate(() => same_call.post_call(asking))
     id = same_call.send(asking)
     expect ann.send(Server.requests.mine()).map(it => it.id) == [id]
+  })
+}
+
+test "a designer who is demoted can no longer read a customer's text" {
+  play(() => {
+    (admin, (dee, dee_id)) = (signed_in("admin"), invited("dee", :designer))
+    id = ask(joined("ann"), published_font(dee, "Tern"), "ŋa")
+    expect missing(dee, id) == "ŋ"
+    admin.send(Server.people.set_role(dee_id, :customer))
+    expect missing(dee, id) fails e and e.kind is :not_found
   })
 }

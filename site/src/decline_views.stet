@@ -9,11 +9,13 @@ import ./tiles { Tiles }
 
 // The form starts with `suggested`, and the designer can add to those, as for a whole script.
 pub view DeclineDialog(font_id: Text, suggested: List<Char>, on.close) {
+  // `suggested` may change while the designer is typing, and the form mustn't start over then.
+  var first_list = typed_list.write(suggested)
   var list = typed_list.write(suggested)
 
   <dialog.Dialog aria-label="Decline characters" on.close={on.close()}>
     <form
-      key={typed_list.write(suggested)}
+      key={@first_list}
       on.submit={
         await Server.declines.add(font_id, @list, form)
         on.close()

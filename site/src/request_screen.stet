@@ -53,7 +53,7 @@ view OwnerButtons(request: ShownRequest) {
   <button
     on.click={
       question = "Withdraw “{request.details.title}”?"
-      detail = "Its text is deleted, and it no longer counts toward what we draw next."
+      detail = "Our designers will no longer see it, or count it toward what they draw next."
       if await dialog.confirm(question, detail, accept: "Withdraw it", is_destructive: true) {
         await Server.requests.withdraw(request.id, @decision.seen)
         router.push("/requests")
