@@ -37,6 +37,16 @@ pub fn of(request: Request, font: Font, declines: [Decline]) -> Progress {
 
   claim (result.status is :fulfilled) == every c: Char { not lacks(font, request.details.text, c) }
 
+  // A customer is never told that they have a character which isn't published, and never reads a
+  // reason that's only about other people's characters.
+  claim every delivery in result.deliveries {
+    every c in delivery.characters { font.has(c) }
+  }
+
+  claim every refusal in result.refusals {
+    not refusal.characters.is_empty() and every c in refusal.characters { result.missing.has(c) }
+  }
+
   missing = missing_from(font, request.details.text)
   Progress {
     status: status_of(missing, declines),

@@ -28,6 +28,9 @@ pub fn rank(gaps: [Gap]) -> List<Demand> {
       or (result[i - 1].completes == result[i].completes and result[i - 1].helps >= result[i].helps)
   }
 
+  // Designers are never sent after a character that nobody lacks, or promised more than it can do.
+  claim every demand in result { demand.helps >= 1 and demand.completes <= demand.helps }
+
   helps = tally(gaps)
   completes = tally(gaps.filter(gap => gap.missing.size == 1))
   customers = tally(one_for_each_customer(gaps))
