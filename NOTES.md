@@ -27,7 +27,7 @@ all that a customer can. A visitor who hasn't signed in sees nothing.
 
 1. My request is fulfilled exactly when every character in its text, apart from white space, is in a
    published release of its font. A capital and its small letter are different characters.
-2. Nothing that I see as a customer depends on what designers haven't published.
+2. Nothing that I see as a customer depends on characters or fonts that haven't been published.
 3. No other customer sees my text, or can tell that I've asked.
 4. Nobody else can change or withdraw my request, or make one in my name.
 5. Missing characters are ranked by the requests that each would complete by itself, and then by the
@@ -36,3 +36,26 @@ all that a customer can. A visitor who hasn't signed in sees nothing.
 7. A published release never disappears, and never gains a character.
 8. A declined character always comes with a reason, and declining it never fulfills a request.
 9. A designer publishes just the characters that they were looking at.
+
+## Other rules
+- "Helps" includes the requests that a character completes. Ties go in Unicode's order. The ranking
+  shows its first 1,000 characters.
+- A character stays in the ranking until it's published, even if it's in the next release. "Look past
+  the next release" ranks what would be left.
+- "Better together" suggests up to three sets, each of which is all that some request lacks. It tries
+  the 200 smallest, and none that has a declined character or is all in the next release.
+- A decline is for one font. A declined character leaves the ranking but is still missing, so no other
+  character completes a request that needs it. A request is "Partly declined", or "Declined" if that's
+  true of all that it lacks, and then it isn't counted as waiting.
+- A character that's in the next release can't be declined. One that's declined can be added to it,
+  and customers go on seeing it as declined until it's published.
+- In a typed list, `a-z` is a run if it has spaces around it and both ends are letters or digits of one
+  kind. `U+0301` and `U+0400-045F` are codes, which aren't composed. What's already published is skipped.
+- A font has up to 65,535 characters. No two fonts share a name, and no two of a font's releases share
+  a version, whatever their case. Only a font with no release can be deleted.
+- A request has up to 5,000 characters, and not just white space. A customer can keep 100, and can't ask
+  twice for the same words in the same font. One that the font can already set is fulfilled at once.
+- A request's title and text can be edited, but not its font. Its progress counts the releases since
+  it was first made.
+- When a release fulfills a customer's requests, they get one mail, which has none of their text.
+- While an account is disabled, its requests are left out of designers' lists and counts.
