@@ -41,6 +41,8 @@ test "a customer watches their missing list shrink" {
     release(admin, tern, "áŋé")
     admin.send(Server.releases.add(tern, "č"))
     expect becomes_true(15s, () => tab.is_visible("2 of 3 released"))
+    expect ["value", "max"].map(name => tab.attribute(css("progress"), name))
+      == [some("2"), some("3")]
     expect tab.texts(css(".missing-list .tile")) == ["č"]
     expect tab.texts(css(".timeline h3")) == ["Version 1.2 brought 2 characters", "Requested"]
     expect tab.texts(css(".timeline .tile")) == ["á", "ŋ"] and tab.texts(css(".badge")) == ["Open"]

@@ -37,6 +37,7 @@ test "the ranking puts completing before helping, and follows each release" {
     tern = busy_font(admin)
     tab = admin.open_tab("/desk/{tern}")
     expect ranking_on(tab) == ["ŋ 1 2 1", "ø 1 1 1", "á 0 4 2", "č 0 2 2", "đ 0 1 1"]
+    expect tab.texts(css(".placed .number")) == ["1", "2", "3", "4", "5"]
     expect tab.texts(css(".stats dd")) == ["6", "1", "26"]
 
     release(admin, tern, "áø")
@@ -98,9 +99,11 @@ test "sets are suggested, unless they're in the next release or partly declined"
     admin = signed_in("admin")
     tern = busy_font(admin)
     admin.send(Server.declines.add(tern, "đ", "No."))
+    _ = ask(joined("cy"), tern, "č")
     tab = admin.open_tab("/desk/{tern}")
     expect tab.texts(css(".bundle .tile")) == ["á", "č", "á", "ŋ"]
-    expect tab.texts(css(".bundle small")).all(it => it == "2 characters complete 2 requests")
+    expect tab.texts(css(".bundle small"))
+      == ["2 characters complete 3 requests", "2 characters complete 2 requests"]
     tab.click("Add á č")
     expect tab.texts(css(".gathered .tile")) == ["á", "č"]
     expect tab.texts(css(".bundle .tile")) == ["á", "ŋ"]

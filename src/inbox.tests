@@ -19,6 +19,8 @@ test "a designer searches and sorts a font's requests" {
     tab.click("Requests")
     expect titles(tab) == ["List", "Poem", "Song", "Book", "Sign", "Map", "Menu"]
     expect tab.texts(css("tbody .badge"))[..2] == ["Fulfilled", "Open"]
+    tab.click("Missing")
+    expect titles(tab)[0] == "List" and titles(tab)[1..3].sorted() == ["Map", "Menu"]
     tab.click("Request")
     tab.type(css("input[type=search]"), "BO")
     expect titles(tab) == ["Book", "List", "Poem", "Song"]
