@@ -83,8 +83,9 @@ textarea.tall { min-height: 13rem; max-height: 60vh }
 /* Requests */
 .tiles.named { --tile: 3.4rem; display: grid; grid-template-columns: repeat(auto-fill, minmax(10.5rem, 1fr)); gap: 0.75rem }
 .galley { max-width: none; font: 1.3rem/1.75 var(--font-specimen); white-space: pre-wrap; overflow-wrap: anywhere }
+/* Padding would break the joins between letters in a script such as Arabic. */
 .galley mark {
-  padding: 0 0.06em; border-bottom: 2px solid; border-radius: 2px 2px 0 0;
+  padding: 0; border-bottom: 2px solid; border-radius: 2px 2px 0 0;
   background: var(--destructive-soft); color: var(--primary-text);
 }
 .preview .galley { max-height: 22rem; overflow: auto; padding-top: 0.75rem; border-top: 1px solid var(--border) }
