@@ -12,7 +12,7 @@ Sign in as the admin, add a font at the Desk, and publish its characters. Invite
 - **Fulfilment.** Given a request and its font, the missing list is exactly the characters of the composed text, other than white space, that are in no published release. The request is fulfilled exactly when there are none, whatever has been declined. That each screen is given the right font and draws this answer is only tested.
 - **The ranking.** Given a font's requests, each missing character is ranked once, its counts of requests completed and helped are exact, and the order follows those counts. Finding the requests, counting customers, dropping declined characters and looking past the next release are only tested.
 - **Unreleased characters stay hidden.** Changing what's gathered for a next release changes no reply to the four queries that show customers fonts and requests. That no other call gives it away is only tested.
-- **Customers' text stays private.** One function can look inside a saved request, and it opens one only for its customer or a designer. That nothing leaks by another way, such as a count or a refusal, is only tested.
+- **Customers' text stays private.** Only two functions can open a private row, and the one for requests opens a request only for its customer or a designer. That nothing leaks by another way, such as a count or a refusal, is only tested.
 - **No mutation can break these:** only designers change fonts, releases and declines; only its customer makes, edits or withdraws a request; and a published release never disappears or gains a character. They're also checked at every change.
 
 The proofs take Stet's store and Unicode tables on trust. They say nothing about timing, and an open page can tell that something was saved, though not what.

@@ -52,6 +52,13 @@ pub fn Font.suggested_version(self) -> Text {
 
 // Whether each of `earlier` is still in its place, and has gained no character.
 pub fn keeps_history(earlier: [Release], later: [Release]) -> Bool {
+  // The store's rule is only as good as this function.
+  claim if result {
+    later.size >= earlier.size and every i, release in earlier {
+      every c in later[i].characters { release.characters.has(c) }
+    }
+  }
+
   if later.size < earlier.size { return false }
   for i, release in earlier {
     is_kept = later[i].version == release.version
