@@ -1,11 +1,28 @@
 // Designers' decisions not to draw some characters, as they're saved.
-import unicode
+import server/store
+import ../share/characters { is_legible }
 
 pub type Reason = Text
-  where not unicode.trim(it).is_empty() and it.char_count() <= 500,
+  where it.chars.any(is_legible) and it.char_count() <= 500,
     "Give a reason, in up to 500 characters."
 
 pub data Decline { characters: Set<Char>, reason: Reason, declined_at: Moment, designer_id: Text }
+
+pub Decline is store.Row {
+  version = 2
+
+  fn upgrade(take old: DeclineV1) -> Decline {
+    DeclineV1 { characters, reason, declined_at, designer_id } = take old
+    Decline { characters, reason: Reason.of(reason) else no_reason, declined_at, designer_id }
+  }
+}
+
+// A reason could once be nothing but invisible characters.
+data DeclineV1 { characters: Set<Char>, reason: Text, declined_at: Moment, designer_id: Text }
+
+pub DeclineV1 is store.Row
+
+const no_reason: Reason = "No reason was given."
 
 pub fn covers(declines: [Decline], character: Char) -> Bool {
   declines.any(decline => decline.characters.has(character))
