@@ -1,15 +1,15 @@
 // How far a font's published releases go toward a request.
 import unicode
 import ../share/characters
-import ./decline { Decline }
-import ./font { Font }
+import ./decline { Decline, Reason }
+import ./font { Font, Release }
 import ./request { Request }
 
 // A request is `declined` when all that it still lacks has been.
 pub type Status = open | partly_declined | declined | fulfilled
 
 // The missing characters of a request that were declined for one reason.
-pub data Refusal { characters: List<Char>, reason: Text }
+pub data Refusal { characters: List<Char>, reason: Reason }
 
 // The characters of a request that one release brought.
 pub data Delivery { key version: Text, published_at: Moment, notes: Text, characters: List<Char> }
@@ -23,19 +23,73 @@ pub data Progress {
   deliveries: List<Delivery>,
 }
 
-// This is the brief's rule, written without the code's helpers.
+// These are the brief's rules, written without the code's helpers.
+pub spec fn needs(text: Str, character: Char) -> Bool {
+  unicode.nfc(text).chars.list().has(character) and not character.is_space()
+}
+
 pub spec fn lacks(font: Font, text: Str, character: Char) -> Bool {
-  unicode.nfc(text).chars.list().has(character)
-    and not character.is_space()
+  needs(text, character)
     and every release in font.releases { not release.characters.has(character) }
 }
 
-pub fn of(request: Request, font: Font, declines: [Decline]) -> Progress {
-  claim every c: Char {
-    result.missing.has(c) == lacks(font, request.details.text, c)
-  }
+pub spec fn is_declined(declines: [Decline], character: Char) -> Bool {
+  any decline in declines { decline.characters.has(character) }
+}
 
-  claim (result.status is :fulfilled) == every c: Char { not lacks(font, request.details.text, c) }
+pub spec fn is_status(status: Status, missing: [Char], declines: [Decline]) -> Bool {
+  has_declined = any c in missing { is_declined(declines, c) }
+  is_waiting = any c in missing { not is_declined(declines, c) }
+  match status {
+    :open => is_waiting and not has_declined
+    :partly_declined => is_waiting and has_declined
+    :declined => has_declined and not is_waiting
+    :fulfilled => missing.is_empty()
+  }
+}
+
+spec fn touches(decline: Decline, missing: [Char]) -> Bool {
+  any c in missing { decline.characters.has(c) }
+}
+
+// There's a refusal for each decline of something that's missing, and for no other. It has that
+// decline's reason, and just the missing characters that it covers.
+spec fn are_refusals(refusals: [Refusal], missing: [Char], declines: [Decline]) -> Bool {
+  relevant = declines.filter(decline => touches(decline, missing))
+  refusals.size == relevant.size and every i, refusal in refusals {
+    refusal.reason == relevant[i].reason and every c: Char {
+      refusal.characters.has(c) == (missing.has(c) and relevant[i].characters.has(c))
+    }
+  }
+}
+
+spec fn serves(release: Release, text: Str) -> Bool {
+  any c: Char { needs(text, c) and release.characters.has(c) }
+}
+
+// There's a delivery for each release since the request that brought some of the text, and for no
+// other, with the newest first. It has just the characters that the text needs from that release.
+spec fn are_deliveries(deliveries: [Delivery], request: Request, font: Font) -> Bool {
+  (text, since) = (request.details.text, font.releases[request.earlier_releases..])
+  relevant = since.reversed().filter(release => serves(release, text))
+  deliveries.size == relevant.size and every i, delivery in deliveries {
+    delivery.version == relevant[i].version
+      and delivery.published_at == relevant[i].published_at
+      and delivery.notes == relevant[i].notes
+      and every c: Char {
+        delivery.characters.has(c) == (needs(text, c) and relevant[i].characters.has(c))
+      }
+  }
+}
+
+pub fn of(request: Request, font: Font, declines: [Decline]) -> Progress {
+  spec text = request.details.text
+  claim every c: Char { result.missing.has(c) == lacks(font, text, c) }
+  claim every i in 1..result.missing.size { result.missing[i - 1] < result.missing[i] }
+  claim (result.status is :fulfilled) == every c: Char { not lacks(font, text, c) }
+  claim is_status(result.status, result.missing, declines)
+  claim are_refusals(result.refusals, result.missing, declines)
+  claim are_deliveries(result.deliveries, request, font)
 
   // A customer is never told that they have a character which isn't published, and never reads a
   // reason that's only about other people's characters.
@@ -46,6 +100,9 @@ pub fn of(request: Request, font: Font, declines: [Decline]) -> Progress {
   claim every refusal in result.refusals {
     not refusal.characters.is_empty() and every c in refusal.characters { result.missing.has(c) }
   }
+
+  // Nobody is turned down with no reason.
+  claim (result.status is :declined | :partly_declined) == not result.refusals.is_empty()
 
   missing = missing_from(font, request.details.text)
   Progress {
@@ -58,11 +115,14 @@ pub fn of(request: Request, font: Font, declines: [Decline]) -> Progress {
 
 pub fn missing_from(font: Font, text: Str) -> List<Char> {
   claim every c: Char { result.has(c) == lacks(font, text, c) }
+  claim every i in 1..result.size { result[i - 1] < result[i] }
 
   characters.needed_for(text).filter(character => not font.has(character))
 }
 
 pub fn status_of(missing: [Char], declines: [Decline]) -> Status {
+  claim is_status(result, missing, declines)
+
   if missing.is_empty() { return :fulfilled }
   declined = missing.count(character => decline.covers(declines, character))
   if declined == 0 { :open } else if declined < missing.size { :partly_declined } else { :declined }
@@ -70,19 +130,43 @@ pub fn status_of(missing: [Char], declines: [Decline]) -> Status {
 
 // A customer gets only the reasons that touch their own text.
 fn refusals(missing: [Char], declines: [Decline]) -> List<Refusal> {
+  claim are_refusals(result, missing, declines)
+  claim result.is_empty() == every c in missing { not is_declined(declines, c) }
+
+  proof filter_same(
+    declines,
+    it => missing.any(c => it.characters.has(c)),
+    it => touches(it, missing),
+  )
   declines
+    .filter(it => missing.any(c => it.characters.has(c)))
     .map(it => Refusal { characters: missing.filter(c => it.characters.has(c)), reason: it.reason })
-    .filter(refusal => not refusal.characters.is_empty())
 }
 
 fn deliveries(request: Request, font: Font) -> List<Delivery> {
+  claim are_deliveries(result, request, font)
+
   needed = characters.needed_for(request.details.text)
-  font.releases[request.earlier_releases..].reversed()
-    .map(release => Delivery {
-      version: release.version,
-      published_at: release.published_at,
-      notes: release.notes,
-      characters: needed.filter(character => release.characters.has(character)),
-    })
-    .filter(delivery => not delivery.characters.is_empty())
+  since = font.releases[request.earlier_releases..].reversed()
+  proof filter_same(
+    since,
+    release => needed.any(character => release.characters.has(character)),
+    release => serves(release, request.details.text),
+  )
+  since
+    .filter(release => needed.any(character => release.characters.has(character)))
+    .map(release => delivery_of(release, needed))
+}
+
+fn delivery_of(release: Release, needed: [Char]) -> Delivery {
+  claim every c: Char {
+    result.characters.has(c) == (needed.has(c) and release.characters.has(c))
+  }
+
+  Delivery {
+    version: release.version,
+    published_at: release.published_at,
+    notes: release.notes,
+    characters: needed.filter(character => release.characters.has(character)),
+  }
 }
