@@ -42,6 +42,8 @@ pub fn font_to_work_on(db: State, _designer: Staff, id: Str) -> Font {
 
 // The characters that are gathered for a font's next release.
 pub fn unreleased(db: State, _designer: Staff, font_id: Str) -> Set<Char> {
+  claim every c: Char { result.has(c) == db.is_gathered(font_id, c) }
+
   stored = db.unreleased.get(font_id) else return Set()
   stored.read(private_rows.read_as(state.foundry)) else panic("the foundry owns all of these rows")
 }
@@ -52,23 +54,33 @@ const no_such_request = "There’s no such request. It may have been withdrawn."
 
 pub data OwnedRequest { id: Text, customer_id: Text, request: Request }
 
+pub spec fn is_opened(owned: OwnedRequest, id: Str, stored: Private<Request>) -> Bool {
+  owned.id == id
+    and owned.customer_id == stored.owner
+    and identical(owned.request, state.inside(stored))
+}
+
 // This is the only way to look inside a saved request.
 pub fn open_request(user: User, id: Str, stored: Private<Request>) -> OwnedRequest? {
   claim (result is not none) == (stored.owner == user.id or user.role >= Role.designer.rank())
+  claim if result is some(owned) { is_opened(owned, id, stored) }
 
   reader = private_rows.read_as(if is_designer(user) { stored.owner } else { user.id })
   OwnedRequest { id, customer_id: stored.owner, request: try stored.read(reader) }
 }
 
 pub fn own_requests(db: State, user: User) -> List<OwnedRequest> {
-  rows = db.requests.all_with_key(it => it.customer, user.id).to_list()
-  rows.filter_map(((id, stored)) => open_request(user, id, stored))
+  db.requests_by(user.id).filter_map(((id, stored)) => open_request(user, id, stored))
 }
 
 // Leaves out the requests of disabled accounts, so that designers can clear away a flood of them.
 pub fn requests_for(db: State, designer: Staff, font_id: Str) -> List<OwnedRequest> {
-  rows = db.requests.all_with_key(it => it.font, font_id).to_list()
-  counted = rows.filter(((_, stored)) => not db.disabled.has(stored.owner))
+  require designer.role >= Role.designer.rank()  // The server makes a Staff for nobody else.
+  spec saved = db.counted_requests(font_id)
+  claim result.size == saved.size
+  claim every i, owned in result { is_opened(owned, saved[i].0, saved[i].1) }
+
+  counted = db.requests_in(font_id).filter(((_, stored)) => not db.disabled.has(stored.owner))
   counted.filter_map(((id, stored)) => open_request(User.of_staff(designer), id, stored))
 }
 

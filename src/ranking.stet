@@ -6,7 +6,35 @@ pub data Gap { customer_id: Text, missing: Set<Char> }
 // A character helps each request that lacks it, and completes those that lack nothing else.
 pub data Demand { character: Char, completes: Int, helps: Int, customers: Int }
 
+// Whether the demand's three counts are right.
+pub spec fn is_exact(demand: Demand, gaps: [Gap]) -> Bool {
+  demand.helps == gaps.count(gap => gap.missing.has(demand.character))
+    and demand.completes
+      == gaps.count(gap => gap.missing.size == 1 and gap.missing.has(demand.character))
+    and demand.customers == customers_lacking(demand.character, gaps)
+}
+
+// A customer is counted at the first of their requests that lacks the character.
+pub spec fn customers_lacking(character: Char, gaps: [Gap]) -> Int {
+  last = gaps.last() else return 0
+  earlier = gaps[..gaps.size - 1]
+  is_first = last.missing.has(character) and not is_lacked_by(last.customer_id, character, earlier)
+  customers_lacking(character, earlier) + if is_first { 1 } else { 0 }
+}
+
+spec fn is_lacked_by(customer_id: Text, character: Char, gaps: [Gap]) -> Bool {
+  any gap in gaps {
+    gap.customer_id == customer_id and gap.missing.has(character)
+  }
+}
+
 // Ties go in Unicode's order, so that the list doesn't shuffle while someone is reading it.
+pub spec fn outranks(a: Demand, b: Demand) -> Bool {
+  if a.completes != b.completes { return a.completes > b.completes }
+  if a.helps != b.helps { return a.helps > b.helps }
+  a.character < b.character
+}
+
 pub fn rank(gaps: [Gap]) -> List<Demand> {
   // Each missing character is listed, just once, and no other is.
   claim every c: Char {
@@ -17,15 +45,9 @@ pub fn rank(gaps: [Gap]) -> List<Demand> {
     every j, b in result { i == j or a.character != b.character }
   }
 
-  claim every demand in result {
-    demand.helps == gaps.count(gap => gap.missing.has(demand.character))
-      and demand.completes
-        == gaps.count(gap => gap.missing.size == 1 and gap.missing.has(demand.character))
-  }
-
-  claim every i in 1..result.size {
-    result[i - 1].completes > result[i].completes
-      or (result[i - 1].completes == result[i].completes and result[i - 1].helps >= result[i].helps)
+  claim every demand in result { is_exact(demand, gaps) }
+  claim every j in 0..result.size {
+    every i in 0..j { outranks(result[i], result[j]) }
   }
 
   // Designers are never sent after a character that nobody lacks, or promised more than it can do.
@@ -34,6 +56,10 @@ pub fn rank(gaps: [Gap]) -> List<Demand> {
   helps = tally(gaps)
   completes = tally(gaps.filter(gap => gap.missing.size == 1))
   customers = tally(one_for_each_customer(gaps))
+  prove every c: Char {
+    (completes.get(c) else 0) == gaps.count(gap => gap.missing.size == 1 and gap.missing.has(c))
+  }
+
   demands = helps.keys().map(character => Demand {
     character,
     completes: completes.get(character) else 0,
@@ -61,15 +87,35 @@ fn tally(gaps: [Gap]) -> Map<Char, Int> {
 }
 
 fn one_for_each_customer(gaps: [Gap]) -> List<Gap> {
+  claim every c: Char {
+    result.count(gap => gap.missing.has(c)) == customers_lacking(c, gaps)
+  }
+
   var lacked = Map<Text, Set<Char>>()
-  for gap in gaps {
+  for at, gap in gaps {
+    invariant every id: Text {
+      every c: Char {
+        (lacked.get(id) is some(missing) and missing.has(c)) == is_lacked_by(id, c, gaps[..at])
+      }
+    }
+
+    invariant every c: Char {
+      lacked.entry_list().count(entry => entry.value.has(c)) == customers_lacking(c, gaps[..at])
+    }
+
     lacked.get_or_insert(gap.customer_id, Set()).add_all(gap.missing)
   }
 
   lacked.map((customer_id, missing) => Gap { customer_id, missing })
 }
 
+pub spec fn is_completed_by(gap: Gap, additions: Set<Char>) -> Bool {
+  gap.missing.size > 0 and every c in gap.missing { additions.has(c) }
+}
+
 // How many of the requests would be fulfilled if all of `additions` were published.
 pub fn completed_by(gaps: [Gap], additions: Set<Char>) -> Int {
+  claim result == gaps.count(gap => is_completed_by(gap, additions))
+
   gaps.count(gap => not gap.missing.is_empty() and additions.has_all(gap.missing))
 }

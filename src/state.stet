@@ -35,7 +35,83 @@ pub fn State.set_unreleased(edit self, font_id: Str, take characters: Set<Char>)
   @unreleased.put(font_id, Private(foundry, characters))
 }
 
-pub fn State.declines_for(self, font_id: Str) -> List<Decline> { @declines.get(font_id) else [] }
+pub fn State.declines_for(self, font_id: Str) -> List<Decline> {
+  claim if @declines.row(font_id) is some(saved) {
+    identical(result, saved)
+  } else {
+    result.is_empty()
+  }
+
+  @declines.get(font_id) else []
+}
+
+// These two give rows that are still private, with their ids. src/access.stet opens them.
+pub fn State.requests_in(self, font_id: Str) -> List<(Text, Private<Request>)> {
+  claim identical(result, @requests.entries().filter(row => inside(row.1).font_id == font_id))
+
+  rows = @requests.all_with_key(it => it.font, font_id).to_list()
+  prove every id: Text {
+    @requests.rows_with(it => it.font, font_id).has(id)
+      == (@requests.row(id) is some(stored) and inside(stored).font_id == font_id)
+  }
+
+  proof walk_is_filter(self, rows, stored => inside(stored).font_id == font_id)
+  rows
+}
+
+pub fn State.requests_by(self, customer_id: Str) -> List<(Text, Private<Request>)> {
+  claim identical(result, @requests.entries().filter(row => row.1.owner == customer_id))
+
+  rows = @requests.all_with_key(it => it.customer, customer_id).to_list()
+  proof walk_is_filter(self, rows, stored => stored.owner == customer_id)
+  rows
+}
+
+proof fn walk_is_filter(
+  db: State,
+  rows: [(Text, Private<Request>)],
+  keeps: fn(Private<Request>) -> Bool,
+) {
+  require every i in 1..rows.size { rows[i - 1].0 < rows[i].0 }
+  require every row in rows {
+    identical(db.requests.row(row.0), some(row.1)) and keeps(row.1)
+  }
+
+  require every id: Text {
+    if db.requests.row(id) is some(stored) and keeps(stored) { rows.any(row => row.0 == id) }
+  }
+
+  spec kept = db.requests.entries().filter(row => keeps(row.1))
+  claim identical(rows, kept)
+
+  prove every row in kept {
+    any it in rows { identical(it, row) }
+  }
+
+  prove every row in rows {
+    any it in kept { identical(it, row) }
+  }
+
+  proof same_members_sorted(rows, kept, (a, b) => a.0 < b.0)
+}
+
+// ## For claims, which can look inside any private row
+
+pub spec fn inside<T>(stored: Private<T>) -> T {
+  stored.read(private_rows.read_as(stored.owner)) else never
+}
+
+// Whether the character is in the font's next release.
+pub spec fn State.is_gathered(self, font_id: Text, character: Char) -> Bool {
+  @unreleased.row(font_id) is some(stored) and inside(stored).has(character)
+}
+
+// The requests that designers see for a font, with their ids.
+pub spec fn State.counted_requests(self, font_id: Text) -> List<(Text, Private<Request>)> {
+  @requests.entries()
+    .filter(row => inside(row.1).font_id == font_id)
+    .filter(row => @disabled.row(row.1.owner) is none)
+}
 
 pub const database = saved_state.Database<State>.new()
 
