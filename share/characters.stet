@@ -12,6 +12,22 @@ pub fn needed_for(text: Str) -> List<Char> {
   in_order(Set.of(composed(text).filter(c => not c.is_space())))
 }
 
+// Returns those that the font lacks. A saved request and its preview both get their list here.
+pub fn missing_for(text: Str, is_released: fn(Char) -> Bool) -> List<Char> {
+  claim every c: Char {
+    result.has(c) == (composed(text).has(c) and not c.is_space() and not is_released(c))
+  }
+
+  claim every i in 1..result.size { result[i - 1] < result[i] }
+
+  needed = needed_for(text)
+  prove every j in 0..needed.size {
+    every i in 0..j { needed[i] < needed[j] }
+  }
+
+  needed.filter(character => not is_released(character))
+}
+
 // Some keyboards send é as one character, and others as an e and an accent. This makes them agree.
 pub fn composed(text: Str) -> List<Char> { unicode.nfc(text).chars.list() }
 

@@ -3,6 +3,7 @@ import server/backend { User }
 import ../share/characters
 import ./access
 import ./font { FontDetails, Release }
+import ./roles { Role }
 import ./state { State }
 
 pub data CatalogEntry { key id: Text, details: FontDetails, version: Text, character_count: Int }
@@ -28,11 +29,25 @@ export query list(_user: User, db: State) -> List<CatalogEntry> {
 }
 
 export query one(user: User, db: State, id: Text) -> ShownFont {
+  // The preview goes by these lists, so they have to have just what's published.
+  claim if succeeds {
+    db.fonts.row(id) is some(saved) and every c: Char {
+      (any release in result.releases { release.characters.has(c) })
+        == (any release in saved.releases { release.characters.has(c) })
+    }
+  }
+
+  claim succeeds
+    == (db.fonts.row(id) is some(saved)
+      and (saved.releases.size > 0 or user.role >= Role.designer.rank()))
+
   font = access.font_to_see(db, user, id)
   ShownFont { id, details: font.details, releases: font.releases.reversed().map(shown) }
 }
 
 fn shown(release: Release) -> ShownRelease {
+  claim every c: Char { result.characters.has(c) == release.characters.has(c) }
+
   ShownRelease {
     version: release.version,
     notes: release.notes,

@@ -2,6 +2,7 @@
 import test_tabs { css, open_tab }
 import server/scenarios { becomes_true, wait }
 import ./account { join_by_form, joined, signed_in }
+import ./declines
 import ./helpers { ask, published_font, release }
 import ./main { play }
 import ./releases
@@ -27,6 +28,29 @@ test "a newcomer sees what's missing as they type, and sends a request" {
     tab.click("Send request")
     expect tab.texts(css(".missing-list code")) == ["U+014A", "U+014B", "U+0301", "U+1EB9"]
     expect tab.texts(css(".galley mark")) == ["Ŋŋ", "ẹ\u{301}"]
+  })
+}
+
+test "the preview agrees with the request, whatever was struck, gathered or declined" {
+  play(() => {
+    (admin, ann) = (signed_in("admin"), joined("ann"))
+    tern = published_font(admin, "Tern", "a-z ð þ U+0301")
+    release(admin, tern, "ŋ")
+    admin.send(Server.releases.strike(tern, "ð þ"))
+    release(admin, tern, "þ")
+    admin.send(Server.releases.add(tern, "ø"))
+    admin.send(Server.declines.add(tern, "ж", "No Cyrillic."))
+
+    // A designer can see the next release, but their preview mustn't count it.
+    tab = each(ann, admin).open_tab("/requests/new")
+    tab.type("What it’s for", "Signs")
+    tab.type("Your text", "Ŋŋ\u{a0}ðþ øж e\u{301}\u{200c}")
+    expected: List<Text> = ["é", "ð", "ø", "Ŋ", "ж", "ZWNJ"]
+    expect tab.texts(css(".preview .tile")) == expected
+    tab.click("Send request")
+    expect tab.texts(css(".missing-list .tile")) == expected
+    tab.click("Edit")
+    expect tab.texts(css(".preview .tile")) == expected
   })
 }
 

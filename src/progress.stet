@@ -117,7 +117,7 @@ pub fn missing_from(font: Font, text: Str) -> List<Char> {
   claim every c: Char { result.has(c) == lacks(font, text, c) }
   claim every i in 1..result.size { result[i - 1] < result[i] }
 
-  characters.needed_for(text).filter(character => not font.has(character))
+  characters.missing_for(text, character => font.has(character))
 }
 
 pub fn status_of(missing: [Char], declines: [Decline]) -> Status {

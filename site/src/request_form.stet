@@ -118,7 +118,7 @@ view Preview(font_id: Text, text: Text) {
 
 view Findings(font: ShownFont, text: Text) {
   live released = Set.of(specimen.released_characters(font))
-  live missing = characters.needed_for(text).filter(character => not @released.has(character))
+  live missing = missing_for(text, @released)
 
   <h2 aria-live="polite">
     if @missing.is_empty() {
@@ -131,4 +131,12 @@ view Findings(font: ShownFont, text: Text) {
     <Tiles characters={@missing} tone={:missing} limit={60}/>
   }
   <Galley text={text} missing={@missing}/>
+}
+
+fn missing_for(text: Str, released: Set<Char>) -> List<Char> {
+  claim every c: Char {
+    result.has(c) == (characters.needed_for(text).has(c) and not released.has(c))
+  }
+
+  characters.missing_for(text, character => released.has(character))
 }

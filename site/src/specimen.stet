@@ -5,6 +5,10 @@ import ./naming
 import ./tiles { Tiles, counted }
 
 pub fn released_characters(font: ShownFont) -> List<Char> {
+  claim every c: Char {
+    result.has(c) == any release in font.releases { release.characters.has(c) }
+  }
+
   font.releases.flat_map(release => release.characters).sorted()
 }
 
