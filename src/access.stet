@@ -70,6 +70,10 @@ pub fn open_request(user: User, id: Str, stored: Private<Request>) -> OwnedReque
 }
 
 pub fn own_requests(db: State, user: User) -> List<OwnedRequest> {
+  spec saved = db.requests.entries().filter(row => row.1.owner == user.id)
+  claim result.size == saved.size
+  claim every i, owned in result { is_opened(owned, saved[i].0, saved[i].1) }
+
   db.requests_by(user.id).filter_map(((id, stored)) => open_request(user, id, stored))
 }
 

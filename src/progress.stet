@@ -70,6 +70,7 @@ spec fn serves(release: Release, text: Str) -> Bool {
 // There's a delivery for each release since the request that brought some of the text, and for no
 // other, with the newest first. It has just the characters that the text needs from that release.
 spec fn are_deliveries(deliveries: [Delivery], request: Request, font: Font) -> Bool {
+  if request.earlier_releases > font.releases.size { return false }
   (text, since) = (request.details.text, font.releases[request.earlier_releases..])
   relevant = since.reversed().filter(release => serves(release, text))
   deliveries.size == relevant.size and every i, delivery in deliveries {
@@ -82,14 +83,26 @@ spec fn are_deliveries(deliveries: [Delivery], request: Request, font: Font) -> 
   }
 }
 
+pub spec fn is_progress(
+  progress: Progress,
+  request: Request,
+  font: Font,
+  declines: [Decline],
+) -> Bool {
+  has_each = every c: Char {
+    progress.missing.has(c) == lacks(font, request.details.text, c)
+  }
+
+  has_each
+    and is_status(progress.status, progress.missing, declines)
+    and are_refusals(progress.refusals, progress.missing, declines)
+    and are_deliveries(progress.deliveries, request, font)
+}
+
 pub fn of(request: Request, font: Font, declines: [Decline]) -> Progress {
-  spec text = request.details.text
-  claim every c: Char { result.missing.has(c) == lacks(font, text, c) }
+  claim is_progress(result, request, font, declines)
   claim every i in 1..result.missing.size { result.missing[i - 1] < result.missing[i] }
-  claim (result.status is :fulfilled) == every c: Char { not lacks(font, text, c) }
-  claim is_status(result.status, result.missing, declines)
-  claim are_refusals(result.refusals, result.missing, declines)
-  claim are_deliveries(result.deliveries, request, font)
+  claim (result.status is :fulfilled) == every c: Char { not lacks(font, request.details.text, c) }
 
   // A customer is never told that they have a character which isn't published, and never reads a
   // reason that's only about other people's characters.

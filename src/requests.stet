@@ -8,6 +8,7 @@ import ./account
 import ./ids
 import ./progress { Progress }
 import ./request { Request }
+import ./roles { Role }
 import ./state { State }
 
 pub type RequestDetails = request.RequestDetails
@@ -28,15 +29,63 @@ pub data ShownRequest {
 
 // Gives the newest first.
 export query mine(user: User, db: State) -> List<ShownRequest> {
-  own = access.own_requests(db, user).sorted_by(it => it.request.asked_at)
-  own.reversed().map(it => shown(db, user, it))
+  // It has each of the user's requests, and no other.
+  spec saved = db.requests.entries().filter(row => row.1.owner == user.id)
+  claim if every row in saved { db.is_published(state.inside(row.1).font_id) } { succeeds }
+  claim if succeeds {
+    result.size == saved.size and every row in saved { result.any(it => it.id == row.0) }
+  }
+
+  claim if succeeds {
+    every it in result { it.is_mine and is_shown(it, db, user) }
+  }
+
+  own = access.own_requests(db, user).sorted_by(it => it.request.asked_at).reversed()
+  prove every owned in own {
+    db.requests.row(owned.id) is some(stored)
+      and stored.owner == user.id
+      and access.is_opened(owned, owned.id, stored)
+  }
+
+  prove every owned in own {
+    any row in saved { access.is_opened(owned, row.0, row.1) }
+  }
+
+  prove every row in saved { own.any(owned => owned.id == row.0) }
+  own.map(it => shown(db, user, it))
 }
 
 export query one(user: User, db: State, id: Text) -> ShownRequest {
+  claim if succeeds { result.id == id and is_shown(result, db, user) }
+  claim succeeds
+    == (db.requests.row(id) is some(stored)
+      and (stored.owner == user.id or user.role >= Role.designer.rank())
+      and db.is_published(state.inside(stored).font_id))
+
   shown(db, user, access.request_to_see(db, user, id))
 }
 
+// Whether it's the saved request, measured against its own font and that font's declines.
+spec fn is_shown(shown: ShownRequest, db: State, user: User) -> Bool {
+  stored = db.requests.row(shown.id) else return false
+  saved = state.inside(stored)
+  font = db.fonts.row(saved.font_id) else return false
+  shown.details == saved.details
+    and shown.font_id == saved.font_id
+    and shown.is_mine == (stored.owner == user.id)
+    and progress.is_progress(shown.progress, saved, font, db.declines_for(saved.font_id))
+}
+
 fn shown(db: State, user: User, owned: OwnedRequest) -> ShownRequest {
+  claim succeeds == db.is_published(owned.request.font_id)
+  claim if succeeds {
+    result.id == owned.id
+      and if db.requests.row(owned.id) is some(stored)
+          and access.is_opened(owned, owned.id, stored) {
+            is_shown(result, db, user)
+          }
+  }
+
   font = access.published_font(db, owned.request.font_id)
   ShownRequest {
     id: owned.id,

@@ -101,6 +101,10 @@ pub spec fn inside<T>(stored: Private<T>) -> T {
   stored.read(private_rows.read_as(stored.owner)) else never
 }
 
+pub spec fn State.is_published(self, font_id: Text) -> Bool {
+  @fonts.row(font_id) is some(font) and font.releases.size > 0
+}
+
 // Whether the character is in the font's next release.
 pub spec fn State.is_gathered(self, font_id: Text, character: Char) -> Bool {
   @unreleased.row(font_id) is some(stored) and inside(stored).has(character)
