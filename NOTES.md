@@ -33,7 +33,8 @@ all that a customer can. A visitor who hasn't signed in sees nothing.
 5. Missing characters are ranked by the requests that each would complete by itself, and then by the
    requests that it would help. A request counts once for a character, however often it uses it.
 6. Only designers change fonts, prepare and publish releases, and decline characters.
-7. A published release never disappears, and never gains a character.
+7. A published release never disappears, and never gains a character. It only loses one by showing it
+   as struck.
 8. A declined character always comes with a reason, and declining it never fulfills a request.
 9. A designer publishes just the characters that they were looking at.
 

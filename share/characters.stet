@@ -31,7 +31,12 @@ pub fn missing_for(text: Str, is_released: fn(Char) -> Bool) -> List<Char> {
 // Some keyboards send é as one character, and others as an e and an accent. This makes them agree.
 pub fn composed(text: Str) -> List<Char> { unicode.nfc(text).chars.list() }
 
-pub fn in_order(characters: Set<Char>) -> List<Char> { characters.keys().sorted() }
+pub fn in_order(characters: Set<Char>) -> List<Char> {
+  claim every c: Char { result.has(c) == characters.has(c) }
+  claim every i in 1..result.size { result[i - 1] < result[i] }
+
+  characters.keys().sorted()
+}
 
 // Whether there's anything to read in it. An accent by itself doesn't count, and nor do the blank
 // braille cell and the null notehead, which Unicode calls symbols though they have no ink.

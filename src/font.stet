@@ -22,6 +22,11 @@ pub data Release {
 }
 
 pub fn Release.without(self, mistakes: Set<Char>) -> Release {
+  claim only_strikes(self, result)
+  claim every c: Char {
+    result.characters.has(c) == (@characters.has(c) and not mistakes.has(c))
+  }
+
   Release {
     ..self,
     characters: @characters.difference(mistakes),
@@ -50,9 +55,12 @@ pub fn Font.suggested_version(self) -> Text {
   "{start}.{next.zero_pad(digits.size)}"
 }
 
-// Whether each of `earlier` is still in its place, and has gained no character.
+// Whether each of `earlier` is still in its place, and is as it was apart from what's been struck.
 pub fn keeps_history(earlier: [Release], later: [Release]) -> Bool {
   // The store's rule is only as good as this function.
+  claim result
+    == (later.size >= earlier.size
+      and every i, release in earlier { only_strikes(release, later[i]) })
   claim if result {
     later.size >= earlier.size and every i, release in earlier {
       every c in later[i].characters { release.characters.has(c) }
@@ -61,11 +69,34 @@ pub fn keeps_history(earlier: [Release], later: [Release]) -> Bool {
 
   if later.size < earlier.size { return false }
   for i, release in earlier {
-    is_kept = later[i].version == release.version
-      and later[i].published_at == release.published_at
-      and release.characters.has_all(later[i].characters)
-    if not is_kept { return false }
+    if not is_kept(release, later[i]) { return false }
   }
 
   true
+}
+
+// This doesn't use `Release.without`, so that it would catch a mistake there.
+fn is_kept(earlier: Release, later: Release) -> Bool {
+  claim result == only_strikes(earlier, later)
+
+  lost = earlier.characters.difference(later.characters)
+  later.version == earlier.version
+    and later.notes == earlier.notes
+    and later.published_at == earlier.published_at
+    and earlier.characters.has_all(later.characters)
+    and later.struck.has_all(earlier.struck)
+    and later.struck.has_all(lost)
+    and later.struck.all(character => earlier.struck.has(character) or lost.has(character))
+}
+
+// The release has gained no character, and what it has lost is just what it has added to `struck`.
+spec fn only_strikes(earlier: Release, later: Release) -> Bool {
+  later.version == earlier.version
+    and later.notes == earlier.notes
+    and later.published_at == earlier.published_at
+    and every c: Char {
+      is_lost = earlier.characters.has(c) and not later.characters.has(c)
+      (earlier.characters.has(c) or not later.characters.has(c))
+        and later.struck.has(c) == (earlier.struck.has(c) or is_lost)
+    }
 }

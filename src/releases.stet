@@ -14,6 +14,10 @@ import ./state { State }
 pub data NextRelease { characters: List<Char>, suggested_version: Text }
 
 export query next(designer: Staff, db: State, font_id: Text) -> NextRelease {
+  claim if succeeds and not result.characters.is_empty() {
+    is_up_to_date(result.characters, db, font_id)
+  }
+
   NextRelease {
     characters: characters.in_order(access.unreleased(db, designer, font_id)),
     suggested_version: access.font_to_work_on(db, designer, font_id).suggested_version(),
@@ -57,14 +61,40 @@ export mutation publish(
   version: Version,
   notes: ReleaseNotes,
 ) {
+  // The font gets one more release, which has just the characters that the designer saw.
+  claim if succeeds {
+    (old db).fonts.row(font_id) is some(earlier)
+      and db.fonts.row(font_id) is some(later)
+      and later.releases.size == earlier.releases.size + 1
+      and later.releases.last() is some(added)
+      and added.version == version
+      and added.notes == notes
+      and every c: Char { added.characters.has(c) == seen.value.has(c) }
+  }
+
+  claim if succeeds { db.fonts.differs_only_at((old db).fonts, font_id) }
+
+  // A designer who has seen the list as it stands is only refused a version that's taken.
+  claim if (old db).fonts.row(font_id) is some(earlier)
+      and is_up_to_date(seen.value, old db, font_id) {
+    succeeds == every release in earlier.releases {
+      unicode.name_key(release.version) != unicode.name_key(version)
+    }
+  }
+
   font = access.font_to_work_on(db, designer, font_id)
   additions = access.unreleased(db, designer, font_id)
   if additions.is_empty() {
     fail calls.invalid("There’s nothing to publish. Someone may have just done it.")
   }
 
+  listed = characters.in_order(additions)
+  prove if is_up_to_date(seen.value, db, font_id) { seen.value == listed } by {
+    same_members_sorted(seen.value, listed, (a, b) => a < b)
+  }
+
   seen.check_unchanged(
-    characters.in_order(additions),
+    listed,
     message: "The next release has changed since you saw it. Look it over, and publish again.",
   )
 
@@ -80,6 +110,11 @@ export mutation publish(
   extended.releases.push(Release { version, notes, published_at: tx.now, characters: additions })
   notices.add(edit tx, access.requests_for(db, designer, font_id), font, extended)
   db.fonts.put(font_id, extended)
+}
+
+spec fn is_up_to_date(seen: [Char], db: State, font_id: Text) -> Bool {
+  is_in_order = every i in 1..seen.size { seen[i - 1] < seen[i] }
+  seen.size > 0 and is_in_order and every c: Char { seen.has(c) == db.is_gathered(font_id, c) }
 }
 
 // Takes back characters that a release listed by mistake. The release goes on showing them as

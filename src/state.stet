@@ -159,8 +159,22 @@ pub State is saved_state.Stored {
       font.keeps_history(earlier.releases, later.releases)
     })
 
-    kept_history = tx.keeps_rule("a release never disappears or gains a character", history_stands)
+    kept_history = tx.keeps_rule("a release stays as it was, apart from strikes", history_stands)
     proved require kept_history
+
+    only_gathered = fonts.all_changes(before.fonts, (font_id, old_font, new_font) => {
+      (count, later) = (old_font?.releases.size else 0, new_font else return true)
+      if later.releases.size <= count { return true }
+      added = later.releases[count]
+      later.releases.size == count + 1
+        and not added.characters.is_empty()
+        and added.struck.is_empty()
+        and before.unreleased.get(font_id) == some(Private(foundry, added.characters))
+        and not unreleased.has(font_id)
+    })
+
+    kept_gathered = tx.keeps_rule("a new release is just what had been gathered", only_gathered)
+    proved require kept_gathered
 
     only_own_requests = requests.all_old_rows(before.requests, row => row.owner == tx.user_id)
       and requests.all_new_values(before.requests, row => row.owner, id => id == tx.user_id)

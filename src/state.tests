@@ -1,6 +1,6 @@
 // These tests break each rule in `State.rules` on purpose. The mutations never do, so nothing else
 // would notice if a rule were weakened or removed.
-import ./font { font_with }
+import ./font { Release, font_with }
 import ./request { RequestDetails }
 
 fn request_by(customer_id: Str, title: Str = "Signs") -> Private<Request> {
@@ -10,10 +10,14 @@ fn request_by(customer_id: Str, title: Str = "Signs") -> Private<Request> {
 }
 
 // Returns whether the rules let `user_id` make this edit. Dee is a designer, and the rest are
-// customers.
+// customers. Tern has released ab and then c, from which z was struck, and d is in its next
+// release.
 fn is_allowed(user_id: Str, make_edit: fn(edit State)) -> Bool {
   var before = State {}
-  before.fonts.insert("tern", font_with(["ab", "c"]))
+  var tern = font_with(["ab", "c"])
+  tern.releases[1].struck.add('z')
+  before.fonts.insert("tern", tern)
+  before.set_unreleased("tern", Set.of(['d']))
   before.requests.insert("signs", request_by("ann"))
   role: Role = if user_id == "dee" { :designer } else { :customer }
   var after = copy before, tx = saved_state.fake_tx(user_id, Moment.epoch(), role.rank())
@@ -34,20 +38,72 @@ test "only staff can disable someone" {
 }
 
 test "only designers change fonts" {
-  expect is_allowed("dee", db => db.fonts.put("new", font_with(["ab", "c"])))
-  expect not is_allowed("ann", db => db.fonts.put("new", font_with(["ab", "c"])))
-  expect is_allowed("dee", db => db.set_unreleased("tern", Set.of(['d'])))
-  expect not is_allowed("ann", db => db.set_unreleased("tern", Set.of(['d'])))
+  expect is_allowed("dee", db => db.fonts.put("new", font_with([])))
+  expect not is_allowed("ann", db => db.fonts.put("new", font_with([])))
+  expect is_allowed("dee", db => db.set_unreleased("tern", Set.of(['e'])))
+  expect not is_allowed("ann", db => db.set_unreleased("tern", Set.of(['e'])))
   expect is_allowed("dee", db => db.declines.put("tern", []))
   expect not is_allowed("ann", db => db.declines.put("tern", []))
 }
 
+fn may_edit_tern(make_edit: fn(edit Font)) -> Bool {
+  is_allowed("dee", db => { _ = db.fonts.update("tern", tern => make_edit(edit tern)) })
+}
+
 test "a release never disappears or gains a character" {
-  expect is_allowed("dee", db => db.fonts.put("tern", font_with(["ab", "c", "d"])))
-  expect is_allowed("dee", db => db.fonts.put("tern", font_with(["a", "c"])))
-  expect not is_allowed("dee", db => db.fonts.put("tern", font_with(["ab", "cd"])))
-  expect not is_allowed("dee", db => db.fonts.put("tern", font_with(["ab"])))
+  expect may_edit_tern(tern => { tern.details.name = "Arctic Tern" })
+  expect not may_edit_tern(tern => { tern.releases[each(0, 1)].characters.add('d') })
+  expect not may_edit_tern(tern => tern.releases.truncate(1))
+  expect not may_edit_tern(tern => tern.releases.reverse())
+  expect not may_edit_tern(tern => { tern.releases[0].version = "0.9" })
+  expect not may_edit_tern(tern => { tern.releases[0].notes = "Rewritten." })
+  expect not may_edit_tern(tern => { tern.releases[0].published_at += 1s })
   expect not is_allowed("dee", db => db.fonts.remove("tern"))
+}
+
+// Returns whether Tern's second release, which has c and has struck z, may be left with these.
+fn may_leave(characters: Str, struck: Str) -> Bool {
+  may_edit_tern(tern => {
+    tern.releases[1].characters = Set.of(characters.chars.list())
+    tern.releases[1].struck = Set.of(struck.chars.list())
+  })
+}
+
+test "a release only loses a character by recording it as struck" {
+  expect may_leave("", "cz")
+  expect not may_leave("", each("z", "c", "acz"))
+  expect not may_leave("c", each("", "cz", "yz"))
+  expect not may_leave("cz", each("", "z"))
+}
+
+// Gives Tern a release for each of `lists`, and clears its next release.
+fn publish(edit db: State, lists: [Str], struck: Str = "") {
+  _ = db.fonts.update("tern", tern => {
+    for release in font_with(lists).releases {
+      tern.releases.push(Release { ..release, struck: Set.of(struck.chars.list()) })
+    }
+  })
+
+  db.unreleased.remove("tern")
+}
+
+test "a new release is just what had been gathered" {
+  expect is_allowed("dee", db => publish(edit db, ["d"]))
+  expect not is_allowed("dee", db => publish(edit db, [each("", "e", "de")]))
+  expect not is_allowed("dee", db => publish(edit db, ["d", each("d", "e")]))
+  expect not is_allowed("dee", db => publish(edit db, ["d"], struck: "e"))
+  expect not is_allowed("dee", db => db.fonts.put("new", font_with(["d"])))
+
+  // What's published can't stay in the next release, or have been gathered by the same change.
+  expect not is_allowed("dee", db => {
+    publish(edit db, ["d"])
+    db.set_unreleased("tern", Set.of(['d']))
+  })
+
+  expect not is_allowed("dee", db => {
+    db.set_unreleased("tern", Set.of(['e']))
+    publish(edit db, ["e"])
+  })
 }
 
 test "only its customer makes or changes a request" {
