@@ -13,17 +13,19 @@ pub fn is_designer(user: User) -> Bool { user.role >= Role.designer.rank() }
 
 // ## Fonts
 
-const no_such_font = "There’s no such font."
+pub const no_such_font = "There’s no such font."
 
-// Returns every font with its id, in the order of their names.
-fn fonts_by_name(db: State) -> List<(Text, Font)> {
-  db.fonts.all().to_list().sorted_by(((_, font)) => unicode.name_key(font.details.name))
+fn by_name(fonts: [(Text, Font)]) -> List<(Text, Font)> {
+  fonts.sorted_by(((_, font)) => unicode.name_key(font.details.name))
 }
 
-pub fn all_fonts(db: State, _designer: Staff) -> List<(Text, Font)> { fonts_by_name(db) }
+// These two return each font with its id, in the order of their names.
+pub fn all_fonts(db: State, _designer: Staff) -> List<(Text, Font)> {
+  by_name(db.fonts.all().to_list())
+}
 
 pub fn published_fonts(db: State) -> List<(Text, Font)> {
-  fonts_by_name(db).filter(((_, font)) => font.is_published())
+  by_name(db.fonts.all().to_list().filter(row => row.1.is_published()))
 }
 
 // Until its first release, a font is as unknown to a customer as one that doesn't exist.

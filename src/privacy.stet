@@ -1,17 +1,140 @@
-// Proves that what's gathered for a next release shows in nothing that a customer can read. Nothing
-// calls this code. A new query that's open to customers needs a proof here too.
-import server/backend { User }
+// Proves that nothing a customer is sent depends on unpublished work, or on anyone else's requests.
+// Nothing calls this code. A new call that's open to customers needs a proof here too.
+import calls { Edit, Seen }
+import server/backend { Tx, User }
+import ./access
+import ./account
 import ./catalog
-import ./requests
+import ./font { Font }
+import ./requests { NewRequest, RequestDetails }
+import ./roles { Role }
 import ./state { State }
 
 type Outcome<T, E> = replied(T) | refused(E)
 
 // A refusal could give a secret away too, so it's compared like a reply.
-fn outcome<T, E>(query: fn() -> T fails E) -> Outcome<T, E> {
-  :replied(query() catch refusal { return :refused(refusal) })
+fn outcome<T, E>(call: fn() -> T fails E) -> Outcome<T, E> {
+  :replied(call() catch refusal { return :refused(refusal) })
 }
 
+// Whether the two have the same published fonts with the same declines, and the same name and
+// requests for this customer. Everything else may differ.
+pub spec fn look_alike(a: State, b: State, customer_id: Text) -> Bool {
+  same_fonts = every id: Text {
+    if a.is_published(id) or b.is_published(id) {
+      identical(a.fonts.row(id), b.fonts.row(id))
+        and identical(a.declines.row(id), b.declines.row(id))
+    }
+  }
+
+  same_requests = every id: Text {
+    if a.requests.row(id)?.owner == customer_id or b.requests.row(id)?.owner == customer_id {
+      identical(a.requests.row(id), b.requests.row(id))
+    }
+  }
+
+  same_fonts and same_requests and identical(a.names.row(customer_id), b.names.row(customer_id))
+}
+
+spec fn is_customer(user: User) -> Bool { user.role <= Role.customer.rank() }
+
+// ## A customer can't tell two such states apart
+// Each call gets the same reply or refusal in both. A mutation leaves them looking alike, so no
+// series of calls can tell them apart either.
+
+pub fn same_me(a: State, b: State, user: User) -> ProofOnly<Bool> fails nothing {
+  proved require is_customer(user) and look_alike(a, b, user.id)
+  claim result
+
+  proof_only(identical(account.me(user, a), account.me(user, b)))
+}
+
+pub fn same_catalog(a: State, b: State, user: User) -> ProofOnly<Bool> fails nothing {
+  proved require is_customer(user) and look_alike(a, b, user.id)
+  claim result
+
+  proof same_published_fonts(a, b, user.id)
+  first = outcome(() => catalog.list(user, a))
+  second = outcome(() => catalog.list(user, b))
+  proof_only(identical(first, second))
+}
+
+pub fn same_font(a: State, b: State, user: User, id: Text) -> ProofOnly<Bool> fails nothing {
+  proved require is_customer(user) and look_alike(a, b, user.id)
+  claim result
+
+  first = outcome(() => catalog.one(user, a, id))
+  second = outcome(() => catalog.one(user, b, id))
+  proof_only(identical(first, second))
+}
+
+pub fn same_request(a: State, b: State, user: User, id: Text) -> ProofOnly<Bool> fails nothing {
+  proved require is_customer(user) and look_alike(a, b, user.id)
+  claim result
+
+  first = outcome(() => requests.one(user, a, id))
+  second = outcome(() => requests.one(user, b, id))
+  proof_only(identical(first, second))
+}
+
+pub fn same_requests(a: State, b: State, user: User) -> ProofOnly<Bool> fails nothing {
+  proved require is_customer(user) and look_alike(a, b, user.id)
+  claim result
+
+  proof same_own_requests(a, b, user)
+  first = outcome(() => requests.mine(user, a))
+  second = outcome(() => requests.mine(user, b))
+  proof_only(identical(first, second))
+}
+
+pub fn same_asking(
+  edit a: State,
+  edit b: State,
+  user: User,
+  edit tx: Tx,
+  asked: NewRequest,
+) -> ProofOnly<Bool> fails nothing {
+  proved require is_customer(user) and look_alike(a, b, user.id)
+  claim result
+
+  proof same_own_requests(a, b, user)
+  first = outcome(() => asked.save(user, edit a, edit tx))
+  second = outcome(() => asked.save(user, edit b, edit tx))
+  proof_only(identical(first, second) and look_alike(a, b, user.id))
+}
+
+pub fn same_editing(
+  edit a: State,
+  edit b: State,
+  user: User,
+  id: Text,
+  change: Edit<RequestDetails>,
+) -> ProofOnly<Bool> fails nothing {
+  proved require is_customer(user) and look_alike(a, b, user.id)
+  claim result
+
+  proof same_own_requests(a, b, user)
+  first = outcome(() => requests.update(user, edit a, id, change))
+  second = outcome(() => requests.update(user, edit b, id, change))
+  proof_only(identical(first, second) and look_alike(a, b, user.id))
+}
+
+pub fn same_withdrawing(
+  edit a: State,
+  edit b: State,
+  user: User,
+  id: Text,
+  seen: Seen<RequestDetails>,
+) -> ProofOnly<Bool> fails nothing {
+  proved require is_customer(user) and look_alike(a, b, user.id)
+  claim result
+
+  first = outcome(() => requests.withdraw(user, edit a, id, seen))
+  second = outcome(() => requests.withdraw(user, edit b, id, seen))
+  proof_only(identical(first, second) and look_alike(a, b, user.id))
+}
+
+// This goes for a designer too, so they can check what customers are being shown.
 pub fn unreleased_characters_change_no_reply(
   edit db: State,
   user: User,
@@ -35,4 +158,55 @@ pub fn unreleased_characters_change_no_reply(
     outcome(() => requests.one(user, db, asked_id)),
   )
   proof_only(identical(before, after))
+}
+
+// ## Lemmas
+
+proof fn same_published_fonts(a: State, b: State, customer_id: Text) {
+  require look_alike(a, b, customer_id)
+
+  spec first = a.fonts.entries().filter(row => row.1.is_published())
+  spec second = b.fonts.entries().filter(row => row.1.is_published())
+  claim identical(first, second)
+
+  prove every row in first { identical(b.fonts.row(row.0), some(row.1)) }
+  prove every row in second { identical(a.fonts.row(row.0), some(row.1)) }
+  prove every row in first {
+    any it in second { identical(it, row) }
+  }
+
+  prove every row in second {
+    any it in first { identical(it, row) }
+  }
+
+  same_members_sorted(first, second, (x, y) => x.0 < y.0)
+}
+
+proof fn same_own_rows(a: State, b: State, customer_id: Text) {
+  require look_alike(a, b, customer_id)
+
+  spec first = a.requests.entries().filter(row => row.1.owner == customer_id)
+  spec second = b.requests.entries().filter(row => row.1.owner == customer_id)
+  claim identical(first, second)
+
+  prove every row in first { identical(b.requests.row(row.0), some(row.1)) }
+  prove every row in second { identical(a.requests.row(row.0), some(row.1)) }
+  prove every row in first {
+    any it in second { identical(it, row) }
+  }
+
+  prove every row in second {
+    any it in first { identical(it, row) }
+  }
+
+  same_members_sorted(first, second, (x, y) => x.0 < y.0)
+}
+
+proof fn same_own_requests(a: State, b: State, user: User) {
+  require look_alike(a, b, user.id)
+  claim if access.own_requests(a, user) returns first {
+    if access.own_requests(b, user) returns second { identical(first, second) }
+  }
+
+  same_own_rows(a, b, user.id)
 }

@@ -11,7 +11,6 @@ import ./helpers { ask, published_font }
 import ./main { play }
 import ./people { invited }
 import ./releases
-import ./request { RequestDetails }
 
 with scenarios
 

@@ -32,6 +32,10 @@ export query mine(user: User, db: State) -> List<ShownRequest> {
   // It has each of the user's requests, and no other.
   spec saved = db.requests.entries().filter(row => row.1.owner == user.id)
   claim if every row in saved { db.is_published(state.inside(row.1).font_id) } { succeeds }
+  claim if fails {
+    fails calls.CallError(refusal) and identical(refusal, calls.not_found(access.no_such_font))
+  }
+
   claim if succeeds {
     result.size == saved.size and every row in saved { result.any(it => it.id == row.0) }
   }
@@ -78,6 +82,7 @@ spec fn is_shown(shown: ShownRequest, db: State, user: User) -> Bool {
 
 fn shown(db: State, user: User, owned: OwnedRequest) -> ShownRequest {
   claim succeeds == db.is_published(owned.request.font_id)
+  claim if fails refusal { identical(refusal, calls.not_found(access.no_such_font)) }
   claim if succeeds {
     result.id == owned.id
       and if db.requests.row(owned.id) is some(stored)
@@ -104,17 +109,18 @@ export mutation ask(_: User, font_id: Text, details: RequestDetails) -> After<Ne
   After(NewRequest { id: ids.random(), font_id, details })
 }
 
-data NewRequest { id: Text, font_id: Text, details: RequestDetails }
+pub data NewRequest { id: Text, font_id: Text, details: RequestDetails }
 
-NewRequest is backend.Change {
+pub NewRequest is backend.Change {
   fn save(self, user: User, edit db: State, edit tx: Tx) -> Text {
     earlier_releases = access.published_font(db, @font_id).releases.size
-    if access.own_requests(db, user).size >= max_requests {
+    own = access.own_requests(db, user)
+    if own.size >= max_requests {
       fail calls.invalid("You can keep {max_requests} requests. Withdraw one to make another.")
     }
 
     asked = Request { font_id: @font_id, details: @details, asked_at: tx.now, earlier_releases }
-    check_not_repeated(db, user, @id, asked)
+    check_not_repeated(own, @id, asked)
     db.requests.insert(@id, Private(user.id, asked))
     @id
   }
@@ -128,7 +134,7 @@ export mutation update(
 ) -> RequestDetails {
   var edited = access.request_to_change(db, user, id)
   edited.details = change.over(edited.details)
-  check_not_repeated(db, user, id, edited)
+  check_not_repeated(access.own_requests(db, user), id, edited)
   db.requests.put(id, Private(user.id, edited))
   edited.details
 }
@@ -140,9 +146,9 @@ export mutation withdraw(user: User, edit db: State, id: Text, seen: Seen<Reques
 
 // Asking twice would count twice in the ranking. This looks only at the user's own requests, so it
 // tells them nothing about anyone else's.
-fn check_not_repeated(db: State, user: User, id: Str, asked: Request) {
+fn check_not_repeated(own: [OwnedRequest], id: Str, asked: Request) {
   words = unicode.words(asked.details.text)
-  for other in access.own_requests(db, user) {
+  for other in own {
     Request { font_id, details, .. } = other.request
     if other.id != id and font_id == asked.font_id and unicode.words(details.text) == words {
       fail calls.invalid("You’ve already asked for this text, in “{details.title}”.", field: "text")
