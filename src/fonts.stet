@@ -15,9 +15,9 @@ export mutation add(_: Staff, details: FontDetails) -> After<NewFont, Text> {
   After(NewFont { id: ids.random(), details })
 }
 
-data NewFont { id: Text, details: FontDetails }
+pub data NewFont { id: Text, details: FontDetails }
 
-NewFont is backend.Change {
+pub NewFont is backend.Change {
   fn save(self, designer: Staff, edit db: State, edit _tx: Tx) -> Text {
     check_name_is_free(db, designer, @id, @details.name)
     db.fonts.insert(@id, Font { details: @details })

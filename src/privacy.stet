@@ -1,11 +1,14 @@
 // Proves that nothing a customer is sent depends on unpublished work, or on anyone else's requests.
 // Nothing calls this code. A new call that's open to customers needs a proof here too.
 import calls { Edit, Seen }
-import server/backend { Tx, User }
+import server/backend { Staff, Tx, User }
 import ./access
 import ./account
 import ./catalog
-import ./font { Font }
+import ./decline { Reason }
+import ./declines { Decision }
+import ./fonts { FontDetails, NewFont }
+import ./releases
 import ./requests { NewRequest, RequestDetails }
 import ./roles { Role }
 import ./state { State }
@@ -158,6 +161,82 @@ pub fn unreleased_characters_change_no_reply(
     outcome(() => requests.one(user, db, asked_id)),
   )
   proof_only(identical(before, after))
+}
+
+// ## Secret work leaves a state looking as it did
+// Without these, a mutation could copy a secret into something that customers do see.
+
+pub type CustomersCall =
+  | ask(NewRequest)
+  | update(id: Text, change: Edit<RequestDetails>)
+  | withdraw(id: Text, seen: Seen<RequestDetails>)
+
+pub fn others_requests_are_unseen(
+  edit db: State,
+  other: User,
+  edit tx: Tx,
+  call: CustomersCall,
+  customer_id: Text,
+) -> ProofOnly<Bool> fails nothing {
+  proved require other.id != customer_id
+  claim result
+
+  match call {
+    :ask(asked) => _ = outcome(() => asked.save(other, edit db, edit tx))
+    :update(id, change) => _ = outcome(() => requests.update(other, edit db, id, change))
+    :withdraw(id, seen) => _ = outcome(() => requests.withdraw(other, edit db, id, seen))
+  }
+
+  proof_only(look_alike(old db, db, customer_id))
+}
+
+pub fn gathering_is_unseen(
+  edit db: State,
+  designer: Staff,
+  font_id: Text,
+  list: Text,
+  is_adding: Bool,
+  customer_id: Text,
+) -> ProofOnly<Bool> fails nothing {
+  claim result
+
+  if is_adding {
+    _ = outcome(() => releases.add(designer, edit db, font_id, list))
+  } else {
+    _ = outcome(() => releases.take_out(designer, edit db, font_id, list))
+  }
+
+  proof_only(look_alike(old db, db, customer_id))
+}
+
+pub type DesignersCall =
+  | add(FontDetails)
+  | update(Edit<FontDetails>)
+  | delete(Seen<List<Char>>)
+  | decline(list: Text, reason: Reason)
+  | reconsider(Seen<Decision>)
+
+pub fn unpublished_fonts_are_unseen(
+  edit db: State,
+  designer: Staff,
+  edit tx: Tx,
+  id: Text,
+  call: DesignersCall,
+  customer_id: Text,
+) -> ProofOnly<Bool> fails nothing {
+  proved require not db.is_published(id)
+  claim result
+
+  match call {
+    :add(details) => _ = outcome(() => NewFont { id, details }.save(designer, edit db, edit tx))
+    :update(change) => _ = outcome(() => fonts.update(designer, edit db, id, change))
+    :delete(seen) => _ = outcome(() => fonts.delete(designer, edit db, id, seen))
+    :decline(list, reason) =>
+      _ = outcome(() => declines.add(designer, edit db, edit tx, id, list, reason))
+    :reconsider(seen) => _ = outcome(() => declines.reconsider(designer, edit db, id, seen))
+  }
+
+  proof_only(look_alike(old db, db, customer_id))
 }
 
 // ## Lemmas

@@ -5,7 +5,6 @@ import server/scenarios { TestClient, anonymous }
 import server/two_worlds
 import ./account { joined, signed_in }
 import ./declines
-import ./font { FontDetails }
 import ./fonts
 import ./helpers { ask, published_font }
 import ./main { play }
