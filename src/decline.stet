@@ -30,6 +30,10 @@ pub fn covers(declines: [Decline], character: Char) -> Bool {
 
 // Returns what's left of `declines` once they no longer apply to the characters in `lifted`.
 pub fn without(declines: [Decline], lifted: Set<Char>) -> List<Decline> {
+  claim every c: Char {
+    covers(result, c) == (covers(declines, c) and not lifted.has(c))
+  }
+
   declines
     .map(decline => Decline { ..decline, characters: decline.characters.difference(lifted) })
     .filter(decline => not decline.characters.is_empty())

@@ -5,6 +5,7 @@ import ../share/characters
 import ./access
 import ./account
 import ./decline { Decline, Reason }
+import ./progress
 import ./releases
 import ./state { State }
 
@@ -38,6 +39,20 @@ export mutation add(
   list: Text,
   reason: Reason,
 ) {
+  // Declining changes no font, so it can't fulfill a request.
+  claim identical(db, State { ..old db, declines: db.declines })
+
+  // The earlier declines stand, and the new one has this reason and none of their characters.
+  claim if succeeds {
+    (earlier, later) = ((old db).declines_for(font_id), db.declines_for(font_id))
+    later.last() is some(added)
+      and identical(later[..later.size - 1], earlier)
+      and added.reason == reason
+      and every c in added.characters {
+        not progress.is_declined(earlier, c) and not db.is_gathered(font_id, c)
+      }
+  }
+
   font = access.font_to_work_on(db, designer, font_id)
   var declines = db.declines_for(font_id)
   refused =

@@ -9,6 +9,7 @@ import ./access
 import ./decline
 import ./font { Release, ReleaseNotes, Version }
 import ./notices
+import ./progress
 import ./state { State }
 
 pub data NextRelease { characters: List<Char>, suggested_version: Text }
@@ -73,6 +74,14 @@ export mutation publish(
   }
 
   claim if succeeds { db.fonts.differs_only_at((old db).fonts, font_id) }
+
+  // It lifts the declines of those characters, and no others.
+  claim if succeeds {
+    every c: Char {
+      progress.is_declined(db.declines_for(font_id), c)
+        == (progress.is_declined((old db).declines_for(font_id), c) and not seen.value.has(c))
+    }
+  }
 
   // A designer who has seen the list as it stands is only refused a version that's taken.
   claim if (old db).fonts.row(font_id) is some(earlier)

@@ -113,6 +113,25 @@ pub data NewRequest { id: Text, font_id: Text, details: RequestDetails }
 
 pub NewRequest is backend.Change {
   fn save(self, user: User, edit db: State, edit tx: Tx) -> Text {
+    claim succeeds
+      == ((old db).is_published(@font_id)
+        and (old db).requests.entries().count(row => row.1.owner == user.id) < 100
+        and not is_repeated(old db, user, @id, @font_id, @details.text))
+
+    claim if succeeds {
+      result == @id
+        and db.requests.differs_only_at((old db).requests, @id)
+        and db.requests.row(@id) is some(stored)
+        and stored.owner == user.id
+        and db.fonts.row(@font_id) is some(font)
+        and state.inside(stored) == Request {
+          font_id: @font_id,
+          details: @details,
+          asked_at: tx.now,
+          earlier_releases: font.releases.size,
+        }
+    }
+
     earlier_releases = access.published_font(db, @font_id).releases.size
     own = access.own_requests(db, user)
     if own.size >= max_requests {
@@ -132,6 +151,14 @@ export mutation update(
   id: Text,
   change: Edit<RequestDetails>,
 ) -> RequestDetails {
+  // Only the title and the text change, so it keeps its font and its progress.
+  claim if succeeds {
+    db.requests.differs_only_at((old db).requests, id)
+      and (old db).requests.row(id) is some(earlier)
+      and db.requests.row(id) is some(later)
+      and state.inside(later) == Request { ..state.inside(earlier), details: result }
+  }
+
   var edited = access.request_to_change(db, user, id)
   edited.details = change.over(edited.details)
   check_not_repeated(access.own_requests(db, user), id, edited)
@@ -140,6 +167,14 @@ export mutation update(
 }
 
 export mutation withdraw(user: User, edit db: State, id: Text, seen: Seen<RequestDetails>) {
+  claim succeeds
+    == ((old db).requests.row(id) is some(stored)
+      and stored.owner == user.id
+      and state.inside(stored).details == seen.value)
+  claim if succeeds {
+    db.requests.row(id) is none and db.requests.differs_only_at((old db).requests, id)
+  }
+
   seen.check_unchanged(access.request_to_change(db, user, id).details)
   db.requests.remove(id)
 }
@@ -147,6 +182,10 @@ export mutation withdraw(user: User, edit db: State, id: Text, seen: Seen<Reques
 // Asking twice would count twice in the ranking. This looks only at the user's own requests, so it
 // tells them nothing about anyone else's.
 fn check_not_repeated(own: [OwnedRequest], id: Str, asked: Request) {
+  claim fails == any other in own {
+    other.id != id and repeats(other.request, asked.font_id, asked.details.text)
+  }
+
   words = unicode.words(asked.details.text)
   for other in own {
     Request { font_id, details, .. } = other.request
@@ -154,4 +193,14 @@ fn check_not_repeated(own: [OwnedRequest], id: Str, asked: Request) {
       fail calls.invalid("You’ve already asked for this text, in “{details.title}”.", field: "text")
     }
   }
+}
+
+spec fn is_repeated(db: State, user: User, id: Text, font_id: Text, text: Str) -> Bool {
+  any row in db.requests.entries().filter(row => row.1.owner == user.id) {
+    row.0 != id and repeats(state.inside(row.1), font_id, text)
+  }
+}
+
+spec fn repeats(other: Request, font_id: Text, text: Str) -> Bool {
+  other.font_id == font_id and unicode.words(other.details.text) == unicode.words(text)
 }
