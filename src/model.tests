@@ -1,0 +1,299 @@
+// Takes random steps on the real server and on a plain model of NOTES.md, and compares all that
+// customers and designers then read. The model uses none of the server's code.
+import calls { Edit, Seen }
+import extra/data_table { Query }
+import server/scenarios { Reply, TestClient, kill, start }
+import ./account { joined, signed_in }
+import ./declines { Decision }
+import ./desk { Totals }
+import ./helpers { published_font, spelled }
+import ./inbox
+import ./main { play }
+import ./people { invited }
+import ./progress { Progress }
+import ./releases
+import ./request { RequestDetails }
+import ./requests
+
+with scenarios
+
+// With so few characters, steps often meet. These are in Unicode's order.
+const alphabet: List<Char> = ['é', 'ø', 'Ŋ', 'ŋ']
+
+table Letters | text: Str {
+  e           | "é"
+  o           | "ø"
+  capital     | "Ŋ"
+  small       | "ŋ"
+  both_cases  | "Ŋŋ"
+  vowels      | "éø"
+  three       | "øŊŋ"
+}
+
+type Customer = ann | bo
+
+// A customer edits or withdraws their oldest request, and a designer reconsiders the oldest
+// decline.
+type Step =
+  | ask(Customer, Letters)
+  | rewrite(Customer, Letters)
+  | withdraw(Customer)
+  | gather(Letters)
+  | take_out(Letters)
+  | publish
+  | release(Letters)
+  | strike(Letters)
+  | decline(Letters)
+  | reconsider
+  | disable_or_enable_cy
+  | crash
+
+type Steps = List<Step> where it.size <= 16
+
+// ## The model
+
+data Asked { id: Text, customer: Text, details: RequestDetails, first_release: Size }
+
+data Model {
+  releases: List<List<Char>> = [[]],  // versions 1.0, 1.1 and so on
+  gathered: List<Char> = [],
+  declines: List<Decision> = [],
+  requests: List<Asked> = [],
+  is_cy_disabled: Bool = false,
+}
+
+fn letters_in(text: Str) -> List<Char> { alphabet.filter(c => text.chars.has(c)) }
+fn less(letters: [Char], removed: [Char]) -> List<Char> { letters.filter(c => not removed.has(c)) }
+fn shared(letters: [Char], others: [Char]) -> List<Char> { letters.filter(c => others.has(c)) }
+
+fn Model.published(self) -> List<Char> { @releases.flat_map(letters => copy letters) }
+fn Model.declined(self) -> List<Char> { @declines.flat_map(it => copy it.characters) }
+
+fn Model.missing(self, asked: Asked) -> List<Char> {
+  less(letters_in(asked.details.text), @published())
+}
+
+fn Model.counted(self) -> List<Asked> {
+  @requests.filter(it => not (@is_cy_disabled and it.customer == "cy"))
+}
+
+fn Model.status(self, asked: Asked) -> Text {
+  missing = @missing(asked)
+  if missing.is_empty() { return "fulfilled" }
+  if less(missing, @declined()).is_empty() { return "declined" }
+  if shared(missing, @declined()).is_empty() { "open" } else { "partly_declined" }
+}
+
+fn Model.progress(self, asked: Asked) -> Text {
+  var line = "{@status(asked)} {spelled(@missing(asked))}"
+  for decline in @declines {
+    refused = shared(@missing(asked), decline.characters)
+    if not refused.is_empty() { line.add(", {spelled(refused)} {decline.reason}") }
+  }
+
+  for i in reverse asked.first_release..@releases.size {
+    brought = shared(letters_in(asked.details.text), @releases[i])
+    if not brought.is_empty() { line.add(", {spelled(brought)} in 1.{i}") }
+  }
+
+  line
+}
+
+// What the model would be if `letters` were published.
+fn Model.after_releasing(self, letters: [Char]) -> Model {
+  var later = copy self
+  later.releases.push(letters)
+  later
+}
+
+fn Model.count_with(self, status: Str) -> Int { @counted().count(it => @status(it) == status) }
+
+fn Model.completed_by(self, letters: [Char]) -> Int {
+  @after_releasing(letters).count_with("fulfilled") - @count_with("fulfilled")
+}
+
+// Gives each character with what it completes, what it helps and its customers.
+fn Model.ranking(self) -> List<(Char, Int, Int, Int)> {
+  rows = less(alphabet, @declined()).map(c => {
+    helped = @counted().filter(it => @missing(it).has(c))
+    (c, @completed_by([c]), Int(helped.size), Int(Set.of(helped.map(it => it.customer)).size))
+  })
+
+  rows.filter(row => row.2 > 0).sorted_by(row => (-row.1, -row.2))
+}
+
+// ## The server
+
+data Scene { font_id: Text, admin: TestClient, customers: List<TestClient>, cy_id: Text }
+
+fn ask(edit model: Model, font_id: Str, name: Str, client: TestClient, details: RequestDetails) {
+  id = client.send(Server.requests.ask(font_id, details))
+  model.requests.push(Asked { id, customer: name, details, first_release: model.releases.size })
+}
+
+// Both fonts have a and the digits, so a request can have a number to keep it from being a repeat.
+fn details_for(letters: Letters, number: Int) -> RequestDetails {
+  RequestDetails { title: "Signs", text: "{letters.text} a{number}{letters.text}" }
+}
+
+fn take_step(scene: Scene, edit model: Model, step: Step, number: Int) {
+  Scene { font_id, admin, customers, cy_id } = scene
+  match step {
+    :ask(who, letters) =>
+      ask(edit model, font_id, who.name, customers[Int(who)], details_for(letters, number))
+    :rewrite(who, letters) => {
+      edit asked =
+        model.requests[model.requests.find_where(it => it.customer == who.name) else return]
+      change = Edit.of(asked.details, details_for(letters, number))
+      _ = customers[Int(who)].send(Server.requests.update(asked.id, change))
+      asked.details = details_for(letters, number)
+    }
+    :withdraw(who) => {
+      asked =
+        model.requests.remove(model.requests.find_where(it => it.customer == who.name) else return)
+      customers[Int(who)].send(Server.requests.withdraw(asked.id, Seen.of(asked.details)))
+    }
+    :gather(letters) => {
+      added = less(letters_in(letters.text), model.published())
+      expect accepted(admin.post_call(Server.releases.add(font_id, letters.text)))
+        == not added.is_empty()
+      model.gathered = shared(alphabet, model.gathered + added)
+    }
+    :take_out(letters) => {
+      listed = letters_in(letters.text)
+      is_too_late = shared(listed, model.gathered).is_empty()
+        and not shared(listed, model.published()).is_empty()
+      expect accepted(admin.post_call(Server.releases.take_out(font_id, letters.text)))
+        == not is_too_late
+      model.gathered = less(model.gathered, listed)
+    }
+    :publish => {
+      publishing =
+        Server.releases.publish(font_id, Seen.of(model.gathered), "1.{model.releases.size}", "")
+      expect accepted(admin.post_call(publishing)) == not model.gathered.is_empty()
+      if model.gathered.is_empty() { return }
+      for edit it in model.declines { it.characters = less(it.characters, model.gathered) }
+      model.declines.retain(it => not it.characters.is_empty())
+      model.releases.push(replace(edit model.gathered, []))
+    }
+    :release(letters) => {
+      take_step(scene, edit model, :gather(letters), number)
+      take_step(scene, edit model, :publish, number)
+    }
+    :strike(letters) => {
+      struck = shared(letters_in(letters.text), model.published())
+      expect accepted(admin.post_call(Server.releases.strike(font_id, letters.text)))
+        == not struck.is_empty()
+      model.releases = model.releases.map(it => less(it, struck))
+    }
+    :decline(letters) => {
+      refused = less(letters_in(letters.text), model.published() + model.declined())
+      is_fair = not refused.is_empty() and shared(refused, model.gathered).is_empty()
+      expect accepted(admin.post_call(Server.declines.add(font_id, letters.text, "No {number}")))
+        == is_fair
+      if is_fair {
+        model.declines.push(Decision { characters: refused, reason: "No {number}" })
+      }
+    }
+    :reconsider => if not model.declines.is_empty() {
+      admin.send(Server.declines.reconsider(font_id, Seen.of(model.declines.remove(0))))
+    }
+    :disable_or_enable_cy => {
+      model.is_cy_disabled = not model.is_cy_disabled
+      admin.send(Server.people.set_disabled(cy_id, model.is_cy_disabled))
+    }
+    :crash => {
+      kill()
+      start([])
+    }
+  }
+}
+
+fn compare_customers(scene: Scene, model: Model) {
+  for who in Customer.all {
+    shown = scene.customers[Int(who)].send(Server.requests.mine()).map(it => {
+      Progress { status, missing, refusals, deliveries } = it.progress
+      parts = ["{status.name} {spelled(missing)}"]
+        + refusals.map(refusal => "{spelled(refusal.characters)} {refusal.reason}")
+        + deliveries.map(delivery => "{spelled(delivery.characters)} in {delivery.version}")
+      (copy it.id, parts.join(", "))
+    })
+
+    own = model.requests.filter(it => it.customer == who.name)
+    expect shown.sorted() == own.map(it => (copy it.id, model.progress(it))).sorted()
+  }
+}
+
+fn compare_designers(scene: Scene, model: Model) {
+  Scene { font_id, admin, .. } = scene
+  for looks_ahead in [false, true] {
+    ranked = if looks_ahead { model.after_releasing(model.gathered) } else { copy model }
+    ranking = admin.send(Server.desk.wanted(font_id, looks_ahead))
+    expect ranking.rows.map(it => (it.character, it.completes, it.helps, it.customers))
+      == ranked.ranking()
+    expect ranking.rows.all(it => it.is_in_next_release == model.gathered.has(it.character))
+
+    worth_drawing = Set.of(ranked.counted().map(it => ranked.missing(it))).filter(set => {
+      set.size > 1
+        and shared(set, model.declined()).is_empty()
+        and not less(set, model.gathered).is_empty()
+    })
+
+    expect ranking.bundles.size == min(worth_drawing.size, 3)
+    expect ranking.bundles.all(
+      it => worth_drawing.has(it.characters) and it.completes == ranked.completed_by(it.characters)
+    )
+  }
+
+  waiting = model.count_with("open") + model.count_with("partly_declined")
+  expect admin.send(Server.desk.totals(font_id)) == Totals {
+    waiting,
+    fulfilled: model.count_with("fulfilled"),
+    completed_by_next_release: model.completed_by(model.gathered),
+  }
+
+  card =
+    admin.send(Server.desk.fonts()).first_where(it => it.id == font_id) else panic("it's listed")
+  expect (card.waiting, card.unreleased) == (waiting, Int(model.gathered.size))
+  expect card.most_wanted == model.ranking().map(row => row.0)
+  expect admin.send(Server.releases.next(font_id)).characters == model.gathered
+
+  inbox_rows = admin.send(Server.inbox.list(font_id, Query {})).rows
+  expect inbox_rows.map(it => "{it.id} {it.status.name} {spelled(it.missing)}").sorted()
+    == model.counted().map(it => "{it.id} {model.status(it)} {spelled(model.missing(it))}").sorted()
+
+  listed = admin.send(Server.declines.list(font_id)).reversed()
+  expect listed.map(it => it.decision) == model.declines
+  expect listed.map(it => it.requests) == model.declines.map(decline => {
+    model.counted().count(it => not shared(model.missing(it), decline.characters).is_empty())
+  })
+}
+
+fn accepted(reply: Reply) -> Bool {
+  expect reply.status() is 200 | 400
+  reply.status() == 200
+}
+
+test "the server agrees with a plain model" (steps: Steps) {
+  set_time_limit(5m)
+  play(() => {
+    (admin, (cy, cy_id)) = (signed_in("admin"), invited("cy"))
+    font_id = published_font(admin, "Tern", "a 0-9")
+    scene = Scene { font_id, admin, customers: [joined("ann"), joined("bo")], cy_id }
+
+    // None of what happens to Alder may show in Tern.
+    alder = published_font(scene.admin, "Alder", "a 0-9 ŋ")
+    _ = helpers.ask(cy, alder, "éøŊŋ")
+    scene.admin.send(Server.releases.add(alder, "é"))
+    scene.admin.send(Server.declines.add(alder, "ø", "Not in Alder."))
+
+    var model = Model {}
+    ask(edit model, scene.font_id, "cy", cy, details_for(:small, 0))
+    opening: List<Step> = [:ask(:ann, :both_cases), :ask(:ann, :three), :ask(:bo, :vowels)]
+    for number, step in opening + steps {
+      take_step(scene, edit model, step, number)
+      compare_customers(scene, model)
+      compare_designers(scene, model)
+    }
+  })
+}
