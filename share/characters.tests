@@ -9,6 +9,23 @@ test "white space of every kind is ignored" {
   expect needed(each("", " \n")) == ""
 }
 
+// This is Unicode's White_Space property.
+pub const white_space =
+  "\t\n\u{b}\u{c}\r \u{85}\u{a0}\u{1680}\u{2000}\u{2001}\u{2002}\u{2003}\u{2004}"
+    + "\u{2005}\u{2006}\u{2007}\u{2008}\u{2009}\u{200a}\u{2028}\u{2029}\u{202f}\u{205f}\u{3000}"
+
+// The claims about what's missing use `is_space` too, so they wouldn't notice if it were wrong.
+test "white space is all that's ignored" {
+  var ignored = ""
+  for code in 0..=0x10ffff {
+    if Char.of(u32(code)) is some(character) and character.is_space() {
+      ignored.push_char(character)
+    }
+  }
+
+  expect ignored == white_space and needed(white_space) == ""
+}
+
 test "an accented letter is the same however it was typed" { expect needed("e\u{301}é") == "é" }
 
 test "an accent that has no composed form is a character of its own" {

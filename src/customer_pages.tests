@@ -1,6 +1,7 @@
 // A customer's screens, read back against answers that were worked out by hand.
 import test_tabs { css, open_tab }
 import server/scenarios { becomes_true, wait }
+import ../share/characters { white_space }
 import ./account { join_by_form, joined, signed_in }
 import ./declines
 import ./helpers { ask, published_font, release }
@@ -44,13 +45,15 @@ test "the preview agrees with the request, whatever was struck, gathered or decl
     // A designer can see the next release, but their preview mustn't count it.
     tab = each(ann, admin).open_tab("/requests/new")
     tab.type("What it’s for", "Signs")
-    tab.type("Your text", "Ŋŋ\u{a0}ðþ øж e\u{301}\u{200c}")
-    expected: List<Text> = ["é", "ð", "ø", "Ŋ", "ж", "ZWNJ"]
+    tab.paste("Your text", "Ŋŋ{white_space}ðþ øж e\u{301}\u{200c}\u{feff}")
+    expected: List<Text> = ["é", "ð", "ø", "Ŋ", "ж", "ZWNJ", "BOM"]
     expect tab.texts(css(".preview .tile")) == expected
     tab.click("Send request")
     expect tab.texts(css(".missing-list .tile")) == expected
     tab.click("Edit")
     expect tab.texts(css(".preview .tile")) == expected
+    tab.type("Your text", "ŋđ")
+    expect tab.texts(css(".preview .tile")) == ["đ"]
   })
 }
 

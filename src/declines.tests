@@ -43,6 +43,10 @@ test "a customer reads the reasons for their own characters, and no others" with
     expect tab.texts(css(".reason blockquote")) == ["We don’t draw Cyrillic."]
     expect tab.texts(css(".missing-list .tile-missing")) == ["ŋ"]
     expect not tab.received_text().contains("snowmen")
+
+    admin.send(Server.declines.add(tern, "ŋ", "No room."))
+    expect becomes_true(15s, () => tab.texts(css(".badge")) == ["Declined"])
+    expect tab.texts(css(".reason blockquote")) == ["We don’t draw Cyrillic.", "No room."]
   })
 }
 
@@ -131,6 +135,16 @@ test "a reason that can't be seen is refused, by the form and by the server" wit
     }
 
     expect admin.send(Server.declines.list(tern)).map(it => it.decision.reason) == ["\u{200b}No."]
+  })
+}
+
+test "adding a request to the next release leaves out what was declined" with test_tabs {
+  play(() => {
+    admin = signed_in("admin")
+    tern = published_font(admin, "Tern")
+    admin.send(Server.declines.add(tern, "ŋ", "No room."))
+    admin.open_tab("/requests/{ask(joined("ann"), tern, "ŋé")}").click("Add to the next release")
+    expect admin.send(Server.releases.next(tern)).characters == ['é']
   })
 }
 

@@ -81,6 +81,7 @@ test "a ranking of thousands says that it's cut short" {
     han = List.filled_by(1_200, i => Char.of(u32(0x4e00 + i)) else never)
     _ = ask(joined("ann"), tern, helpers.spelled(han))
     expect admin.open_tab("/desk/{tern}").is_visible("These are the first 1,000 of 1,200.")
+    expect admin.send(Server.desk.fonts())[0].most_wanted == han[..6]
   })
 }
 

@@ -40,6 +40,10 @@ export mutation update(
 
 // `seen` is the list for the font's first release, which goes with it.
 export mutation delete(designer: Staff, edit db: State, id: Text, seen: Seen<List<Char>>) {
+  claim if succeeds {
+    db.fonts.row(id) is none and db.unreleased.row(id) is none and db.declines.row(id) is none
+  }
+
   saved = access.font_to_work_on(db, designer, id)
   if saved.is_published() {
     fail calls.invalid("{saved.details.name} has been published, so it can’t be deleted.")

@@ -1,6 +1,6 @@
 import tasks
 import test_tabs { css }
-import server/scenarios { TestClient, wait }
+import server/scenarios { TestClient, becomes_true, wait }
 import ./account { joined, signed_in }
 import ./helpers { ask, published_font, release, spelled }
 import ./main { play }
@@ -44,6 +44,18 @@ test "a designer's mistakes are explained" {
     admin.send(Server.releases.add(tern, "ŋ"))
     expect admin.send(Server.releases.publish(tern, Seen.of(['ŋ']), "1.0 ", "")) fails e
       and e.message == "That version has already been published."
+  })
+}
+
+test "a font's limit counts what's published and what's gathered" {
+  play(() => {
+    admin = signed_in("admin")
+    tern = published_font(admin, "Tern", "U+F0000-FFFFC")  // 65,533 characters
+    admin.send(Server.releases.add(tern, "a"))
+    admin.send(Server.releases.add(tern, "ab"))
+    expect admin.send(Server.releases.add(tern, "c")) fails e
+      and e.message == "A font can have up to 65,535 characters."
+    expect gathered(admin, tern) == "ab"
   })
 }
 
@@ -128,6 +140,24 @@ test "a colleague's addition doesn't go out with a release unread" with test_tab
     wait(10s)
     expect tab.has_text(css("dialog"), "The next release has changed")
     expect tab.texts(css("dialog .tile")) == ["é", "ŋ"] and gathered(admin, tern) == "éŋ"
+  })
+}
+
+test "an addition that appears under an open dialog stops the next press" with test_tabs {
+  play(() => {
+    admin = signed_in("admin")
+    tern = published_font(admin, "Tern")
+    admin.send(Server.releases.add(tern, "ŋ"))
+    tab = invited("dee", :designer).0.open_tab("/desk/{tern}")
+    tab.click("Publish 1 character")
+    admin.send(Server.releases.add(tern, "é"))
+    expect becomes_true(15s, () => tab.texts(css("dialog .tile")) == ["é", "ŋ"])
+    tab.click("Publish")
+    expect gathered(admin, tern) == "éŋ"
+
+    wait(5s)
+    tab.click("Publish")
+    expect admin.send(Server.catalog.one(tern)).releases[0].characters == ['é', 'ŋ']
   })
 }
 

@@ -94,6 +94,20 @@ test "a customer's text counts once for a font, even if they send it from two de
   })
 }
 
+test "a request can't be edited into a repeat of another, but can keep its own text" {
+  play(() => {
+    (ann, tern) = (joined("ann"), published_font(signed_in("admin"), "Tern"))
+    _ = ask(ann, tern, "ŋa ŋa")
+    (id, first) = (ask(ann, tern, "é", "Menu"), RequestDetails { title: "Menu", text: "é" })
+    repeating = Edit.of(first, RequestDetails { ..first, text: "ŋa  ŋa" })
+    expect ann.send(Server.requests.update(id, repeating)) fails e
+      and e.message == "You’ve already asked for this text, in “Signs”."
+
+    renamed = RequestDetails { ..first, title: "Wine list" }
+    expect ann.send(Server.requests.update(id, Edit.of(first, renamed))) == renamed
+  })
+}
+
 test "a customer can keep a hundred requests" {
   play(() => {
     (ann, tern) = (joined("ann"), published_font(signed_in("admin"), "Tern"))
