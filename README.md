@@ -9,20 +9,37 @@ A type foundry's request desk. A customer picks a font and pastes the text that 
 Sign in as the admin, add a font at the Desk, and publish its characters. Invite designers under People. Customers join by themselves, with a code that's mailed to them, and `stet run` prints that mail. Designers can invite and disable customers. Admins give roles, and can demote or disable each other.
 
 ## What's proved
-- **Fulfilment.** Given a request and its font, the missing list is exactly the characters of the composed text, other than white space, that are in no published release. The request is fulfilled exactly when there are none, whatever has been declined. That each screen is given the right font and draws this answer is only tested.
-- **The ranking.** Given a font's requests, each missing character is ranked once, its counts of requests completed and helped are exact, and the order follows those counts. Finding the requests, counting customers, dropping declined characters and looking past the next release are only tested.
-- **Unreleased characters stay hidden.** Changing what's gathered for a next release changes no reply to the four queries that show customers fonts and requests. That no other call gives it away is only tested.
-- **Customers' text stays private.** Only two functions can open a private row, and the one for requests opens a request only for its customer or a designer. That nothing leaks by another way, such as a count or a refusal, is only tested.
-- **No mutation can break these:** only designers change fonts, releases and declines; only its customer makes, edits or withdraws a request; and a published release never disappears or gains a character. They're also checked at every change.
+These are about the server's replies and what it saves. That the page asks for the right thing and draws the answer is only tested.
 
-The proofs take Stet's store and Unicode tables on trust. They say nothing about timing, and an open page can tell that something was saved, though not what.
+- **Fulfilment.** A customer is sent each of their requests and no other, measured against its own font. Its missing list is exactly the characters of the composed text, other than white space, that are in no published release. It's fulfilled exactly when there are none, and is otherwise Open, Partly declined or Declined by how many of them are declined.
+- **Reasons and progress.** A request comes with the reason for each decline of something that it lacks, and no other. It comes with each release since it was made that brought some of its text, and no other.
+- **The preview** gets its list from the same proved function, and the font that it's sent has just the published characters. The few lines of the view that join those two are only tested.
+- **The ranking,** from the saved rows to the reply. It counts each of the font's requests, apart from those of disabled accounts. It has the first 1,000 of the characters that are missing and not declined, with exact counts of requests completed, requests helped and customers. The order follows the first two, and then Unicode. All of that holds when looking past the next release too. The counts of requests waiting, fulfilled and completed by the next release are exact. The desk's cards, the list of requests and the suggested sets are only tested.
+- **Customers learn nothing of unpublished work or of each other's requests.** When a customer lists or opens fonts or requests, or makes, edits or withdraws a request, the reply or refusal depends only on the published fonts, their declines, and that customer's own name and requests. None of those changes when someone else makes, edits or withdraws a request, or when a designer gathers characters or works on a font with no release. That a new request's id gives nothing away, that the calls for accounts and the mail don't either, and that designers' calls refuse a customer, are only tested. The compiler checks that only two functions can open a private row.
+- **Publishing** adds one release, with just the characters that the call says the designer saw, and lifts just their declines. A designer whose list is up to date, and isn't empty, is only refused a version that's taken. That the page sends the list that it showed is only tested.
+- **Fair requests are accepted.** A new one is saved as it was sent, unless its font isn't published, it's a repeat, or its customer has 100. An edit changes only the title and the text, and its customer can withdraw a request that hasn't changed since they saw it. That a fair edit is accepted is only tested.
+- **Declining** changes no font, and replaces no earlier reason.
+- **No mutation can break these,** and they're also checked at every change:
+  - Only designers change fonts, releases and declines.
+  - Only its customer makes, edits or withdraws a request.
+  - A new release has just the characters that had been gathered for it.
+  - A published release never disappears or gains a character, and only loses one by recording it as struck.
+
+The proofs take Stet's store, its sign-in and its Unicode tables on trust. They say nothing about a call that panics or about timing, and an open page can tell that something was saved, though not what. A mutation or a customers' query that's added later is covered by the last four rules, but needs its own claims for the rest.
+
+## What's checked as it runs
+- A reason has a character that can be seen. Its type checks that, as others check the limits on names and text. Which characters count as seen is only tested.
+- Only staff can disable an account or set someone else's name. The store checks that at every change.
 
 ## What's only tested
-Everything else: reading typed lists, the suggested sets, that a font with no release is hidden, that a designer publishes only what they saw, the mail, accounts and the whole page. Scenes run the real page and server with several people, stale screens, lost replies and crashes. test/largest.mjs runs the built server with the largest font, and a hundred of the longest requests.
+Everything else, such as reading typed lists, what gathering, striking and reconsidering do, the limit on a font's size, the mail, accounts and the page's views.
+- src/model.tests takes random steps on the server and on a plain model of NOTES.md, and compares what customers and designers then read.
+- Scenes run the real page and server with several people, stale screens, lost replies and crashes. Those in src/privacy.tests run twice, with a secret and without it, and compare what each route sends an outsider.
+- test/largest.mjs runs the built server with the largest font, and a hundred of the longest requests.
 
 ## Finding your way
 - share/characters.stet says what a character is, and share/typed_list.stet reads designers' lists. Both the server and the page use them.
-- src/state.stet has the tables and their rules, and src/access.stet says who may see what.
+- src/state.stet has the tables and their rules, and src/access.stet says who may see what. src/privacy.stet proves that customers see no more.
 - src/progress.stet, src/ranking.stet and src/bundles.stet work out the answers. src/routes.stet lists the files that the page calls.
 - site/ is the page, which starts in site/src/app.stet.
 
@@ -34,6 +51,6 @@ Stet's pages are experimental, and `stet doc KNOWN.pages` lists their known bugs
 For a hosting service, run `stet release --verify --target x86_64-linux-gnu` and then `stet deploy docker`, which adds a Dockerfile and out/backup. Ship everything in out/, and give it these settings. `stet doc DEPLOY BACKUPS` has the rest.
 - HOST=0.0.0.0 serves other machines, and PORT is 8080 by default. HOSTS lists the names that people call it by, separated by commas, such as notes.example.com or a router's nas.lan or nas.fritz.box. The server refuses any other, apart from an address or a local name such as localhost.
 - STET_BEHIND_PROXY=https says that a proxy in front of it handles TLS. With no proxy, as on a local network, set it to `none`. Passwords and cookies then travel unencrypted.
-- DATA is the folder that it saves in, which has to be on a disk that lasts. After the first start, set DATA_THERE=1, so that it won't start empty if that disk is missing. Back it up with `out/backup --from FOLDER --to NEW_FOLDER`, and never with cp.
+- DATA is the folder that it saves in, which has to be on a disk that lasts. After the first start, set DATA_THERE=1, so that it won't start empty if that disk is missing. Back it up with `out/backup --from FOLDER --to NEW_FOLDER`, and never with cp. Do that before an upgrade, since an older build may refuse what a newer one has saved.
 - ADMIN_EMAIL and ADMIN_PASSWORD add an admin. Use an address that's yours, since its mail can reset the password. If no admin can sign in, a new address adds another.
 - SMTP is the mail relay's HOST:PORT, and SMTP_LOGIN is user:password@HOST if it needs a login. MAIL_FROM is the sender's address, and SITE_URL is where a mail's links lead.
