@@ -25,7 +25,7 @@ These are about the server's replies and what it saves. That the page asks for t
   - A new release has just the characters that had been gathered for it.
   - A published release never disappears or gains a character, and only loses one by recording it as struck.
 
-The proofs take Stet's store, its sign-in and its Unicode tables on trust. They say nothing about a call that panics or about timing, and an open page can tell that something was saved, though not what. A mutation or a customers' query that's added later is covered by the last four rules, but needs its own claims for the rest.
+The proofs take Stet's store, its sign-in and its Unicode tables on trust. They say nothing about a call that panics or about timing, and an open page can tell that something was saved, though not what. Only the last four rules cover a mutation that's added later. For the rest, a new call needs claims of its own.
 
 ## What's checked as it runs
 - A reason has a character that can be seen. Its type checks that, as others check the limits on names and text. Which characters count as seen is only tested.
