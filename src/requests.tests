@@ -108,6 +108,15 @@ test "a request can't be edited into a repeat of another, but can keep its own t
   })
 }
 
+test "the same words are a repeat, however their accents were typed" {
+  play(() => {
+    (ann, tern) = (joined("ann"), published_font(signed_in("admin"), "Tern"))
+    _ = ask(ann, tern, "caf\u{e9}")
+    expect ask(ann, tern, "cafe\u{301}") fails e
+      and e.message == "You’ve already asked for this text, in “Signs”."
+  })
+}
+
 test "a customer can keep a hundred requests" {
   play(() => {
     (ann, tern) = (joined("ann"), published_font(signed_in("admin"), "Tern"))
