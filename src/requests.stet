@@ -159,6 +159,12 @@ export mutation update(
       and state.inside(later) == Request { ..state.inside(earlier), details: result }
   }
 
+  // Editing is no way around the rule against asking twice.
+  claim if succeeds {
+    (old db).requests.row(id) is some(earlier)
+      and not is_repeated(old db, user, id, state.inside(earlier).font_id, result.text)
+  }
+
   var edited = access.request_to_change(db, user, id)
   edited.details = change.over(edited.details)
   check_not_repeated(access.own_requests(db, user), id, edited)
@@ -201,6 +207,8 @@ spec fn is_repeated(db: State, user: User, id: Text, font_id: Text, text: Str) -
   }
 }
 
+// It has the same words made of the same characters, as `progress.needs` counts those.
 spec fn repeats(other: Request, font_id: Text, text: Str) -> Bool {
-  other.font_id == font_id and unicode.words(other.details.text) == unicode.words(text)
+  other.font_id == font_id
+    and unicode.words(unicode.nfc(other.details.text)) == unicode.words(unicode.nfc(text))
 }
