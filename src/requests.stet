@@ -192,10 +192,12 @@ fn check_not_repeated(own: [OwnedRequest], id: Str, asked: Request) {
     other.id != id and repeats(other.request, asked.font_id, asked.details.text)
   }
 
-  words = unicode.words(asked.details.text)
+  composed = unicode.nfc(asked.details.text)
+  words = unicode.words(composed)
   for other in own {
     Request { font_id, details, .. } = other.request
-    if other.id != id and font_id == asked.font_id and unicode.words(details.text) == words {
+    if other.id == id or font_id != asked.font_id { continue }
+    if unicode.words(unicode.nfc(details.text)) == words {
       fail calls.invalid("You’ve already asked for this text, in “{details.title}”.", field: "text")
     }
   }
