@@ -27,6 +27,21 @@ test "two fonts can't have the same name, and a customer can't add one" {
   })
 }
 
+test "a doubled space or a pasted zero-width one doesn't make a new name or version" {
+  play(() => {
+    admin = signed_in("admin")
+    tern = published_font(admin, "Tern Sans")
+    admin.send(Server.releases.add(tern, "ŋ"))
+    if each(true, false) {
+      expect new_font(admin, "Tern  Sans") fails e
+        and e.message == "There’s already a font called Tern Sans."
+    } else {
+      expect admin.send(Server.releases.publish(tern, Seen.of(['ŋ']), "1.0\u{200b}", "")) fails e
+        and e.message == "That version has already been published."
+    }
+  })
+}
+
 test "a designer renames a font, but not to another's name" with test_tabs {
   play(() => {
     admin = signed_in("admin")
