@@ -1,4 +1,5 @@
 import test_tabs { css }
+import unicode
 import server/scenarios
 import ./account { joined, signed_in }
 import ./helpers { new_font, published_font }
@@ -39,6 +40,51 @@ test "a doubled space or a pasted zero-width one doesn't make a new name or vers
       expect admin.send(Server.releases.publish(tern, Seen.of(['ŋ']), "1.0\u{200b}", "")) fails e
         and e.message == "That version has already been published."
     }
+  })
+}
+
+// What can come between two words, or two letters, without a reader noticing.
+table Space | text: Str {
+  plain     | " "
+  doubled   | "  "
+  tab       | "\t"
+  no_break  | "\u{a0}"
+  padded    | " \u{200b} "
+}
+
+table Unseen     | text: Str {
+  absent         | ""
+  zero_width     | "\u{200b}"
+  soft_hyphen    | "\u{ad}"
+  direction_mark | "\u{200e}"
+  selector       | "\u{fe0f}"
+}
+
+data Spelling { space: Space, unseen: Unseen, place: u8, is_capital: Bool, is_composed: Bool }
+
+// However it's spelled, this reads "Été Sans".
+fn Spelling.text(self) -> Text {
+  accented = if @is_composed { "\u{e9}" } else { "e\u{301}" }
+  var parts: List<Text> = [accented, "t", accented, @space.text, "s", "a", "n", "s"]
+  parts.insert(@place % 9, @unseen.text)
+  if @is_capital { unicode.upper(parts.join("")) } else { parts.join("") }
+}
+
+test "a name or a version is taken just when it reads like another" (a: Spelling, b: Spelling) {
+  play(() => {
+    (admin, first, second) = (signed_in("admin"), a.text(), b.text())
+    (taken, other) = (new_font(admin, first), new_font(admin, "{second}!"))
+    renaming = Edit.of(FontDetails { name: "{second}!" }, FontDetails { name: second })
+    expect new_font(admin, second) fails e and e.message.starts_with("There’s already a font")
+    expect admin.send(Server.fonts.update(other, renaming)) fails e
+      and e.message.starts_with("There’s already a font")
+
+    admin.send(Server.releases.add(taken, "a"))
+    admin.send(Server.releases.publish(taken, Seen.of(['a']), first, ""))
+    admin.send(Server.releases.add(taken, "b"))
+    expect admin.send(Server.releases.publish(taken, Seen.of(['b']), second, "")) fails e
+      and e.message == "That version has already been published."
+    admin.send(Server.releases.publish(taken, Seen.of(['b']), each("ete sans", "étésans"), ""))
   })
 }
 
