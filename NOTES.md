@@ -55,9 +55,11 @@ all that a customer can. A visitor who hasn't signed in sees nothing.
 - In a typed list, `a-z` is a run if it has spaces around it and both ends are letters or digits of one
   kind. `U+0301` and `U+0400-045F` are codes, which aren't composed. What's already published is skipped.
 - A font has up to 65,535 characters. No two fonts share a name, and no two of a font's releases share
-  a version, whatever their case. Only a font with no release can be deleted.
+  a version, whatever their case, the kind or amount of space between words, or invisible characters.
+  Only a font with no release can be deleted.
 - A request has up to 5,000 characters, and not just white space. A customer can keep 100, and can't ask
-  twice for the same words in the same font. One that the font can already set is fulfilled at once.
+  twice for the same words in the same font, however their accents were typed. One that the font can
+  already set is fulfilled at once.
 - A request's title and text can be edited, but not its font. Its progress counts the releases since
   it was first made.
 - When a release fulfills a customer's requests, they get one mail, which has none of their text.

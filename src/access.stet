@@ -1,10 +1,9 @@
 // Who may see and do what. Queries and mutations get their rows from these functions, and don't
 // test the user themselves. Only a designer's call comes with a `Staff`.
 import calls
-import unicode
 import server/backend { Staff, User }
 import server/private_rows { Private }
-import ./font { Font }
+import ./font { Font, key_of }
 import ./request { Request }
 import ./roles { Role }
 import ./state { State }
@@ -16,7 +15,7 @@ pub fn is_designer(user: User) -> Bool { user.role >= Role.designer.rank() }
 pub const no_such_font = "There’s no such font."
 
 fn by_name(fonts: [(Text, Font)]) -> List<(Text, Font)> {
-  fonts.sorted_by(((_, font)) => unicode.name_key(font.details.name))
+  fonts.sorted_by(((_, font)) => key_of(font.details.name))
 }
 
 // These two return each font with its id, in the order of their names.

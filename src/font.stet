@@ -1,5 +1,6 @@
 // A font and its published releases. What designers haven't published is kept elsewhere, so no
 // function here can give it away.
+import unicode
 
 pub type FontName = Text
   where not it.is_blank() and it.char_count() <= 60, "Enter a name of up to 60 characters."
@@ -10,6 +11,17 @@ pub type Version = Text
   where not it.is_blank() and it.char_count() <= 20, "Enter a version of up to 20 characters."
 
 pub type ReleaseNotes = Text where it.char_count() <= 1_000, "Keep the notes to 1,000 characters."
+
+// Two names or versions have the same key if they differ only in case, in the kind or amount of
+// space between their words, or in characters that aren't drawn.
+pub fn key_of(name: Str) -> Text {
+  var drawn = ""
+  for character in name.chars {
+    if not unicode.is_default_ignorable(character) { drawn.push_char(character) }
+  }
+
+  unicode.words(unicode.name_key(drawn)).join(" ")
+}
 
 pub data FontDetails { name: FontName, description: Description = "" }
 

@@ -1,10 +1,9 @@
 // Designers add fonts, describe them, and delete those that were never published.
 import calls { Edit, Seen }
-import unicode
 import server/backend { After, Staff, Tx }
 import ../share/characters
 import ./access
-import ./font { Font }
+import ./font { Font, key_of }
 import ./ids
 import ./state { State }
 
@@ -57,7 +56,7 @@ export mutation delete(designer: Staff, edit db: State, id: Text, seen: Seen<Lis
 
 fn check_name_is_free(db: State, designer: Staff, id: Str, name: Str) {
   for (other_id, other) in access.all_fonts(db, designer) {
-    if other_id != id and unicode.name_key(other.details.name) == unicode.name_key(name) {
+    if other_id != id and key_of(other.details.name) == key_of(name) {
       fail calls.invalid("There’s already a font called {other.details.name}.", field: "name")
     }
   }

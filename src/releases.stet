@@ -1,13 +1,12 @@
 // Designers gather characters for a font's next release, and then publish it. Each `list` here is
 // as they'd type it, which share/typed_list.stet describes.
 import calls { Seen }
-import unicode
 import server/backend { Staff, Tx }
 import ../share/characters
 import ../share/typed_list
 import ./access
 import ./decline
-import ./font { Release, ReleaseNotes, Version }
+import ./font { Release, ReleaseNotes, Version, key_of }
 import ./notices
 import ./progress
 import ./state { State }
@@ -86,9 +85,7 @@ export mutation publish(
   // A designer who has seen the list as it stands is only refused a version that's taken.
   claim if (old db).fonts.row(font_id) is some(earlier)
       and is_up_to_date(seen.value, old db, font_id) {
-    succeeds == every release in earlier.releases {
-      unicode.name_key(release.version) != unicode.name_key(version)
-    }
+    succeeds == every release in earlier.releases { key_of(release.version) != key_of(version) }
   }
 
   font = access.font_to_work_on(db, designer, font_id)
@@ -107,7 +104,7 @@ export mutation publish(
     message: "The next release has changed since you saw it. Look it over, and publish again.",
   )
 
-  if font.releases.any(release => unicode.name_key(release.version) == unicode.name_key(version)) {
+  if font.releases.any(release => key_of(release.version) == key_of(version)) {
     fail calls.invalid("That version has already been published.", field: "version")
   }
 
