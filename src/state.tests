@@ -1,7 +1,8 @@
 // These tests break each rule in `State.rules` on purpose. The mutations never do, so nothing else
 // would notice if a rule were weakened or removed.
-import ./font { Release, font_with }
-import ./request { RequestDetails }
+import ./decline { Reason }
+import ./font { FontName, Release, Version, font_with }
+import ./request { RequestDetails, Title }
 
 fn request_by(customer_id: Str, title: Str = "Signs") -> Private<Request> {
   details = RequestDetails { title, text: "ŋa" }
@@ -117,4 +118,36 @@ test "only its customer makes or changes a request" {
   )
   expect not is_allowed(other, db => db.requests.put("signs", request_by(other)))
   expect not is_allowed(other, db => db.requests.remove("signs"))
+}
+
+// ## The saved types
+
+table Inkless    | text: Str {
+  space          | " "
+  zero_width     | "\u{200b}"
+  soft_hyphen    | "\u{ad}"
+  direction_mark | "\u{200f}"
+  filler         | "\u{3164}"
+  blank_braille  | "\u{2800}"
+  control        | "\u{7}"
+  selector       | "\u{fe0f}"
+}
+
+type Padding = List<Inkless> where it.size <= 10
+
+// Whether each kind of text that people are required to fill in can be this.
+fn accepted(text: Str) -> List<Bool> {
+  [
+    UserName.of(text) is not none,
+    FontName.of(text) is not none,
+    Version.of(text) is not none,
+    Title.of(text) is not none,
+    Reason.of(text) is not none,
+  ]
+}
+
+test "whatever has to be filled in needs something that can be seen" (drawn: Padding) {
+  padding = drawn.map(it => it.text).join("")
+  expect not accepted(padding).has(true)
+  expect not accepted("{padding}{each("a", "1", "否", "ن", "👎")}").has(false)
 }
