@@ -48,8 +48,9 @@ all that a customer can. A visitor who hasn't signed in sees nothing.
 - A decline is for one font. A declined character leaves the ranking but is still missing, so no other
   character completes a request that needs it. A request is "Partly declined", or "Declined" if that's
   true of all that it lacks, and then it isn't counted as waiting.
-- A reason needs a character that can be seen, and not just spaces, joiners or loose accents. One that
-  was saved without any reads "No reason was given."
+- A reason, a title, a version and the name of a font or a person each need a character that can be
+  seen, and not just spaces, joiners or loose accents. One that was saved without any reads "No reason
+  was given.", "Untitled", the release's number such as "#3", "Unnamed font" or "No name".
 - A character that's in the next release can't be declined. One that's declined can be added to it,
   and customers go on seeing it as declined until it's published.
 - In a typed list, `a-z` is a run if it has spaces around it and both ends are letters or digits of one

@@ -1,14 +1,17 @@
 // A font and its published releases. What designers haven't published is kept elsewhere, so no
 // function here can give it away.
 import unicode
+import server/store
+import ../share/characters { is_legible }
 
 pub type FontName = Text
-  where not it.is_blank() and it.char_count() <= 60, "Enter a name of up to 60 characters."
+  where it.chars.any(is_legible) and it.char_count() <= 60, "Enter a name of up to 60 characters."
 
 pub type Description = Text where it.char_count() <= 300, "Keep this to 300 characters."
 
 pub type Version = Text
-  where not it.is_blank() and it.char_count() <= 20, "Enter a version of up to 20 characters."
+  where it.chars.any(is_legible) and it.char_count() <= 20,
+    "Enter a version of up to 20 characters."
 
 pub type ReleaseNotes = Text where it.char_count() <= 1_000, "Keep the notes to 1,000 characters."
 
@@ -112,3 +115,38 @@ spec fn only_strikes(earlier: Release, later: Release) -> Bool {
         and later.struck.has(c) == (earlier.struck.has(c) or is_lost)
     }
 }
+
+// ## Older rows, in which a name or a version could be invisible
+
+pub Font is store.Row {
+  version = 2
+
+  fn upgrade(take old: FontV1) -> Font {
+    FontDetailsV1 { name, description } = old.details
+    var releases = List<Release>()
+    for i, ReleaseV1 { version, notes, published_at, characters, struck } in old.releases {
+      // No two of a font's releases can share a version, so this one goes by its number.
+      legible = Version.of(version) else Version.of("#{i + 1}") else no_version
+      releases.push(Release { version: legible, notes, published_at, characters, struck })
+    }
+
+    Font { details: FontDetails { name: FontName.of(name) else no_name, description }, releases }
+  }
+}
+
+data FontDetailsV1 { name: Text, description: Description = "" }
+
+data ReleaseV1 {
+  version: Text,
+  notes: ReleaseNotes = "",
+  published_at: Moment,
+  characters: Set<Char>,
+  struck: Set<Char> = Set(),
+}
+
+data FontV1 { details: FontDetailsV1, releases: List<ReleaseV1> = [] }
+
+pub FontV1 is store.Row
+
+const no_name: FontName = "Unnamed font"
+const no_version: Version = "#"

@@ -19,3 +19,29 @@ expect font_with([]).suggested_version() == "1.0"
 expect version_after("1.9") == "1.10"
 expect version_after("2.009") == "2.010"
 expect version_after(each("Spring", "1.0b")) == ""
+
+test "an old font is kept as it was, apart from a name or a version that couldn't be seen" {
+  (saved, shown) = each(("Tern", "Tern"), ("\u{ad}", "Unnamed font"))
+  (published_at, characters, struck) = (Moment.epoch() + 1s, Set.of(['a']), Set.of(['b']))
+  old_font = FontV1 {
+    details: FontDetailsV1 { name: saved, description: "A sans." },
+    releases: ["\u{ad}", "1.1", "\u{3164}"].map(version => ReleaseV1 {
+      version,
+      notes: "New.",
+      published_at,
+      characters,
+      struck,
+    }),
+  }
+
+  expect Font.upgrade(old_font) == Font {
+    details: FontDetails { name: shown, description: "A sans." },
+    releases: ["#1", "1.1", "#3"].map(version => Release {
+      version,
+      notes: "New.",
+      published_at,
+      characters,
+      struck,
+    }),
+  }
+}

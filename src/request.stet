@@ -2,15 +2,33 @@
 // and its font each time, so the two can't disagree.
 import server/private_rows { Private }
 import server/store
+import ../share/characters { is_legible }
 
 pub type Title = Text
-  where not it.is_blank() and it.char_count() <= 80, "Say what it’s for, in up to 80 characters."
+  where it.chars.any(is_legible) and it.char_count() <= 80,
+    "Say what it’s for, in up to 80 characters."
 
 pub type SampleText = Text
   where it.char_count() <= 5_000 and it.chars.any(character => not character.is_space()),
     "Paste the text that you need to set, up to 5,000 characters."
 
 pub data RequestDetails { title: Title, text: SampleText }
+
+pub RequestDetails is store.Row {
+  version = 2
+
+  fn upgrade(take old: RequestDetailsV1) -> RequestDetails {
+    RequestDetailsV1 { title, text } = take old
+    RequestDetails { title: Title.of(title) else no_title, text }
+  }
+}
+
+// A title could once be nothing but invisible characters.
+data RequestDetailsV1 { title: Text, text: SampleText }
+
+pub RequestDetailsV1 is store.Row
+
+const no_title: Title = "Untitled"
 
 pub data Request {
   font_id: Text,

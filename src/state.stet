@@ -4,6 +4,7 @@ import server/members
 import server/private_rows { Private }
 import server/saved_state
 import server/store
+import ../share/characters { is_legible }
 import ./decline { Decline }
 import ./font { Font }
 import ./request { Request, RequestIndexes }
@@ -11,11 +12,22 @@ import ./roles { Role }
 
 // A form shows the message that follows each `where`.
 pub type UserName = Text
-  where not it.is_blank() and it.char_count() <= 100, "Enter a name of up to 100 characters."
+  where it.chars.any(is_legible) and it.char_count() <= 100, "Enter a name of up to 100 characters."
+
+pub data Name { text: UserName }
+
+pub Name is store.Row {
+  version = 2
+
+  // A name was once saved as plain text, which could be nothing but invisible characters.
+  fn upgrade(take old: Text) -> Name { Name { text: UserName.of(old) else no_name } }
+}
+
+const no_name: UserName = "No name"
 
 pub type State {
   // By user id. Show these to others, and not email addresses.
-  pub names: store.Table<Text, UserName> = store.Table(),
+  pub names: store.Table<Text, Name> = store.Table(),
   // When each disabled account was disabled, by user id.
   pub disabled: store.Table<Text, Moment> = store.Table(),
   pub fonts: store.Table<Text, Font> = store.Table(),  // by id

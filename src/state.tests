@@ -28,9 +28,9 @@ fn is_allowed(user_id: Str, make_edit: fn(edit State)) -> Bool {
 }
 
 test "only staff can set someone else's name" {
-  expect is_allowed("ann", db => db.names.put("ann", "Ann"))
-  expect not is_allowed("bo", db => db.names.put("ann", "Ann"))
-  expect is_allowed("dee", db => db.names.put("ann", "Ann"))
+  expect is_allowed("ann", db => db.names.put("ann", Name { text: "Ann" }))
+  expect not is_allowed("bo", db => db.names.put("ann", Name { text: "Ann" }))
+  expect is_allowed("dee", db => db.names.put("ann", Name { text: "Ann" }))
 }
 
 test "only staff can disable someone" {
@@ -151,3 +151,5 @@ test "whatever has to be filled in needs something that can be seen" (drawn: Pad
   expect not accepted(padding).has(true)
   expect not accepted("{padding}{each("a", "1", "否", "ن", "👎")}").has(false)
 }
+
+expect Name.upgrade("Ann").text == "Ann" and Name.upgrade("\u{3164}").text == "No name"
