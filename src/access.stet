@@ -85,8 +85,10 @@ pub fn requests_for(db: State, designer: Staff, font_id: Str) -> List<OwnedReque
   claim result.size == saved.size
   claim every i, owned in result { is_opened(owned, saved[i].0, saved[i].1) }
 
-  counted = db.requests_in(font_id).filter(((_, stored)) => not db.disabled.has(stored.owner))
-  counted.filter_map(((id, stored)) => open_request(User.of_staff(designer), id, stored))
+  db.counted_ids(font_id).map(id => {
+    stored = db.requests.get(id) else panic("the id was just found")
+    open_request(User.of_staff(designer), id, stored) else panic("designers see every request")
+  })
 }
 
 // Another customer's request gets the same answer as one that doesn't exist.

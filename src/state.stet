@@ -57,20 +57,30 @@ pub fn State.declines_for(self, font_id: Str) -> List<Decline> {
   @declines.get(font_id) else []
 }
 
-// These two give rows that are still private, with their ids. src/access.stet opens them.
-pub fn State.requests_in(self, font_id: Str) -> List<(Text, Private<Request>)> {
-  claim identical(result, @requests.entries().filter(row => inside(row.1).font_id == font_id))
+// Gives the ids of the requests that designers see for a font. It holds one row at a time, so that
+// disabled accounts' requests take up none of a call's memory, however long they are.
+pub fn State.counted_ids(self, font_id: Str) -> List<Text> {
+  spec counted = @counted_requests(font_id)
+  claim result.size == counted.size
+  claim every i, id in result { id == counted[i].0 }
 
-  rows = @requests.all_with_key(it => it.font, font_id).to_list()
+  ids = @requests.all_with_key(it => it.font, font_id).keys()
   prove every id: Text {
     @requests.rows_with(it => it.font, font_id).has(id)
       == (@requests.row(id) is some(stored) and inside(stored).font_id == font_id)
   }
 
-  proof walk_is_filter(self, rows, stored => inside(stored).font_id == font_id)
-  rows
+  kept = ids.filter(id => @requests.get(id) is some(stored) and not @disabled.has(stored.owner))
+  spec wanted = counted.map(row => row.0)
+  prove every i in 1..counted.size { counted[i - 1].0 < counted[i].0 }
+  prove every i in 1..wanted.size { wanted[i - 1] < wanted[i] }
+  prove every id in kept { wanted.has(id) }
+  prove every id in wanted { kept.has(id) }
+  proof same_members_sorted(kept, wanted, (a, b) => a < b)
+  kept
 }
 
+// Gives rows that are still private, with their ids. src/access.stet opens them.
 pub fn State.requests_by(self, customer_id: Str) -> List<(Text, Private<Request>)> {
   claim identical(result, @requests.entries().filter(row => row.1.owner == customer_id))
 
