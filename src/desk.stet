@@ -111,7 +111,8 @@ export query wanted(designer: Staff, db: State, font_id: Text, looks_ahead: Bool
   demands = still_wanted(gaps, declines)
   proof gaps_are_unpublished(gaps, db, font_id, looks_ahead)
   suggested = bundles.best(gaps, set => {
-    not unreleased.has_all(set) and not set.any(character => decline.covers(declines, character))
+    not set.all(character => unreleased.has(character))
+      and not set.any(character => decline.covers(declines, character))
   })
 
   Ranking { rows: rows_for(demands, unreleased), total: demands.size, bundles: suggested }
@@ -138,9 +139,7 @@ fn fill(edit gaps: List<Gap>, additions: Set<Char>) {
     }
   }
 
-  for edit gap in gaps {
-    gap.missing.retain(character => not additions.has(character))
-  }
+  for edit gap in gaps { gap = gap.without(additions) }
 }
 
 // Declined characters are dropped after the ranking and not before it, since a request that lacks
@@ -148,7 +147,9 @@ fn fill(edit gaps: List<Gap>, additions: Set<Char>) {
 fn still_wanted(gaps: [Gap], declines: [Decline]) -> List<Demand> {
   claim is_ranking(result, gaps, declines)
 
-  ranking.rank(gaps).filter(demand => not decline.covers(declines, demand.character))
+  var demands = ranking.rank(gaps)
+  demands.retain(demand => not decline.covers(declines, demand.character))
+  demands
 }
 
 fn count_waiting(gaps: [Gap], declines: [Decline]) -> Int {
@@ -172,10 +173,7 @@ fn gaps_in(font: Font, requests: [OwnedRequest]) -> List<Gap> {
     }
   }
 
-  requests.map(owned => Gap {
-    customer_id: owned.customer_id,
-    missing: Set.of(progress.missing_from(font, owned.request.details.text)),
-  })
+  requests.map(it => Gap(it.customer_id, progress.missing_from(font, it.request.details.text)))
 }
 
 fn first<T>(items: [T], count: Size) -> [T] { items[..min(count, items.size)] }
@@ -187,7 +185,8 @@ spec fn are_gaps(gaps: [Gap], db: State, font_id: Text, looks_ahead: Bool) -> Bo
   font = db.fonts.row(font_id) else return false
   counted = db.counted_requests(font_id)
   gaps.size == counted.size and every i, gap in gaps {
-    gap.customer_id == counted[i].1.owner and every c: Char {
+    has_no_repeats = every j in 1..gap.missing.size { gap.missing[j - 1] < gap.missing[j] }
+    has_no_repeats and gap.customer_id == counted[i].1.owner and every c: Char {
       gap.missing.has(c)
         == (progress.lacks(font, state.inside(counted[i].1).details.text, c)
           and not (looks_ahead and db.is_gathered(font_id, c)))

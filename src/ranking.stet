@@ -1,7 +1,30 @@
 // Which missing characters would do the most good.
 
-// What one request lacks.
-pub data Gap { customer_id: Text, missing: Set<Char> }
+// What one request lacks. A call holds one of these for every request, and a Set would take ten
+// times the memory.
+pub type Gap { pub readonly customer_id: Text, pub readonly missing: List<Char> }
+  // So each character is listed once.
+  claim every i in 1..@missing.size { @missing[i - 1] < @missing[i] }
+
+pub fn Gap.new(take customer_id: Text, take missing: List<Char>) -> Gap {
+  proved require every i in 1..missing.size { missing[i - 1] < missing[i] }
+
+  Gap { customer_id, missing }
+}
+
+// What it would lack once `additions` were published.
+pub fn Gap.without(self, additions: Set<Char>) -> Gap {
+  claim result.customer_id == @customer_id
+  claim every c: Char {
+    result.missing.has(c) == (@missing.has(c) and not additions.has(c))
+  }
+
+  prove every j in 0..@missing.size {
+    every i in 0..j { @missing[i] < @missing[j] }
+  }
+
+  Gap { customer_id: @customer_id, missing: @missing.filter(c => not additions.has(c)) }
+}
 
 // A character helps each request that lacks it, and completes those that lack nothing else.
 pub data Demand { character: Char, completes: Int, helps: Int, customers: Int }
@@ -53,21 +76,35 @@ pub fn rank(gaps: [Gap]) -> List<Demand> {
   // Designers are never sent after a character that nobody lacks, or promised more than it can do.
   claim every demand in result { demand.helps >= 1 and demand.completes <= demand.helps }
 
+  var demands = demands_in(gaps)
+  demands.sort_by(it => (-it.completes, -it.helps, it.character))
+  demands
+}
+
+fn demands_in(gaps: [Gap]) -> List<Demand> {
+  claim every c: Char {
+    result.any(it => it.character == c) == gaps.any(gap => gap.missing.has(c))
+  }
+
+  claim every i, a in result {
+    every j, b in result { i == j or a.character != b.character }
+  }
+
+  claim every demand in result { is_exact(demand, gaps) }
+
   helps = tally(gaps)
   completes = tally(gaps.filter(gap => gap.missing.size == 1))
-  customers = tally(one_for_each_customer(gaps))
+  customers = count_customers(gaps)
   prove every c: Char {
     (completes.get(c) else 0) == gaps.count(gap => gap.missing.size == 1 and gap.missing.has(c))
   }
 
-  demands = helps.keys().map(character => Demand {
+  helps.keys().map(character => Demand {
     character,
     completes: completes.get(character) else 0,
     helps: helps.get(character) else 0,
     customers: customers.get(character) else 0,
   })
-
-  demands.sorted_by(it => (-it.completes, -it.helps, it.character))
 }
 
 // Counts the gaps that each character is in.
@@ -79,19 +116,14 @@ fn tally(gaps: [Gap]) -> Map<Char, Int> {
   claim every c: Char { result.has(c) == gaps.any(gap => gap.missing.has(c)) }
 
   var counts = Map<Char, Int>()
-  for gap in gaps {
-    for character in gap.missing { counts.get_or_insert(character, 0) += 1 }
-  }
-
+  for gap in gaps { count_once(edit counts, gap.missing) }
   counts
 }
 
-fn one_for_each_customer(gaps: [Gap]) -> List<Gap> {
-  claim every c: Char {
-    result.count(gap => gap.missing.has(c)) == customers_lacking(c, gaps)
-  }
+fn count_customers(gaps: [Gap]) -> Map<Char, Int> {
+  claim every c: Char { (result.get(c) else 0) == customers_lacking(c, gaps) }
 
-  var lacked = Map<Text, Set<Char>>()
+  var lacked = Map<Text, List<Char>>()
   for at, gap in gaps {
     invariant every id: Text {
       every c: Char {
@@ -103,10 +135,31 @@ fn one_for_each_customer(gaps: [Gap]) -> List<Gap> {
       lacked.entry_list().count(entry => entry.value.has(c)) == customers_lacking(c, gaps[..at])
     }
 
-    lacked.get_or_insert(gap.customer_id, Set()).add_all(gap.missing)
+    lacked.get_or_insert(gap.customer_id, []).extend(gap.missing)
   }
 
-  lacked.map((customer_id, missing) => Gap { customer_id, missing })
+  var counts = Map<Char, Int>()
+  for _, missing in lacked {
+    invariant every c: Char {
+      (counts.get(c) else 0)
+        == lacked.entry_list()[..lacked.size - _rest.size()].count(entry => entry.value.has(c))
+    }
+
+    count_once(edit counts, missing)
+  }
+
+  counts
+}
+
+// Adds one for each of the characters, however often it's listed.
+fn count_once(edit counts: Map<Char, Int>, characters: [Char]) {
+  claim every c: Char {
+    (counts.get(c) else 0) == ((old counts).get(c) else 0) + if characters.has(c) { 1 } else { 0 }
+  }
+
+  claim every c: Char { counts.has(c) == ((old counts).has(c) or characters.has(c)) }
+
+  for character in Set.of(characters) { counts.get_or_insert(character, 0) += 1 }
 }
 
 pub spec fn is_completed_by(gap: Gap, additions: Set<Char>) -> Bool {
@@ -117,5 +170,5 @@ pub spec fn is_completed_by(gap: Gap, additions: Set<Char>) -> Bool {
 pub fn completed_by(gaps: [Gap], additions: Set<Char>) -> Int {
   claim result == gaps.count(gap => is_completed_by(gap, additions))
 
-  gaps.count(gap => not gap.missing.is_empty() and additions.has_all(gap.missing))
+  gaps.count(gap => not gap.missing.is_empty() and gap.missing.all(c => additions.has(c)))
 }

@@ -1,5 +1,5 @@
 pub fn gap_of(customer_id: Str, missing: Str) -> Gap {
-  Gap { customer_id, missing: Set.of(missing.chars.list()) }
+  Gap { customer_id, missing: Set.of(missing.chars.list()).keys().sorted() }
 }
 
 fn ranked(gaps: [Gap]) -> List<Text> {
