@@ -28,11 +28,22 @@ pub fn covers(declines: [Decline], character: Char) -> Bool {
   declines.any(decline => decline.characters.has(character))
 }
 
+// Whatever is still declined has a reason that it had before.
+pub spec fn keeps_reasons(earlier: [Decline], later: [Decline]) -> Bool {
+  every kept in later {
+    any original in earlier {
+      kept.reason == original.reason and every c in kept.characters { original.characters.has(c) }
+    }
+  }
+}
+
 // Returns what's left of `declines` once they no longer apply to the characters in `lifted`.
 pub fn without(declines: [Decline], lifted: Set<Char>) -> List<Decline> {
   claim every c: Char {
     covers(result, c) == (covers(declines, c) and not lifted.has(c))
   }
+
+  claim keeps_reasons(declines, result)
 
   declines
     .map(decline => Decline { ..decline, characters: decline.characters.difference(lifted) })

@@ -41,6 +41,16 @@ export mutation add(
 ) {
   // Declining changes no font, so it can't fulfill a request.
   claim identical(db, State { ..old db, declines: db.declines })
+  claim db.declines.differs_only_at((old db).declines, font_id)
+
+  // It declines all of the list that the font lacks, and nothing else.
+  claim if succeeds and releases.read_list(list) returns listed {
+    db.fonts.row(font_id) is some(font) and every c: Char {
+      progress.is_declined(db.declines_for(font_id), c)
+        == (progress.is_declined((old db).declines_for(font_id), c)
+          or (listed.has(c) and not font.has(c)))
+    }
+  }
 
   // The earlier declines stand, and the new one has this reason and none of their characters.
   claim if succeeds {

@@ -213,6 +213,7 @@ pub type DesignersCall =
   | add(FontDetails)
   | update(Edit<FontDetails>)
   | delete(Seen<List<Char>>)
+  | strike(list: Text)
   | decline(list: Text, reason: Reason)
   | reconsider(Seen<Decision>)
 
@@ -231,6 +232,7 @@ pub fn unpublished_fonts_are_unseen(
     :add(details) => _ = outcome(() => NewFont { id, details }.save(designer, edit db, edit tx))
     :update(change) => _ = outcome(() => fonts.update(designer, edit db, id, change))
     :delete(seen) => _ = outcome(() => fonts.delete(designer, edit db, id, seen))
+    :strike(list) => _ = outcome(() => releases.strike(designer, edit db, id, list))
     :decline(list, reason) =>
       _ = outcome(() => declines.add(designer, edit db, edit tx, id, list, reason))
     :reconsider(seen) => _ = outcome(() => declines.reconsider(designer, edit db, id, seen))

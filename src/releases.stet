@@ -82,6 +82,11 @@ export mutation publish(
     }
   }
 
+  claim db.declines.differs_only_at((old db).declines, font_id)
+  claim if succeeds {
+    decline.keeps_reasons((old db).declines_for(font_id), db.declines_for(font_id))
+  }
+
   // A designer who has seen the list as it stands is only refused a version that's taken.
   claim if (old db).fonts.row(font_id) is some(earlier)
       and is_up_to_date(seen.value, old db, font_id) {
@@ -126,6 +131,14 @@ spec fn is_up_to_date(seen: [Char], db: State, font_id: Text) -> Bool {
 // Takes back characters that a release listed by mistake. The release goes on showing them as
 // struck.
 export mutation strike(designer: Staff, edit db: State, font_id: Text, list: Text) {
+  // The font loses what's listed and nothing else, so no other request is reopened.
+  claim db.fonts.differs_only_at((old db).fonts, font_id)
+  claim if succeeds and read_list(list) returns listed {
+    (old db).fonts.row(font_id) is some(earlier)
+      and db.fonts.row(font_id) is some(later)
+      and every c: Char { later.has(c) == (earlier.has(c) and not listed.has(c)) }
+  }
+
   var font = access.font_to_work_on(db, designer, font_id)
   mistakes = read_list(list)
   if not mistakes.any(character => font.has(character)) {

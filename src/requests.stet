@@ -106,6 +106,8 @@ fn shown(db: State, user: User, owned: OwnedRequest) -> ShownRequest {
 
 // Returns the new request's id.
 export mutation ask(_: User, font_id: Text, details: RequestDetails) -> After<NewRequest, Text> {
+  claim succeeds and result.value.font_id == font_id and result.value.details == details
+
   After(NewRequest { id: ids.random(), font_id, details })
 }
 
@@ -157,6 +159,11 @@ export mutation update(
       and (old db).requests.row(id) is some(earlier)
       and db.requests.row(id) is some(later)
       and state.inside(later) == Request { ..state.inside(earlier), details: result }
+  }
+
+  // What's saved is what the customer made of it.
+  claim if succeeds and (old db).requests.row(id) is some(earlier) {
+    change.over(state.inside(earlier).details) returns typed and typed == result
   }
 
   // Editing is no way around the rule against asking twice.
