@@ -1,5 +1,5 @@
-import test_tabs { css }
-import server/scenarios { anonymous }
+import test_tabs { BrowserTab, css }
+import server/scenarios { anonymous, wait }
 import ./account { joined, signed_in }
 import ./helpers { new_font, published_font, release }
 import ./main { play }
@@ -34,5 +34,36 @@ test "a font with no release is hidden from customers, and every font from visit
     expect ann.send(Server.catalog.one(secret)) fails e and e.kind is :not_found
     expect admin.send(Server.catalog.one(secret)).details.name == "Secret"
     expect anonymous().send(Server.catalog.list()) fails e and e.kind is :signed_out
+  })
+}
+
+// Presses Tab until the focus is inside `place`, and returns the tooltips that then show.
+fn tab_to(tab: BrowserTab, place: Str) -> List<Text> {
+  for _ in 0..60 {
+    tab.press("tab")
+    if tab.count(css("{place} :focus")) > 0 { break }
+  }
+
+  tips_on(tab)
+}
+
+fn tips_on(tab: BrowserTab) -> List<Text> {
+  wait(1s)
+  tab.texts(css("[role=tooltip]"))
+}
+
+test "the keyboard can find out which character a tile is" with test_tabs {
+  play(() => {
+    tern = published_font(signed_in("admin"), "Tern", "аео")
+    tab = joined("ann").open_tab("/fonts/{tern}")
+    expect tab_to(tab, ".character-map") == ["U+0430 · Cyrillic small letter"]
+    for (key, code) in [("right", "0435"), ("end", "043E"), ("left", "0435"), ("home", "0430")] {
+      tab.press(key)
+      expect tips_on(tab) == ["U+{code} · Cyrillic small letter"]
+    }
+
+    // However many there are, one more Tab goes past them.
+    tab.press("tab")
+    expect tab.count(css(".character-map :focus")) == 0
   })
 }
