@@ -1,8 +1,9 @@
 import test_tabs { BrowserTab, css }
 import server/scenarios { anonymous, wait }
 import ./account { joined, signed_in }
-import ./helpers { new_font, published_font, release }
+import ./helpers { ask, new_font, published_font, release }
 import ./main { play }
+import ./declines
 import ./releases
 
 with scenarios
@@ -65,5 +66,34 @@ test "the keyboard can find out which character a tile is" with test_tabs {
     // However many there are, one more Tab goes past them.
     tab.press("tab")
     expect tab.count(css(".character-map :focus")) == 0
+  })
+}
+
+// A card or a table's row leads to a screen that names its characters.
+test "every other group of tiles is named, or can be asked about by the keyboard" with test_tabs {
+  play(() => {
+    admin = signed_in("admin")
+    tern = published_font(admin, "Tern", "ab")
+    id = ask(admin, tern, "ŋøéð жя")
+    _ = ask(admin, tern, "ŋø")
+    release(admin, tern, "ð")
+    admin.send(Server.declines.add(tern, "жя", "No."))
+    admin.send(Server.releases.add(tern, "éж"))
+    (address, field, place) = each(
+      ("/requests/new", "Your text", ".preview"),
+      ("/requests/{id}", "", ".reason"),
+      ("/requests/{id}", "", ".timeline"),
+      ("/fonts/{tern}", "", ".timeline"),
+      ("/desk/{tern}", "", ".gathered"),
+      ("/desk/{tern}", "", ".overruled"),
+      ("/desk/{tern}", "", ".bundle"),
+      ("/desk/{tern}", "Characters to add", ".list-preview"),
+      ("/desk/{tern}?tab=declined", "", ".reason"),
+    )
+
+    tab = admin.open_tab(address)
+    if not field.is_empty() { tab.type(field, "ø") }
+    stops = "{place} button[data-tip^='U+'], {place} [tabindex='0'][data-tip^='U+']"
+    expect tab.count(css(stops)) > 0
   })
 }
