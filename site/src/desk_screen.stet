@@ -3,7 +3,7 @@ import icons { Icon }
 import ../../src/desk { DeskFont }
 import ./font_forms { NewFontDialog }
 import ./layout { Shell }
-import ./tiles { Tiles }
+import ./tiles { StaticTiles }
 
 view DeskScreen() at "/desk" in Shell {
   live fonts = await Server.desk.fonts()
@@ -41,7 +41,12 @@ view FontCard(font: DeskFont) {
       }
     </div>
     if not font.most_wanted.is_empty() {
-      <Tiles characters={font.most_wanted} tone={:missing} role="group" aria-label="Most wanted"/>
+      <StaticTiles
+        characters={font.most_wanted}
+        tone={:missing}
+        role="group"
+        aria-label="Most wanted"
+      />
     }
     <footer>
       if font.waiting == 0 {

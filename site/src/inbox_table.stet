@@ -6,7 +6,7 @@ import extra/data_table { FilterOption, Query }
 import ../../src/inbox { InboxRow }
 import ../../src/progress { Status }
 import ./request_parts { StatusBadge, status_label }
-import ./tiles { Tiles }
+import ./tiles { StaticTiles }
 
 // `filter` is kept in the address, so that the ranking can link to the requests for one character.
 pub view InboxTable(font_id: Text, edit filter: Text) {
@@ -60,7 +60,7 @@ view InboxCell(row: InboxRow, field: Text) {
       <a class="row-link" href="/requests/{row.id}">{row.title}</a>
       <small class="muted">{row.customer}</small>
     </div>
-    "missing" => <Tiles class="compact" characters={row.missing} tone={:missing} limit={5}/>
+    "missing" => <StaticTiles class="compact" characters={row.missing} tone={:missing} limit={5}/>
     "status" => <StatusBadge status={row.status}/>
     else => "{locale.moment_date(row.asked_at)}"
   }

@@ -12,7 +12,7 @@ import ./layout { Field }
 import ./list_field { ListField }
 import ./naming
 import ./specimen
-import ./tiles { Tile, Tiles, counted }
+import ./tiles { StaticTiles, Tile, Tiles, counted, tip_for }
 
 // `children` is for anything that a designer should read before they publish.
 pub view NextReleasePanel(font: ShownFont, next: NextRelease, totals: Totals, children: view()) {
@@ -46,17 +46,18 @@ pub view NextReleasePanel(font: ShownFont, next: NextRelease, totals: Totals, ch
 }
 
 view Gathered(font_id: Text, characters: [Char]) {
-  <Tiles class="gathered" characters={characters} limit={120}>
+  <StaticTiles class="gathered" characters={characters} limit={120}>
     view tile(character) {
       <button
         class="plain removable"
         aria-label="Take out {naming.face(character)}"
+        data-tip={tip_for(character)}
         on.click={await Server.releases.take_out(font_id, code_of(character))}
       >
         <Tile character={character} tone={:unreleased}/>
       </button>
     }
-  </Tiles>
+  </StaticTiles>
   <small class="muted">
     "Click one to take it out, or "
     <button class="link" on.click={take_all_out(font_id, characters)}>"take them all out"</button>

@@ -12,7 +12,7 @@ import ./decline_views { DeclineDialog }
 import ./galley { Galley }
 import ./layout { Shell }
 import ./request_parts { Meter, StatusBadge, tone_of }
-import ./tiles { NamedTile, Tiles, counted }
+import ./tiles { NamedTile, StaticTiles, Tiles, counted }
 
 view RequestScreen(id: Text) at "/requests/{id}" in Shell {
   live request = await Server.requests.one(id)
@@ -93,11 +93,11 @@ view MissingList(request: ShownRequest) {
   } else {
     <div class="stack">
       <h2>"{counted(@missing.size)} still missing"</h2>
-      <Tiles class="named missing-list" characters={@missing} limit={48}>
+      <StaticTiles class="named missing-list" characters={@missing} limit={48}>
         view tile(character) {
           <NamedTile character={character} tone={tone_of(request.progress, character)}/>
         }
-      </Tiles>
+      </StaticTiles>
     </div>
   }
 }

@@ -4,7 +4,7 @@ import locale
 import ../../src/requests { ShownRequest }
 import ./layout { Shell }
 import ./request_parts { Meter, StatusBadge, arrived, tone_of }
-import ./tiles { Tile, Tiles }
+import ./tiles { StaticTiles, Tile }
 
 view RequestsScreen() at "/requests" in Shell {
   live mine = await Server.requests.mine()
@@ -19,7 +19,7 @@ view RequestsScreen() at "/requests" in Shell {
   </header>
   if @mine.is_empty() {
     <div class="empty">
-      <Tiles characters={['ŋ', 'ő', 'ẹ', 'ж', '₹']} tone={:missing} aria-hidden="true"/>
+      <StaticTiles characters={['ŋ', 'ő', 'ẹ', 'ж', '₹']} tone={:missing} aria-hidden="true"/>
       <p>
         "Is a font missing your letters? Paste the text that you need to set, and we’ll find them."
       </p>
@@ -42,13 +42,13 @@ view RequestCard(request: ShownRequest) {
       <StatusBadge status={@progress.status}/>
     </div>
     if @progress.status is :fulfilled {
-      <Tiles characters={arrived(@progress)} tone={:released} limit={13}/>
+      <StaticTiles characters={arrived(@progress)} tone={:released} limit={13}/>
     } else {
-      <Tiles characters={@progress.missing} limit={13}>
+      <StaticTiles characters={@progress.missing} limit={13}>
         view tile(character) {
           <Tile character={character} tone={tone_of(@progress, character)}/>
         }
-      </Tiles>
+      </StaticTiles>
     }
     <footer><Meter progress={@progress}/></footer>
   </li>
