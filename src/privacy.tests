@@ -1,12 +1,13 @@
-// Each of these plays a scene twice, changing only a secret, and fails if any route then sends an
+// Most of these play a scene twice, changing only a secret, and fail if any route then sends an
 // outsider something different.
 import calls { Seen }
-import server/scenarios { TestClient, anonymous }
+import test_tabs
+import server/scenarios { TestClient, anonymous, wait }
 import server/two_worlds
 import ./account { joined, signed_in }
 import ./declines
 import ./fonts
-import ./helpers { ask, published_font }
+import ./helpers { ask, new_font, published_font, release }
 import ./main { play }
 import ./people { invited }
 import ./releases
@@ -65,5 +66,25 @@ test "a customer can't tell that another has asked, even for the same text" {
 
       try_remaining_calls(outsider, tern)
     }
+  })
+}
+
+// The scenes above make calls, and leave out the connection by which a page follows changes.
+test "a customer's open page is sent nothing until there's news for them" with test_tabs {
+  play(() => {
+    (admin, ann, bo) = (signed_in("admin"), joined("ann"), joined("bo"))
+    tern = published_font(admin, "Tern")
+    id = ask(bo, tern, "ŋ")
+    tab = bo.open_tab(each("/requests", "/requests/{id}", "/fonts/{tern}"))
+    wait(2s)
+    received = tab.received_text()
+    _ = (ask(ann, tern, "ŋ"), new_font(admin, "Wren"))
+    admin.send(Server.releases.add(tern, "ŋ"))
+    wait(2s)
+    expect tab.received_text() == received
+
+    release(admin, tern, "ŋ")
+    wait(2s)
+    expect tab.received_text() != received
   })
 }
