@@ -5,6 +5,17 @@
   form (NFC). So é is one character however it was typed, and a font that has e and a loose accent
   still lacks it. Yoruba's ẹ́ has no composed form, so it needs ẹ and the accent. A few twins become
   one as well, such as the ohm sign and the Greek Ω.
+- **Is composing too generous?** It has three effects that the brief may not want. The alternative is
+  to take code points as they're typed, so that é could be missing for one keyboard and not another.
+  - A variant kanji that's used in names, such as U+FA19, counts as its common form, U+795E. So its
+    request is fulfilled by a font that has only the common one.
+  - A twin that's listed only by its code, such as the ohm sign U+2126, fulfills nothing. A customer
+    who pastes that very sign is told that Ω is missing.
+  - In a designer's list, a loose accent joins the letter before it unless there's a space. So
+    `xyz` and then U+0301 gives x, y and ź, as the list's preview shows.
+- **Should joining be limited?** Anyone can join, and 30 to 40 accounts that each make 100 of the
+  longest requests keep the Desk from opening until they're disabled. Nothing then shows which they
+  are. The alternatives are invitations only, or showing each account's requests under People.
 - **Do invisible characters count?** The brief ignores only white space, so a joiner or a soft
   hyphen counts, and is shown by a label. A designer can release it or decline it like any other.
 - **Requests or people?** The brief speaks of satisfying the most people, but ranks by requests. We

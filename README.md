@@ -14,28 +14,30 @@ These are about the server's replies and what it saves. That the page asks for t
 - **Fulfilment.** A customer is sent each of their requests and no other, measured against its own font. Its missing list is exactly the characters of the composed text, other than white space, that are in no published release. It's fulfilled exactly when there are none, and is otherwise Open, Partly declined or Declined by how many of them are declined.
 - **Reasons and progress.** A request comes with the reason for each decline of something that it lacks, and no other. It comes with each release since it was made that brought some of its text, and no other.
 - **The preview** gets its list from the same proved function, and the font that it's sent has just the published characters. The few lines of the view that join those two are only tested.
-- **The ranking,** from the saved rows to the reply. It counts each of the font's requests, apart from those of disabled accounts. It has the first 1,000 of the characters that are missing and not declined, with exact counts of requests completed, requests helped and customers. The order follows the first two, and then Unicode. All of that holds when looking past the next release too. The counts of requests waiting, fulfilled and completed by the next release are exact. The desk's cards, the list of requests and the suggested sets are only tested.
-- **Customers learn nothing of unpublished work or of each other's requests.** When a customer lists or opens fonts or requests, or makes, edits or withdraws a request, the reply or refusal depends only on the published fonts, their declines, and that customer's own name and requests. None of those changes when someone else makes, edits or withdraws a request, or when a designer gathers characters or works on a font with no release. That a new request's id gives nothing away, that the calls for accounts and the mail don't either, and that designers' calls refuse a customer, are only tested. The compiler checks that only two functions can open a private row.
-- **Publishing** adds one release, with just the characters that the call says the designer saw, and lifts just their declines. A designer whose list is up to date, and isn't empty, is only refused a version that's taken. That the page sends the list that it showed is only tested.
-- **Fair requests are accepted.** A new one is saved as it was sent, unless its font isn't published, it's a repeat, or its customer has 100. An edit changes only the title and the text, and its customer can withdraw a request that hasn't changed since they saw it. That a fair edit is accepted is only tested.
-- **Declining** changes no font, and replaces no earlier reason.
+- **The ranking,** from the saved rows to the reply. It counts each of the font's requests, apart from those of accounts that are recorded as disabled. That disabling an account records it is only tested. It has the first 1,000 of the characters that are missing and not declined, with exact counts of requests completed, requests helped and customers. The order follows the first two, and then Unicode. All of that holds when looking past the next release too. The counts of requests waiting, fulfilled and completed by the next release are exact. The desk's cards, the list of requests and the suggested sets are only tested.
+- **Customers learn nothing of unpublished work or of each other's requests.** When a customer lists or opens fonts or requests, or makes, edits or withdraws a request, the reply or refusal depends only on the published fonts, their declines, and that customer's own name and requests. None of those changes when someone else makes, edits or withdraws a request, or when a designer gathers characters or works on a font with no release. That a new request's id gives nothing away, that the calls for accounts, the mail and an open page's connection don't either, and that designers' calls refuse a customer, are only tested. The compiler checks that only two functions can open a private row.
+- **Publishing** adds one release, with just the characters that the call says the designer saw, and lifts just their declines. The others keep their reasons. A designer whose list is up to date, and isn't empty, is only refused a version that's taken. Which versions count as the same, and that the page sends the list that it showed, are only tested.
+- **Fair requests are accepted.** A new one is saved as it was sent, unless its font isn't published, it's a repeat, or its customer has 100. An edit saves the title and the text that were sent, changes nothing else in the request, and can't make it a repeat. Its customer can withdraw a request that hasn't changed since they saw it. That a fair edit is accepted is only tested.
+- **Declining** covers just the listed characters that the font lacks. It changes no font and no other font's declines, and replaces no earlier reason.
+- **Striking** takes just the listed characters from that font. How a typed list is read, here and in declining, is only tested.
 - **No mutation can break these,** and they're also checked at every change:
   - Only designers change fonts, releases and declines.
   - Only its customer makes, edits or withdraws a request.
   - A new release has just the characters that had been gathered for it.
   - A published release never disappears or gains a character, and only loses one by recording it as struck.
 
-The proofs take Stet's store, its sign-in and its Unicode tables on trust. They say nothing about a call that panics or about timing, and an open page can tell that something was saved, though not what. Only the last four rules cover a mutation that's added later. For the rest, a new call needs claims of its own.
+The proofs take Stet's store, its sign-in and its Unicode tables on trust. They say nothing about a call that panics or about timing. Only the last four rules cover a mutation that's added later. For the rest, a new call needs claims of its own.
 
 ## What's checked as it runs
-- A reason has a character that can be seen. Its type checks that, as others check the limits on names and text. Which characters count as seen is only tested.
+- A reason, a title, a version and a name each have a character that can be seen. Their types check that, and the limits on their length. Which characters count as seen is only tested.
 - Only staff can disable an account or set someone else's name. The store checks that at every change.
 
 ## What's only tested
-Everything else, such as reading typed lists, what gathering, striking and reconsidering do, the limit on a font's size, the mail, accounts and the page's views.
+Everything else, such as reading typed lists, what gathering and reconsidering do, that fonts' names differ, the limit on a font's size, the mail, accounts and the page's views.
 - src/model.tests takes random steps on the server and on a plain model of NOTES.md, and compares what customers and designers then read.
-- Scenes run the real page and server with several people, stale screens, lost replies and crashes. Those in src/privacy.tests run twice, with a secret and without it, and compare what each route sends an outsider.
+- Scenes run the real page and server with several people, stale screens, lost replies and crashes. Most of those in src/privacy.tests run twice, with a secret and without it, and compare what each route sends an outsider.
 - test/largest.mjs runs the built server with the largest font, and a hundred of the longest requests.
+- test/flood.mjs works at the desk while 25 accounts each have a hundred of those. slow/disabled_flood.mjs, which is run by hand, does so after disabling 150 such accounts.
 
 ## Finding your way
 - share/characters.stet says what a character is, and share/typed_list.stet reads designers' lists. Both the server and the page use them.
@@ -54,3 +56,5 @@ For a hosting service, run `stet release --verify --target x86_64-linux-gnu` and
 - DATA is the folder that it saves in, which has to be on a disk that lasts. After the first start, set DATA_THERE=1, so that it won't start empty if that disk is missing. Back it up with `out/backup --from FOLDER --to NEW_FOLDER`, and never with cp. Do that before an upgrade, since an older build may refuse what a newer one has saved.
 - ADMIN_EMAIL and ADMIN_PASSWORD add an admin. Use an address that's yours, since its mail can reset the password. If no admin can sign in, a new address adds another.
 - SMTP is the mail relay's HOST:PORT, and SMTP_LOGIN is user:password@HOST if it needs a login. MAIL_FROM is the sender's address, and SITE_URL is where a mail's links lead.
+
+Designers' screens read all of a font's requests, and a call may use 256 MiB. So somewhere past 3,000 of the longest requests for one font, the Desk and that font's screen stop opening. People still opens, with the newest accounts last, and disabling those that made the requests brings the screens back.
