@@ -86,8 +86,8 @@ pub fn requests_for(db: State, designer: Staff, font_id: Str) -> List<OwnedReque
   claim every i, owned in result { is_opened(owned, saved[i].0, saved[i].1) }
 
   db.counted_ids(font_id).map(id => {
-    stored = db.requests.get(id) else panic("the id was just found")
-    open_request(User.of_staff(designer), id, stored) else panic("designers see every request")
+    stored = db.requests.get(id) else never
+    open_request(User.of_staff(designer), id, stored) else never
   })
 }
 
