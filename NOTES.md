@@ -13,20 +13,11 @@
     who pastes that very sign is told that Ω is missing.
   - In a designer's list, a loose accent joins the letter before it unless there's a space. So
     `xyz` and then U+0301 gives x, y and ź, as the list's preview shows.
-- **Should joining be limited?** Anyone can join, and 30 to 40 accounts that each make 100 of the
-  longest requests keep the Desk from opening until they're disabled. Nothing then shows which they
-  are. The alternatives are invitations only, or showing each account's requests under People.
-- **Do invisible characters count?** The brief ignores only white space, so a joiner or a soft
-  hyphen counts, and is shown by a label. A designer can release it or decline it like any other.
-- **Requests or people?** The brief speaks of satisfying the most people, but ranks by requests. We
-  rank by requests, and show the number of customers beside them.
-- **Can a published list be wrong?** It's typed by hand, so we think so. A designer can strike a
-  character from its release, and then a request that was fulfilled can be open again.
 
 ## Rules that must always hold
-There are three kinds of people. Anyone can join as a **customer**. The **admin** comes from the
-server's settings, and makes **designers**. An admin can do all that a designer can, and a designer
-all that a customer can. A visitor who hasn't signed in sees nothing.
+There are three kinds of people. Anyone can join as a **customer**, with no invitation. The **admin**
+comes from the server's settings, and makes **designers**. An admin can do all that a designer can,
+and a designer all that a customer can. A visitor who hasn't signed in sees nothing.
 
 | | Customer | Designer |
 |-|-|-|
@@ -37,19 +28,22 @@ all that a customer can. A visitor who hasn't signed in sees nothing.
 | Why a character was declined | Sees, if one of their requests needs it | Sees and changes |
 
 1. My request is fulfilled exactly when every character in its text, apart from white space, is in a
-   published release of its font. A capital and its small letter are different characters.
+   published release of its font. A capital and its small letter are different characters. Invisible
+   characters count, such as a joiner or a soft hyphen.
 2. Nothing that I see as a customer depends on characters or fonts that haven't been published.
 3. No other customer sees my text, or can tell that I've asked.
 4. Nobody else can change or withdraw my request, or make one in my name.
 5. Missing characters are ranked by the requests that each would complete by itself, and then by the
    requests that it would help. A request counts once for a character, however often it uses it.
+   The number of customers is shown beside those, and doesn't change the order.
 6. Only designers change fonts, prepare and publish releases, and decline characters.
 7. A published release never disappears, and never gains a character. It only loses one by showing it
-   as struck.
+   as struck. A designer can strike one that was listed by mistake, which may reopen a request.
 8. A declined character always comes with a reason, and declining it never fulfills a request.
 9. A designer publishes just the characters that they were looking at.
 
 ## Other rules
+- An invisible character is shown by a label, and can be released or declined like any other.
 - "Helps" includes the requests that a character completes. Ties go in Unicode's order. The ranking
   shows its first 1,000 characters.
 - A character stays in the ranking until it's published, even if it's in the next release. "Look past
