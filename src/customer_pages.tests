@@ -57,6 +57,30 @@ test "the preview agrees with the request, whatever was struck, gathered or decl
   })
 }
 
+test "a twin that the font has isn't missing, and doesn't stand in for its lookalike" {
+  play(() => {
+    _ = published_font(signed_in("admin"), "Tern", "U+2126 U+0958")
+    (text, missing, status) = each(
+      ("\u{2126} \u{958}", "", "Fulfilled"),
+      ("\u{3a9}", "\u{3a9}", "Open"),
+      ("\u{2126}\u{301}", "◌\u{301}", "Open"),
+    )
+    marked = if missing.is_empty() { "" } else { text }
+
+    tab = joined("ann").open_tab("/requests/new")
+    tab.type("What it’s for", "Signs")
+    tab.paste("Your text", text)
+    expect tab.is_visible("Tern can already set all of this") == missing.is_empty()
+    expect tab.texts(css(".preview .tile")).join("") == missing
+    expect tab.texts(css(".galley")) == [text] and tab.texts(css("mark")).join("") == marked
+
+    tab.click("Send request")
+    expect tab.texts(css(".badge")) == [status]
+    expect tab.texts(css(".missing-list .tile")).join("") == missing
+    expect tab.texts(css(".galley")) == [text] and tab.texts(css("mark")).join("") == marked
+  })
+}
+
 test "a customer watches their missing list shrink" {
   play(() => {
     (admin, ann) = (signed_in("admin"), joined("ann"))

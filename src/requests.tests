@@ -1,6 +1,7 @@
 import tasks
 import server/scenarios { TestClient, anonymous, kill, start }
 import ./account { joined, signed_in }
+import ./desk
 import ./helpers { ask, new_font, published_font, release, spelled }
 import ./main { play }
 import ./people { invited }
@@ -32,6 +33,31 @@ test "a request is fulfilled only when all of it is published, capitals included
     kill()
     start([])
     expect missing(ann, id) == "" and is_fulfilled(ann, id)
+  })
+}
+
+test "a variant kanji is missing until it's published itself" {
+  play(() => {
+    (admin, ann) = (signed_in("admin"), joined("ann"))
+    tern = published_font(admin, "Tern", "\u{795e}")
+    variant = ask(ann, tern, "\u{fa19}")
+    expect ann.send(Server.requests.one(variant)).progress.status is :open
+    expect missing(ann, variant) == "\u{fa19}"
+    ranked = admin.send(Server.desk.wanted(tern, false)).rows
+    expect ranked.map(it => (it.character, it.completes, it.helps)) == [('\u{fa19}', 1, 1)]
+    expect is_fulfilled(ann, ask(ann, tern, "\u{795e}"))
+
+    release(admin, tern, "\u{fa19}")
+    expect is_fulfilled(ann, variant)
+  })
+}
+
+test "the text on each side of a twin is composed, in a request and in its repeat" {
+  play(() => {
+    (ann, tern) = (joined("ann"), published_font(signed_in("admin"), "Tern"))
+    expect missing(ann, ask(ann, tern, "e\u{301}\u{2126}o\u{308}")) == "\u{e9}\u{f6}\u{2126}"
+    expect ask(ann, tern, "\u{e9}\u{2126}\u{f6}") fails e
+      and e.message == "You’ve already asked for this text, in “Signs”."
   })
 }
 
