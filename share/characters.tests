@@ -32,6 +32,50 @@ test "an accent that has no composed form is a character of its own" {
   expect needed("e\u{323}\u{301}") == "\u{301}ẹ"
 }
 
+test "each character by itself needs just itself" {
+  for code in 0..=0x10ffff {
+    if Char.of(u32(code)) is some(character) and not character.is_space() {
+      expect needed_for("{character}") == [character]
+    }
+  }
+}
+
+// Between them, these can be joined, put in another order, swapped for a lookalike and split in
+// two.
+pub table Piece | character: Char | is_twin: Bool {
+  e             | 'e'             | false
+  e_acute       | '\u{e9}'        | false
+  acute         | '\u{301}'       | false
+  overline      | '\u{305}'       | false
+  dot_below     | '\u{323}'       | false
+  low_line      | '\u{332}'       | false
+  acute_tone    | '\u{341}'       | true
+  omega         | '\u{3a9}'       | false
+  qa            | '\u{958}'       | true
+  hangul_k      | '\u{1100}'      | false
+  hangul_a      | '\u{1161}'      | false
+  hangul_end    | '\u{11a8}'      | false
+  ohm           | '\u{2126}'      | true
+  variant       | '\u{fa19}'      | true
+}
+
+pub fn text_of(pieces: [Piece]) -> Text { Text.from_chars(pieces.map(it => it.character)) }
+
+test "text with no twin is composed as Unicode says" (pieces: List<Piece>) {
+  text = text_of(pieces.filter(it => not it.is_twin))
+  expect composed(text) == unicode.nfc(text).chars.list()
+}
+
+test "a twin stays as it is, and nothing joins to it or across it" (
+  before: List<Piece>,
+  after: List<Piece>,
+) {
+  for twin in Piece.all.filter(it => it.is_twin) {
+    expect composed(text_of(before + [twin] + after))
+      == composed(text_of(before)) + [twin.character] + composed(text_of(after))
+  }
+}
+
 test "invisible characters and emoji count" {
   expect needed("😀\u{200c}\u{ad}") == "\u{ad}\u{200c}😀"
 }

@@ -17,8 +17,9 @@ import ./requests
 
 with scenarios
 
-// With so few characters, steps often meet. These are in Unicode's order.
-const alphabet: List<Char> = ['é', 'ø', 'Ŋ', 'ŋ']
+// With so few characters, steps often meet. These are in Unicode's order, and the last is a twin of
+// the one before it.
+const alphabet: List<Char> = ['é', 'ø', 'Ŋ', 'ŋ', '\u{3a9}', '\u{2126}']
 
 table Letters | text: Str {
   e           | "é"
@@ -28,6 +29,8 @@ table Letters | text: Str {
   both_cases  | "Ŋŋ"
   vowels      | "éø"
   three       | "øŊŋ"
+  omega       | "\u{3a9}"
+  ohm         | "\u{2126}"
 }
 
 type Customer = ann | bo
@@ -289,7 +292,9 @@ test "the server agrees with a plain model" (steps: Steps) {
 
     var model = Model {}
     ask(edit model, scene.font_id, "cy", cy, details_for(:small, 0))
-    opening: List<Step> = [:ask(:ann, :both_cases), :ask(:ann, :three), :ask(:bo, :vowels)]
+    opening: List<Step> = [
+      :ask(:ann, :both_cases), :ask(:ann, :three), :ask(:bo, :vowels), :ask(:bo, :ohm),
+    ]
     for number, step in opening + steps {
       take_step(scene, edit model, step, number)
       compare_customers(scene, model)

@@ -28,6 +28,8 @@ pub spec fn needs(text: Str, character: Char) -> Bool {
   unicode.nfc(text).chars.list().has(character) and not character.is_space()
 }
 
+spec fn is_twin(character: Char) -> Bool { unicode.nfc("{character}") != "{character}" }
+
 pub spec fn lacks(font: Font, text: Str, character: Char) -> Bool {
   needs(text, character)
     and every release in font.releases { not release.characters.has(character) }
@@ -103,6 +105,11 @@ pub fn of(request: Request, font: Font, declines: [Decline]) -> Progress {
   claim is_progress(result, request, font, declines)
   claim every i in 1..result.missing.size { result.missing[i - 1] < result.missing[i] }
   claim (result.status is :fulfilled) == every c: Char { not lacks(font, request.details.text, c) }
+
+  // No lookalike stands in for a twin, and a twin that's published is never called missing.
+  claim every c in request.details.text.chars.list() {
+    if is_twin(c) and not c.is_space() { result.missing.has(c) == not font.has(c) }
+  }
 
   // A customer is never told that they have a character which isn't published, and never reads a
   // reason that's only about other people's characters.
