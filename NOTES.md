@@ -1,18 +1,7 @@
 # Notes
 
 ## Open questions
-- **What is one character?** We take it to be a Unicode code point, once the text is in its composed
-  form (NFC). So é is one character however it was typed, and a font that has e and a loose accent
-  still lacks it. Yoruba's ẹ́ has no composed form, so it needs ẹ and the accent. A few twins become
-  one as well, such as the ohm sign and the Greek Ω.
-- **Is composing too generous?** It has three effects that the brief may not want. The alternative is
-  to take code points as they're typed, so that é could be missing for one keyboard and not another.
-  - A variant kanji that's used in names, such as U+FA19, counts as its common form, U+795E. So its
-    request is fulfilled by a font that has only the common one.
-  - A twin that's listed only by its code, such as the ohm sign U+2126, fulfills nothing. A customer
-    who pastes that very sign is told that Ω is missing.
-  - In a designer's list, a loose accent joins the letter before it unless there's a space. So
-    `xyz` and then U+0301 gives x, y and ź, as the list's preview shows.
+There are none.
 
 ## Rules that must always hold
 There are three kinds of people. Anyone can join as a **customer**, with no invitation. The **admin**
@@ -27,9 +16,15 @@ and a designer all that a customer can. A visitor who hasn't signed in sees noth
 | Other people's requests, and the ranking | Never sees | Sees, and can't change |
 | Why a character was declined | Sees, if one of their requests needs it | Sees and changes |
 
+A **character** is a Unicode code point, after composing. A **twin** is one that NFC would change when
+it stands alone, such as the ohm sign U+2126 or the variant kanji U+FA19. Composing keeps each twin as
+it is, joins nothing to it, and puts the text between twins in NFC. That goes for requests, their
+previews and marked text, the ranking, repeats and designers' lists.
+
 1. My request is fulfilled exactly when every character in its text, apart from white space, is in a
    published release of its font. A capital and its small letter are different characters. Invisible
-   characters count, such as a joiner or a soft hyphen.
+   characters count, such as a joiner or a soft hyphen. Composing may join a letter to its accents,
+   but a twin that I typed is always needed as itself.
 2. Nothing that I see as a customer depends on characters or fonts that haven't been published.
 3. No other customer sees my text, or can tell that I've asked.
 4. Nobody else can change or withdraw my request, or make one in my name.
@@ -43,6 +38,9 @@ and a designer all that a customer can. A visitor who hasn't signed in sees noth
 9. A designer publishes just the characters that they were looking at.
 
 ## Other rules
+- é is one character however it was typed, so a font that has e and a loose accent still lacks it.
+  Yoruba's ẹ́ has no composed form, so it needs ẹ and the accent.
+- Requests are measured afresh each time they're read. Only publishing sends mail about them.
 - An invisible character is shown by a label, and can be released or declined like any other.
 - "Helps" includes the requests that a character completes. Ties go in Unicode's order. The ranking
   shows its first 1,000 characters.

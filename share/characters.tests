@@ -63,7 +63,7 @@ pub fn text_of(pieces: [Piece]) -> Text { Text.from_chars(pieces.map(it => it.ch
 
 test "text with no twin is composed as Unicode says" (pieces: List<Piece>) {
   text = text_of(pieces.filter(it => not it.is_twin))
-  expect composed(text) == unicode.nfc(text).chars.list()
+  expect composed(text) == unicode.nfc(text)
 }
 
 test "a twin stays as it is, and nothing joins to it or across it" (
@@ -72,7 +72,7 @@ test "a twin stays as it is, and nothing joins to it or across it" (
 ) {
   for twin in Piece.all.filter(it => it.is_twin) {
     expect composed(text_of(before + [twin] + after))
-      == composed(text_of(before)) + [twin.character] + composed(text_of(after))
+      == "{composed(text_of(before))}{twin.character}{composed(text_of(after))}"
   }
 }
 

@@ -56,7 +56,7 @@ fn read_code(code: Str) -> Char? {
 // Both ends have to be alike, so that `+-=` is three signs. A run has only their kind of character,
 // so `À-Ý` leaves out the × that Unicode puts among those letters.
 fn read_run(word: Str) -> List<Char>? {
-  [from, '-', to] = characters.composed(word) else return none
+  [from, '-', to] = characters.composed(word).chars.list() else return none
   is_run = (unicode.is_letter(from) or unicode.is_digit(from)) and from < to and are_alike(from, to)
   if is_run { between(from, to).filter(c => are_alike(from, c)) } else { none }
 }
@@ -75,7 +75,7 @@ fn between(from: Char, to: Char) -> List<Char> {
 }
 
 // Writes a list that `read` gives the same characters for. It uses a code for any character that
-// would be hard to see, or that composing would change.
+// would be hard to see, and for a twin, which would be hard to tell from its lookalike.
 pub fn write(listed: [Char]) -> Text {
   listed.map(c => if stands_alone(c) { "{c}" } else { characters.code_of(c) }).join(" ")
 }
@@ -84,5 +84,5 @@ fn stands_alone(character: Char) -> Bool {
   unicode.is_printable(character)
     and not unicode.is_default_ignorable(character)
     and unicode.mark_category(character) is none
-    and characters.composed("{character}") == [character]
+    and not characters.is_twin(character)
 }

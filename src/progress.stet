@@ -1,5 +1,4 @@
 // How far a font's published releases go toward a request.
-import unicode
 import ../share/characters
 import ./decline { Decline, Reason }
 import ./font { Font, Release }
@@ -25,10 +24,8 @@ pub data Progress {
 
 // These are the brief's rules, written without the code's helpers.
 pub spec fn needs(text: Str, character: Char) -> Bool {
-  unicode.nfc(text).chars.list().has(character) and not character.is_space()
+  characters.composed_spec(text).has(character) and not character.is_space()
 }
-
-spec fn is_twin(character: Char) -> Bool { unicode.nfc("{character}") != "{character}" }
 
 pub spec fn lacks(font: Font, text: Str, character: Char) -> Bool {
   needs(text, character)
@@ -108,7 +105,7 @@ pub fn of(request: Request, font: Font, declines: [Decline]) -> Progress {
 
   // No lookalike stands in for a twin, and a twin that's published is never called missing.
   claim every c in request.details.text.chars.list() {
-    if is_twin(c) and not c.is_space() { result.missing.has(c) == not font.has(c) }
+    if characters.is_twin_spec(c) and not c.is_space() { result.missing.has(c) == not font.has(c) }
   }
 
   // A customer is never told that they have a character which isn't published, and never reads a

@@ -3,6 +3,7 @@ import calls { Edit, Seen }
 import unicode
 import server/backend { After, Tx, User }
 import server/private_rows { Private }
+import ../share/characters
 import ./access { OwnedRequest }
 import ./account
 import ./ids
@@ -199,12 +200,12 @@ fn check_not_repeated(own: [OwnedRequest], id: Str, asked: Request) {
     other.id != id and repeats(other.request, asked.font_id, asked.details.text)
   }
 
-  composed = unicode.nfc(asked.details.text)
+  composed = characters.composed(asked.details.text)
   words = unicode.words(composed)
   for other in own {
     Request { font_id, details, .. } = other.request
     if other.id == id or font_id != asked.font_id { continue }
-    if unicode.words(unicode.nfc(details.text)) == words {
+    if unicode.words(characters.composed(details.text)) == words {
       fail calls.invalid("You’ve already asked for this text, in “{details.title}”.", field: "text")
     }
   }
@@ -219,5 +220,6 @@ spec fn is_repeated(db: State, user: User, id: Text, font_id: Text, text: Str) -
 // It has the same words made of the same characters, as `progress.needs` counts those.
 spec fn repeats(other: Request, font_id: Text, text: Str) -> Bool {
   other.font_id == font_id
-    and unicode.words(unicode.nfc(other.details.text)) == unicode.words(unicode.nfc(text))
+    and unicode.words(characters.composed(other.details.text))
+      == unicode.words(characters.composed(text))
 }

@@ -1,11 +1,12 @@
 // A customer's text, marked up like a printer's proof.
 import unicode
+import ../../share/characters
 
 data Run { text: Text, is_missing: Bool }
 
 // A letter and its accents are marked together, since they're drawn as one.
 fn runs(text: Str, missing: [Char]) -> List<Run> {
-  (composed, lacked) = (unicode.nfc(text), Set.of(missing))
+  (composed, lacked) = (characters.composed(text), Set.of(missing))
   var found = List<Run>()
   for cluster in unicode.graphemes(composed) {
     is_missing = cluster.chars.any(character => lacked.has(character))
