@@ -2,7 +2,7 @@ import tasks
 import test_tabs { css }
 import server/scenarios { TestClient, becomes_true, wait }
 import ./account { joined, signed_in }
-import ./helpers { ask, published_font, release, spelled }
+import ./helpers { ask, new_font, published_font, release, spelled }
 import ./main { play }
 import ./people { invited }
 import ./catalog
@@ -44,6 +44,22 @@ test "a designer's mistakes are explained" {
     admin.send(Server.releases.add(tern, "ŋ"))
     expect admin.send(Server.releases.publish(tern, Seen.of(['ŋ']), "1.0 ", "")) fails e
       and e.message == "That version has already been published."
+  })
+}
+
+test "an accent that would join the letter before it is refused, until there's a space" {
+  play(() => {
+    admin = signed_in("admin")
+    (tern, wren) = (new_font(admin, "Tern"), new_font(admin, "Wren"))
+    admin.send(Server.releases.add(tern, "a"))
+    expect admin.send(Server.releases.add(tern, "xyz\u{301}")) fails e
+      and e.message
+        == "U+007A and U+0301 would join. Put a space between them, or type the joined letter."
+    expect gathered(admin, tern) == "a"
+
+    admin.send(Server.releases.add(tern, "xyz \u{301}"))
+    admin.send(Server.releases.add(wren, "\u{301}\u{327}"))
+    expect gathered(admin, tern) == "axyz\u{301}" and gathered(admin, wren) == "\u{301}\u{327}"
   })
 }
 
