@@ -1,3 +1,5 @@
+import ./characters { Piece, text_of }
+
 fn typed(list: Str) -> Text { characters.in_order(read(list)).map(c => "{c}").join("") }
 
 expect typed("cab\n b ŋŊ") == "abcŊŋ"
@@ -33,4 +35,9 @@ expect write(['a', '-', '\u{301}', '\u{200d}', '\u{2126}']) == "a - U+0301 U+200
 test "a list that's written reads back" (drawn: List<Char>) {
   listed = drawn.filter(c => not c.is_space())
   expect read(write(listed)).same_as(Set.of(listed))
+}
+
+test "a list of plain characters gives just those, or is refused" (words: List<List<Piece>>) {
+  listed = read(words.map(word => text_of(word)).join(" ")) catch _ { return }
+  expect listed.same_as(Set.of(words.flat_map(word => word.map(it => it.character))))
 }
