@@ -36,6 +36,8 @@ previews and marked text, the ranking, repeats and designers' lists.
    as struck. A designer can strike one that was listed by mistake, which may reopen a request.
 8. A declined character always comes with a reason, and declining it never fulfills a request.
 9. A designer publishes just the characters that they were looking at.
+10. A list that's accepted gives only characters that I typed, or that are in a run or a code that I
+    typed. One that's refused changes nothing.
 
 ## Other rules
 - é is one character however it was typed, so a font that has e and a loose accent still lacks it.
@@ -58,6 +60,7 @@ previews and marked text, the ranking, repeats and designers' lists.
   and customers go on seeing it as declined until it's published.
 - In a typed list, `a-z` is a run if it has spaces around it and both ends are letters or digits of one
   kind. `U+0301` and `U+0400-045F` are codes, which aren't composed. What's already published is skipped.
+- A list in which composing would join characters is refused, and the first such pair is named.
 - A font has up to 65,535 characters. No two fonts share a name, and no two of a font's releases share
   a version, whatever their case, the kind or amount of space between words, or invisible characters.
   Only a font with no release can be deleted.

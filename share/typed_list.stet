@@ -14,6 +14,7 @@ pub data Mistake { message: Text }
 pub fn read(list: Str) -> Set<Char> {
   var found = Set<Char>()
   for word in unicode.words(list) {
+    check_nothing_joins(word)
     found.extend(read_word(word))
     if found.size > max_characters { fail too_many() }
   }
@@ -25,6 +26,26 @@ pub fn too_many() -> Mistake {
   Mistake { message: "A font can have up to {max_characters.with_commas()} characters." }
 }
 
+// Nothing says whether z and then an accent meant those two or ź, so the designer has to.
+fn check_nothing_joins(word: Str) {
+  typed = word.chars.list()
+  if not would_join(typed) { return }
+
+  // The pair is the ends of the first stretch that would join. Other accents may lie between them.
+  second = typed.size.partition_point(at => not would_join(typed[..at + 1]))
+  first = second.partition_point(at => would_join(typed[at..second + 1])) - 1
+  pair = "{characters.code_of(typed[first])} and {characters.code_of(typed[second])}"
+  fail Mistake {
+    message: "{pair} would join. Put a space between them, or type the joined letter.",
+  }
+}
+
+// Composing also puts loose accents in order, which joins nothing.
+fn would_join(typed: [Char]) -> Bool {
+  composed = characters.composed(Text.from_chars(typed)).chars.list()
+  composed != typed and composed.sorted() != typed.sorted()
+}
+
 fn read_word(word: Str) -> List<Char> {
   if word.upper_ascii().starts_with("U+") {
     return read_codes(word) else fail Mistake {
@@ -32,7 +53,7 @@ fn read_word(word: Str) -> List<Char> {
     }
   }
 
-  read_run(word) else characters.needed_for(word)
+  read_run(word) else word.chars.list()
 }
 
 // A range leaves out the codes that no font would draw.
@@ -56,7 +77,7 @@ fn read_code(code: Str) -> Char? {
 // Both ends have to be alike, so that `+-=` is three signs. A run has only their kind of character,
 // so `À-Ý` leaves out the × that Unicode puts among those letters.
 fn read_run(word: Str) -> List<Char>? {
-  [from, '-', to] = characters.composed(word).chars.list() else return none
+  [from, '-', to] = word.chars.list() else return none
   is_run = (unicode.is_letter(from) or unicode.is_digit(from)) and from < to and are_alike(from, to)
   if is_run { between(from, to).filter(c => are_alike(from, c)) } else { none }
 }

@@ -4,7 +4,7 @@ fn typed(list: Str) -> Text { characters.in_order(read(list)).map(c => "{c}").jo
 
 expect typed("cab\n b ŋŊ") == "abcŊŋ"
 expect typed("  ") == ""
-expect typed("e\u{301} \u{300}") == "é\u{300}"
+expect typed("é \u{300}") == "é\u{300}"
 
 test "a hyphen makes a run only between two letters or digits that are alike" {
   expect typed("a-e X-Z 7-9") == "789XYZabcde"
@@ -40,4 +40,48 @@ test "a list that's written reads back" (drawn: List<Char>) {
 test "a list of plain characters gives just those, or is refused" (words: List<List<Piece>>) {
   listed = read(words.map(word => text_of(word)).join(" ")) catch _ { return }
   expect listed.same_as(Set.of(words.flat_map(word => word.map(it => it.character))))
+}
+
+fn joining(first: Char, second: Char) -> Text {
+  "{characters.code_of(first)} and {characters.code_of(second)} would join."
+}
+
+test "the first pair that would join is named" {
+  (list, first, second) = each(
+    ("e\u{301} \u{300}", 'e', '\u{301}'),
+    ("a-c q\u{301}o\u{308}z\u{301} e\u{301}", 'o', '\u{308}'),
+    ("xa\u{332}\u{301}", 'a', '\u{301}'),
+    ("\u{e9}\u{323}", '\u{e9}', '\u{323}'),
+    ("\u{1100}\u{1161}\u{11a8}", '\u{1100}', '\u{1161}'),
+    ("e\u{301}-\u{eb}", 'e', '\u{301}'),
+  )
+  expect read(list) fails e and e.message.starts_with(joining(first, second))
+}
+
+test "accents that join to nothing are fine, in any order" {
+  expect typed("q\u{301}\u{323}") == "q\u{301}\u{323}"
+  expect typed("e\u{305}\u{301}") == "e\u{301}\u{305}"
+  expect typed("\u{2126}\u{301}e\u{341}") == "e\u{301}\u{341}\u{2126}"
+}
+
+// This tries every stretch, in the order of their ends and with the shortest first.
+fn first_to_join(word: [Char]) -> (Char, Char)? {
+  for last in 0..word.size {
+    for first in reverse 0..last {
+      stretch = word[first..last + 1]
+      if characters.composed(Text.from_chars(stretch)).chars.list().sorted() != stretch.sorted() {
+        return (word[first], word[last])
+      }
+    }
+  }
+
+  none
+}
+
+test "a word is refused just when some of it would join" (word: List<Piece>) {
+  if first_to_join(word.map(it => it.character)) is some((first, second)) {
+    expect read(text_of(word)) fails e and e.message.starts_with(joining(first, second))
+  } else {
+    expect read(text_of(word)) succeeds
+  }
 }

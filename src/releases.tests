@@ -6,6 +6,7 @@ import ./helpers { ask, new_font, published_font, release, spelled }
 import ./main { play }
 import ./people { invited }
 import ./catalog
+import ./declines
 import ./requests
 
 with scenarios
@@ -60,6 +61,26 @@ test "an accent that would join the letter before it is refused, until there's a
     admin.send(Server.releases.add(tern, "xyz \u{301}"))
     admin.send(Server.releases.add(wren, "\u{301}\u{327}"))
     expect gathered(admin, tern) == "axyz\u{301}" and gathered(admin, wren) == "\u{301}\u{327}"
+  })
+}
+
+test "a list that's refused changes nothing, wherever it's typed" {
+  play(() => {
+    admin = signed_in("admin")
+    tern = published_font(admin, "Tern", "a-m")
+    admin.send(Server.releases.add(tern, "x"))
+    (mistake, words) = ("z\u{301}", "U+007A and U+0301")
+    for call in [
+      Server.releases.add(tern, "y {mistake}"),
+      Server.releases.take_out(tern, "x {mistake}"),
+      Server.releases.strike(tern, "a {mistake}"),
+      Server.declines.add(tern, "y {mistake}", "No."),
+    ] {
+      expect admin.send(call) fails e and e.message.contains(words)
+    }
+
+    expect gathered(admin, tern) == "x" and admin.send(Server.declines.list(tern)).is_empty()
+    expect admin.send(Server.catalog.list())[0].character_count == 13
   })
 }
 
