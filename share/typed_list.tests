@@ -15,6 +15,26 @@ test "a hyphen makes a run only between two letters or digits that are alike" {
   expect typed("a-я") == "-aя"
 }
 
+test "a comma straight after a run or a code acts as a space, and any other is a character" {
+  expect typed(each("A-Z, a-z, 0-9", "A-Z,a-z,0-9"))
+    == "0123456789ABCDEFGHIJKLMNOPQRSTUVWXYZabcdefghijklmnopqrstuvwxyz"
+  expect typed("U+0041, U+0042") == "AB"
+  expect typed(each("a-c , .", "a-c,,.")) == ",.abc"
+  expect typed("ŋ,Ŋ") == ",Ŋŋ"
+  expect typed("ŋ,a-c") == ",-acŋ"
+}
+
+test "a run may have an en dash" { expect typed("a–z") == "abcdefghijklmnopqrstuvwxyz" }
+
+test "a word that only looks like a run is refused" {
+  word = each("A-z", "z-a", "À-ÿ", "А-я", "a-я", "a-a", "0-z", "A–z")
+  expect read(each(word, "0-9, {word}, ŋ", "0-9,{word},ŋ")) fails e
+    and e.message
+      == "“{word}” isn’t a run. Use a range of codes such as U+0400-045F, or put spaces around the dash."
+}
+
+expect typed("A - z") == "-Az"
+
 test "codes and their ranges" {
   expect typed("U+014B u+301") == "ŋ\u{301}"
   expect typed(each("U+0430-0432", "U+0430-U+0432")) == "абв"

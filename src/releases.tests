@@ -84,6 +84,15 @@ test "a list that's refused changes nothing, wherever it's typed" {
   })
 }
 
+test "striking two runs with a comma between them leaves the comma and the hyphen" {
+  play(() => {
+    admin = signed_in("admin")
+    tern = published_font(admin, "Tern", "A-Z a-z , -")
+    admin.send(Server.releases.strike(tern, "a-c, x-z"))
+    expect spelled(admin.send(Server.catalog.one(tern)).releases[0].struck) == "abcxyz"
+  })
+}
+
 test "a font's limit counts what's published and what's gathered" {
   play(() => {
     admin = signed_in("admin")
