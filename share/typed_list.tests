@@ -105,3 +105,71 @@ test "a word is refused just when some of it would join" (word: List<Piece>) {
     expect read(text_of(word)) succeeds
   }
 }
+
+// ## Lists that are put together from parts whose meaning is known
+
+table Entry  | text: Str       | gives: Str | takes_comma: Bool {
+  letters    | "a-c"           | "abc"      | true
+  capitals   | "Õ–Ù"           | "ÕÖØÙ"     | true
+  digits     | "7-9"           | "789"      | true
+  greek      | "α–γ"           | "αβγ"      | true
+  code       | "U+014B"        | "ŋ"        | true
+  comma_code | "u+2c"          | ","        | true
+  codes      | "U+0430-U+0432" | "абв"      | true
+  plain      | "xø"            | "xø"       | false
+  signs      | "+-="           | "+-="      | false
+  half_run   | "q–!"           | "q–!"      | false
+  long_word  | "on-it"         | "on-it"    | false
+  lone_comma | ","             | ","        | false
+}
+
+table Gap     | text: Str {
+  space       | " "
+  line        | "\n"
+  comma       | ","
+  comma_space | ", "
+}
+
+// Gives the list, which ends in a gap, and the characters that it means.
+fn list_of(entries: [(Entry, Gap)]) -> (Text, Set<Char>) {
+  var list = "", meant = ""
+  for (entry, gap) in entries {
+    list.add(entry.text + gap.text)
+    meant.add(entry.gives)
+    if gap.text.has(',') and not entry.takes_comma {
+      list.add(" ")
+      meant.add(",")
+    }
+  }
+
+  (list, Set.of(meant.chars.list()))
+}
+
+test "a list gives what its parts mean, whatever is between them" (entries: List<(Entry, Gap)>) {
+  (list, meant) = list_of(entries)
+  expect read(list).same_as(meant)
+}
+
+table End | character: Char {
+  seven   | '7'
+  capital | 'Q'
+  early   | 'b'
+  late    | 'y'
+  greek   | 'γ'
+}
+
+test "two letters or digits around a dash are a run or a mistake, and never give the dash" (
+  before: List<(Entry, Gap)>,
+  from: End,
+  to: End,
+  gap: Gap,
+) {
+  (start, meant) = list_of(before)
+  word = "{from.character}{each('-', '–')}{to.character}"
+  list = "{start}{word}{gap.text}7-9"
+  if (from, to) == (:early, :late) {
+    expect read(list).same_as(meant.union(Set.of("bcdefghijklmnopqrstuvwxy789".chars.list())))
+  } else {
+    expect read(list) fails e and e.message.starts_with("“{word}” isn’t a run.")
+  }
+}
