@@ -8,6 +8,23 @@ A type foundry's request desk. A customer picks a font and pastes the text that 
 
 Sign in as the admin, add a font at the Desk, and publish its characters. Invite designers under People. Customers join by themselves, with a code that's mailed to them, and `stet run` prints that mail. Designers can invite and disable customers. Admins give roles, and can demote or disable each other.
 
+## How a list is read
+Designers type a list to gather, take out, decline or strike characters. It has words with white space between them, and each word is one of these.
+
+| Word | Examples | What it gives |
+|-|-|-|
+| A run | `a-z` `α–ω` `0-9` | Its two ends, and the characters of their kind between them. The ends are letters of one script and case, or digits of one script, and are in Unicode's order. The dash is a hyphen or an en dash. |
+| A code, or a range of codes | `U+0301` `U+0400-045F` | Those characters, apart from white space. A range takes a hyphen, and leaves out control and unassigned codes. |
+| Anything else | `ŋŊ!?` `+-=` | Each character, just as it was typed. |
+
+A comma straight after a run or a code acts as a space, so `A-Z,a-z, 0-9` is 62 characters. Every other comma is a character. So `ŋ,Ŋ` is three characters, and `ŋ,a-z` is five, with no run.
+
+A list is refused, and changes nothing, if it has:
+- Characters that composing would join, such as z followed straight by the accent U+0301. Put a space between them, or type ź. Loose accents that join to nothing are fine.
+- Two letters or digits around a dash that aren't a run, such as `A-z`, `z-a` or `À-ÿ`, with or without a comma after them. Use a range of codes, or write `A - z` for those three characters.
+- A word that starts with `U+` and isn't a code or a range.
+- More than 65,535 different characters, or none.
+
 ## What's proved
 These are about the server's replies and what it saves. That the page asks for the right thing and draws the answer is only tested.
 

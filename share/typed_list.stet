@@ -1,8 +1,9 @@
 // Reads the lists of characters that designers type. A list has words with white space between
 // them, and each word is one of these:
 // - Some characters, as in `ŋŊ!?`.
-// - A run of letters or digits, as in `a-z` or `α-ω`.
+// - A run of letters or digits, as in `a-z` or `α–ω`.
 // - A code or a range of codes, as in `U+0301` or `U+0400-045F`.
+// A comma straight after a run or a code acts as a space.
 import unicode
 import ./characters
 
@@ -15,8 +16,13 @@ pub fn read(list: Str) -> Set<Char> {
   var found = Set<Char>()
   for word in unicode.words(list) {
     check_nothing_joins(word)
-    found.extend(read_word(word))
-    if found.size > max_characters { fail too_many() }
+    var rest = word
+    while not rest.is_empty() {
+      (listed, after) = read_first(rest)
+      found.extend(listed)
+      if found.size > max_characters { fail too_many() }
+      rest = after
+    }
   }
 
   found
@@ -46,14 +52,27 @@ fn would_join(typed: [Char]) -> Bool {
   composed != typed and composed.sorted() != typed.sorted()
 }
 
-fn read_word(word: Str) -> List<Char> {
+// Returns the characters that `word` starts with, and what's left of it. Only a run or a code ends
+// at a comma.
+fn read_first(word: Str) -> (List<Char>, Str) {
+  (start, after_comma) = word.cut(',')
+  listed = read_run_or_codes(start) else return (word.chars.list(), "")
+  (listed, after_comma else "")
+}
+
+// Returns none for plain characters.
+fn read_run_or_codes(word: Str) -> List<Char>? {
   if word.upper_ascii().starts_with("U+") {
     return read_codes(word) else fail Mistake {
       message: "“{word.first_bytes(40)}” isn’t a code such as U+014B, or a range such as U+0400-045F.",
     }
   }
 
-  read_run(word) else word.chars.list()
+  [from, '-' | '–', to] = word.chars.list() else return none
+  if not [from, to].all(c => unicode.is_letter(c) or unicode.is_digit(c)) { return none }
+  read_run(from, to) else fail Mistake {
+    message: "“{word}” isn’t a run. Use a range of codes such as U+0400-045F, or put spaces around the dash.",
+  }
 }
 
 // A range leaves out the codes that no font would draw.
@@ -74,12 +93,11 @@ fn read_code(code: Str) -> Char? {
   Char.of(try u32.of(try digits.parse_digits(16)))
 }
 
-// Both ends have to be alike, so that `+-=` is three signs. A run has only their kind of character,
-// so `À-Ý` leaves out the × that Unicode puts among those letters.
-fn read_run(word: Str) -> List<Char>? {
-  [from, '-', to] = word.chars.list() else return none
-  is_run = (unicode.is_letter(from) or unicode.is_digit(from)) and from < to and are_alike(from, to)
-  if is_run { between(from, to).filter(c => are_alike(from, c)) } else { none }
+// A run has only its ends' kind of character, so `À-Ý` leaves out the × that Unicode puts among
+// those letters.
+fn read_run(from: Char, to: Char) -> List<Char>? {
+  if from >= to or not are_alike(from, to) { return none }
+  between(from, to).filter(c => are_alike(from, c))
 }
 
 fn are_alike(a: Char, b: Char) -> Bool {

@@ -69,7 +69,7 @@ test "a list that's refused changes nothing, wherever it's typed" {
     admin = signed_in("admin")
     tern = published_font(admin, "Tern", "a-m")
     admin.send(Server.releases.add(tern, "x"))
-    (mistake, words) = ("z\u{301}", "U+007A and U+0301")
+    (mistake, words) = each(("z\u{301}", "U+007A and U+0301"), ("0-9, A-z, ŋ", "“A-z”"))
     for call in [
       Server.releases.add(tern, "y {mistake}"),
       Server.releases.take_out(tern, "x {mistake}"),
@@ -164,6 +164,11 @@ test "a designer adds a font, types its characters and publishes them" with test
     tab.click("Characters")
     expect tab.texts(css(".character-map .tile")) == ["a", "c", "◌\u{301}"]
 
+    tab.type("Characters to add", "A-z")
+    tab.click("Add to the release")
+    expect tab.has_text(css(".next-release form"), "“A-z” isn’t a run.")
+    tab.type("Characters to add", "a–e,")
+    expect tab.texts(css(".list-preview .tile")) == ["b", "d", "e"]
     tab.type("Characters to add", "a-e")
     expect tab.texts(css(".list-preview .tile")) == ["b", "d", "e"]
     tab.click("Add to the release")
