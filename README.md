@@ -36,7 +36,8 @@ These are about the server's replies and what it saves. That the page asks for t
 - **Publishing** adds one release, with just the characters that the call says the designer saw, and lifts just their declines. The others keep their reasons. A designer whose list is up to date, and isn't empty, is only refused a version that's taken. Which versions count as the same, and that the page sends the list that it showed, are only tested.
 - **Fair requests are accepted.** A new one is saved as it was sent, unless its font isn't published, it's a repeat, or its customer has 100. An edit saves the title and the text that were sent, changes nothing else in the request, and can't make it a repeat. Its customer can withdraw a request that hasn't changed since they saw it. That a fair edit is accepted is only tested.
 - **Declining** covers just the listed characters that the font lacks. It changes no font and no other font's declines, and replaces no earlier reason.
-- **Striking** takes just the listed characters from that font. How a typed list is read, here and in declining, is only tested.
+- **Striking** takes just the listed characters from that font.
+- **A list that's accepted** gives only characters that were typed in it, or that lie between the ends of a run or a range of codes in it, or that a code in it names. That it gives all that it should, which lists are refused, how it's split at white space and how a code's digits are read are only tested.
 - **No mutation can break these,** and they're also checked at every change:
   - Only designers change fonts, releases and declines.
   - Only its customer makes, edits or withdraws a request.
@@ -50,7 +51,7 @@ The proofs take Stet's store, its sign-in and its Unicode tables on trust. They 
 - Only staff can disable an account or set someone else's name. The store checks that at every change.
 
 ## What's only tested
-Everything else, such as reading typed lists, what gathering and reconsidering do, that fonts' names differ, the limit on a font's size, the mail, accounts and the page's views.
+Everything else, such as what gathering and reconsidering do, that fonts' names differ, the limit on a font's size, the mail, accounts and the page's views.
 - src/model.tests takes random steps on the server and on a plain model of NOTES.md, and compares what customers and designers then read.
 - Scenes run the real page and server with several people, stale screens, lost replies and crashes. Most of those in src/privacy.tests run twice, with a secret and without it, and compare what each route sends an outsider.
 - test/largest.mjs runs the built server with the largest font, and a hundred of the longest requests.

@@ -13,11 +13,26 @@ pub const max_characters = 65_535
 pub data Mistake { message: Text }
 
 pub fn read(list: Str) -> Set<Char> {
+  // A designer never publishes, declines or strikes a character that they didn't list.
+  claim if succeeds {
+    every c in result {
+      any word in unicode.words(list) { accounts_for(word, c) }
+    }
+  }
+
   var found = Set<Char>()
   for word in unicode.words(list) {
     check_nothing_joins(word)
     var rest = word
     while not rest.is_empty() {
+      invariant every c in found {
+        any it in unicode.words(list) { accounts_for(it, c) }
+      }
+
+      invariant every c: Char {
+        if accounts_for(rest, c) { accounts_for(word, c) }
+      }
+
       (listed, after) = read_first(rest)
       found.extend(listed)
       if found.size > max_characters { fail too_many() }
@@ -55,6 +70,12 @@ fn would_join(typed: [Char]) -> Bool {
 // Returns the characters that `word` starts with, and what's left of it. Only a run or a code ends
 // at a comma.
 fn read_first(word: Str) -> (List<Char>, Str) {
+  claim if succeeds {
+    every c: Char {
+      if result.0.has(c) or accounts_for(result.1, c) { accounts_for(word, c) }
+    }
+  }
+
   (start, after_comma) = word.cut(',')
   listed = read_run_or_codes(start) else return (word.chars.list(), "")
   (listed, after_comma else "")
@@ -62,6 +83,10 @@ fn read_first(word: Str) -> (List<Char>, Str) {
 
 // Returns none for plain characters.
 fn read_run_or_codes(word: Str) -> List<Char>? {
+  claim if succeeds and result is some(listed) {
+    every c in listed { spans(word, c) }
+  }
+
   if word.upper_ascii().starts_with("U+") {
     return read_codes(word) else fail Mistake {
       message: "“{word.first_bytes(40)}” isn’t a code such as U+014B, or a range such as U+0400-045F.",
@@ -105,6 +130,8 @@ fn are_alike(a: Char, b: Char) -> Bool {
 }
 
 fn between(from: Char, to: Char) -> List<Char> {
+  claim every c in result { from <= c <= to }
+
   var run = List<Char>()
   for code in Int(from)..=Int(to) {
     if Char.of(u32(code)) is some(character) { run.push(character) }
@@ -124,4 +151,25 @@ fn stands_alone(character: Char) -> Bool {
     and not unicode.is_default_ignorable(character)
     and unicode.mark_category(character) is none
     and not characters.is_twin(character)
+}
+
+// ## What the claims mean
+
+// The character was typed in the word, or lies between the ends of a run or of codes that were.
+spec fn accounts_for(word: Str, c: Char) -> Bool {
+  decreases word.size
+
+  if word.is_empty() { return false }
+  (start, rest) = word.cut(',')
+  word.chars.list().has(c) or spans(start, c) or (rest is some(later) and accounts_for(later, c))
+}
+
+spec fn spans(part: Str, c: Char) -> Bool {
+  if part.upper_ascii().starts_with("U+") {
+    (first, last) = part.cut('-')
+    read_code(first) is some(from) and read_code(last else first) is some(to) and from <= c <= to
+  } else {
+    typed = part.chars.list()
+    typed.size == 3 and typed[1] is '-' | '–' and typed[0] <= c <= typed[2]
+  }
 }
