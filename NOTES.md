@@ -14,6 +14,7 @@ and a designer all that a customer can. A visitor who hasn't signed in sees noth
 | A font with no release yet, and any font's next release | Never sees | Sees and changes |
 | Their own requests | Makes, sees, edits and withdraws | The same |
 | Other people's requests, and the ranking | Never sees | Sees, and can't change |
+| How many requests each account has | Never sees | Sees |
 | Why a character was declined | Sees, if one of their requests needs it | Sees and changes |
 
 A **character** is a Unicode code point, after composing. A **twin** is one that NFC would change when
@@ -68,4 +69,6 @@ previews and marked text, the ranking, repeats and designers' lists.
 - A request's title and text can be edited, but not its font. Its progress counts the releases since
   it was first made.
 - When a release fulfills a customer's requests, they get one mail, which has none of their text.
-- While an account is disabled, its requests are left out of designers' lists and counts.
+- While an account is disabled, its requests are left out of designers' lists and counts, apart from
+  People. That counts all of an account's requests in all fonts, whatever their status, and can be
+  sorted by that number. It opens during a flood that's too large for the Desk.

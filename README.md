@@ -51,11 +51,11 @@ The proofs take Stet's store, its sign-in and its Unicode tables on trust. They 
 - Only staff can disable an account or set someone else's name. The store checks that at every change.
 
 ## What's only tested
-Everything else, such as what gathering and reconsidering do, that fonts' names differ, the limit on a font's size, the mail, accounts and the page's views.
+Everything else, such as what gathering and reconsidering do, that fonts' names differ, the limit on a font's size, the mail, accounts and their numbers of requests, and the page's views.
 - src/model.tests takes random steps on the server and on a plain model of NOTES.md, and compares what customers and designers then read.
 - Scenes run the real page and server with several people, stale screens, lost replies and crashes. Most of those in src/privacy.tests run twice, with a secret and without it, and compare what each route sends an outsider.
 - test/largest.mjs runs the built server with the largest font, and a hundred of the longest requests.
-- test/flood.mjs works at the desk while 25 accounts each have a hundred of those. slow/disabled_flood.mjs, which is run by hand, does so after disabling 150 such accounts.
+- test/flood.mjs works at the desk while 25 accounts each have a hundred of those. slow/disabled_flood.mjs, which is run by hand, reads the counts under People while there are 150 such accounts, and works at the desk after disabling them.
 
 ## Finding your way
 - share/characters.stet says what a character is, and share/typed_list.stet reads designers' lists. Both the server and the page use them.
@@ -75,4 +75,4 @@ For a hosting service, run `stet release --verify --target x86_64-linux-gnu` and
 - ADMIN_EMAIL and ADMIN_PASSWORD add an admin. Use an address that's yours, since its mail can reset the password. If no admin can sign in, a new address adds another.
 - SMTP is the mail relay's HOST:PORT, and SMTP_LOGIN is user:password@HOST if it needs a login. MAIL_FROM is the sender's address, and SITE_URL is where a mail's links lead.
 
-Designers' screens read all of a font's requests, and a call may use 256 MiB. So somewhere past 3,000 of the longest requests for one font, the Desk and that font's screen stop opening. People still opens, with the newest accounts last, and disabling those that made the requests brings the screens back.
+Designers' screens read all of a font's requests, and a call may use 256 MiB. So somewhere past 3,000 of the longest requests for one font, the Desk and that font's screen stop opening. People still opens, and shows how many requests each account has. Sort it by Requests, and disable the accounts that made them to bring the screens back.

@@ -116,6 +116,10 @@ textarea.tall { min-height: 13rem; max-height: 60vh }
 .removable { width: auto; padding: 0 }
 .removable:is(:hover, :focus-visible) .tile { border-color: var(--destructive); text-decoration: line-through }
 
+/* People */
+.person { display: grid; overflow-wrap: anywhere }
+.person-buttons { --gap: 0.4rem; display: inline-flex }
+
 /* Signing in */
 .welcome {
   display: grid; grid-template-columns: repeat(auto-fit, minmax(min(20rem, 100%), 1fr)); gap: 2.5rem;

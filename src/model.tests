@@ -272,6 +272,14 @@ fn compare_designers(scene: Scene, model: Model) {
   })
 }
 
+// Cy also has a request in Alder, and the admin has none.
+fn compare_people(scene: Scene, model: Model) {
+  for person in scene.admin.send(Server.people.list()) {
+    elsewhere = if person.name == "cy" { 1 } else { 0 }
+    expect person.requests == model.requests.count(it => it.customer == person.name) + elsewhere
+  }
+}
+
 fn accepted(reply: Reply) -> Bool {
   expect reply.status() is 200 | 400
   reply.status() == 200
@@ -299,6 +307,7 @@ test "the server agrees with a plain model" (steps: Steps) {
       take_step(scene, edit model, step, number)
       compare_customers(scene, model)
       compare_designers(scene, model)
+      compare_people(scene, model)
     }
   })
 }

@@ -1,8 +1,11 @@
-import test_tabs { open_tab }
-import server/scenarios { TestClient, anonymous, checkpoint }
-import ./account { mailed_code, signed_in }
+import calls { Seen }
+import test_tabs { BrowserTab, css, open_tab }
+import server/scenarios { TestClient, anonymous, becomes_true, checkpoint }
+import ./account { joined, mailed_code, signed_in }
+import ./helpers { ask, published_font }
 import ./main { play }
 import ./people
+import ./requests
 import ./reset
 import ./roles { Role }
 
@@ -55,5 +58,51 @@ test "an admin can disable another, even the first, but not themselves" with sce
     ann.send(Server.people.set_disabled(id_of(ann, "admin"), true))
     expect first.send(Server.people.list()) fails e and e.kind is :signed_out
     expect ann.send(Server.people.set_disabled(ann_id, true)) fails e and e.kind is :forbidden
+  })
+}
+
+// Gives each row as its address and its number of requests.
+fn counts_on(tab: BrowserTab) -> List<Text> {
+  (emails, counts) = (tab.texts(css(".person small")), tab.texts(css(".people .number")))
+  List.filled_by(emails.size, i => "{emails[i].cut('@').0} {counts[i]}")
+}
+
+test "staff see how many requests each account has, in all fonts and even if it's disabled"
+    with scenarios, test_tabs {
+  play(() => {
+    (admin, (dee, _)) = (signed_in("admin"), invited("dee", :designer))
+    (ann, bo) = (joined("ann"), joined("bo"))
+    (tern, alder) = (published_font(admin, "Tern"), published_font(admin, "Alder"))
+    (id, _, _) = (ask(ann, tern, "ŋ"), ask(ann, tern, "plain"), ask(ann, alder, "ŋ"))
+    tab = each(admin, dee).open_tab("/people")
+    expect counts_on(tab) == ["admin 0", "dee 0", "ann 3", "bo 0"]
+
+    ann.send(Server.requests.withdraw(id, Seen.of(ann.send(Server.requests.one(id)).details)))
+    expect becomes_true(15s, () => counts_on(tab) == ["admin 0", "dee 0", "ann 2", "bo 0"])
+    tab.click("Disable ann@example.com")
+    expect tab.is_visible("Enable ann@example.com")
+    expect counts_on(tab) == ["admin 0", "dee 0", "ann 2", "bo 0"]
+
+    expect bo.send(Server.people.list()) fails e and e.kind is :forbidden
+    expect not bo.open_tab("/people").received_text().contains("ann@example.com")
+  })
+}
+
+test "accounts sort by their number of requests, and stay so as they're disabled"
+    with scenarios, test_tabs {
+  play(() => {
+    admin = signed_in("admin")
+    tern = published_font(admin, "Tern")
+    for (name, count) in [("ann", 2), ("bo", 10), ("cy", 1)] {
+      customer = joined(name)
+      for number in 0..count { _ = ask(customer, tern, "{number}") }
+    }
+
+    tab = admin.open_tab("/people")
+    tab.click("Requests")
+    expect counts_on(tab) == ["admin 0", "cy 1", "ann 2", "bo 10"]
+    tab.click("Requests")
+    tab.click("Disable bo@example.com")
+    expect counts_on(tab) == ["bo 10", "ann 2", "cy 1", "admin 0"]
   })
 }

@@ -89,6 +89,11 @@ pub fn State.requests_by(self, customer_id: Str) -> List<(Text, Private<Request>
   rows
 }
 
+// Counts a customer's requests in all fonts. It reads only the index, so no flood is too large.
+pub fn State.request_count(self, customer_id: Str) -> Int {
+  @requests.count_by(it => it.customer, customer_id)
+}
+
 proof fn walk_is_filter(
   db: State,
   rows: [(Text, Private<Request>)],
