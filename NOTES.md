@@ -1,7 +1,9 @@
 # Notes
 
 ## Open questions
-There are none.
+- **Should `ŋ,a-z` be refused?** Its comma follows neither a run nor a code, so it's a character, and
+  the word gives ŋ, the comma, a, the hyphen and z. The preview shows that, but the designer probably
+  meant a run. `ŋ, a-z` gives the run, and the comma too.
 
 ## Rules that must always hold
 There are three kinds of people. Anyone can join as a **customer**, with no invitation. The **admin**

@@ -1,6 +1,6 @@
 # The Letters We're Missing
 
-A type foundry's request desk. A customer picks a font and pastes the text that they need to set, sees which characters it lacks, and watches that list shrink. Designers see the missing characters ranked by the requests they'd complete and then by those they'd help. They gather characters for the next release in private and publish it, or decline a character with a reason. NOTES.md has the rules.
+A type foundry's request desk. A customer picks a font and pastes the text that they need to set, sees which characters it lacks, and watches that list shrink. Designers see the missing characters ranked by the requests they'd complete and then by those they'd help. They gather characters for the next release in private and publish it, or decline a character with a reason. NOTES.md has the rules, and an open question.
 
     ADMIN_EMAIL=you@example.com ADMIN_PASSWORD=… stet run --watch    # serves it at http://127.0.0.1:8081
     stet test                                                        # needs Node 22.15 or later
@@ -17,7 +17,7 @@ Designers type a list to gather, take out, decline or strike characters. It has 
 | A code, or a range of codes | `U+0301` `U+0400-045F` | Those characters, apart from white space. A range takes a hyphen, and leaves out control and unassigned codes. |
 | Anything else | `ŋŊ!?` `+-=` | Each character, just as it was typed. |
 
-A comma straight after a run or a code acts as a space, so `A-Z,a-z, 0-9` is 62 characters. Every other comma is a character. So `ŋ,Ŋ` is three characters, and `ŋ,a-z` is five, with no run.
+A comma straight after a run or a code acts as a space, so `A-Z,a-z, 0-9` is 62 characters. Every other comma is a character. So `ŋ,Ŋ` is three characters, and `ŋ,a-z` is five, with no run. A byte order mark acts as a space too, so list that by its code, `U+FEFF`.
 
 A list is refused, and changes nothing, if it has:
 - Characters that composing would join, such as z followed straight by the accent U+0301. Put a space between them, or type ź. Loose accents that join to nothing are fine.

@@ -4,6 +4,7 @@ fn typed(list: Str) -> Text { characters.in_order(read(list)).map(c => "{c}").jo
 
 expect typed("cab\n b ŋŊ") == "abcŊŋ"
 expect typed("  ") == ""
+expect typed("\u{feff}a-c") == "abc" and typed("U+FEFF") == "\u{feff}"
 expect typed("é \u{300}") == "é\u{300}"
 
 test "a hyphen makes a run only between two letters or digits that are alike" {
