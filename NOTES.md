@@ -61,7 +61,7 @@ previews and marked text, the ranking, repeats and designers' lists.
   was given.", "Untitled", the release's number such as "#3", "Unnamed font" or "No name".
 - A character that's in the next release can't be declined. One that's declined can be added to it,
   and customers go on seeing it as declined until it's published.
-- README.md says how a typed list is read. Gathering skips what's already published.
+- Gathering a list skips what's already published.
 - A font has up to 65,535 characters. No two fonts share a name, and no two of a font's releases share
   a version, whatever their case, the kind or amount of space between words, or invisible characters.
   Only a font with no release can be deleted.

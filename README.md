@@ -28,7 +28,7 @@ A list is refused, and changes nothing, if it has:
 ## What's proved
 These are about the server's replies and what it saves. That the page asks for the right thing and draws the answer is only tested.
 
-- **Fulfilment.** A customer is sent each of their requests and no other, measured against its own font. Its missing list is exactly the characters of the composed text, other than white space, that are in no published release. Composing is proved to keep each twin, such as the ohm sign, and to apply NFC just between them. So a twin that was typed, unless it's white space, is missing exactly when the font hasn't published that very character. A request is fulfilled exactly when nothing is missing, and is otherwise Open, Partly declined or Declined by how many of them are declined.
+- **Fulfilment.** A customer is sent each of their requests and no other, measured against its own font. Its missing list is exactly the characters of the composed text, other than white space, that are in no published release. Composing leaves text that's already in NFC alone. Otherwise it keeps each twin, such as the ohm sign, and applies NFC just between them. So a twin that was typed, unless it's white space, is missing exactly when the font hasn't published that very character. A request is fulfilled exactly when nothing is missing, and is otherwise Open, Partly declined or Declined by how many of them are declined.
 - **Reasons and progress.** A request comes with the reason for each decline of something that it lacks, and no other. It comes with each release since it was made that brought some of its text, and no other.
 - **The preview** gets its list from the same proved function, and the font that it's sent has just the published characters. The few lines of the view that join those two are only tested.
 - **The ranking,** from the saved rows to the reply. It counts each of the font's requests, apart from those of accounts that are recorded as disabled. That disabling an account records it is only tested. It has the first 1,000 of the characters that are missing and not declined, with exact counts of requests completed, requests helped and customers. The order follows the first two, and then Unicode. All of that holds when looking past the next release too. The counts of requests waiting, fulfilled and completed by the next release are exact. The desk's cards, the list of requests and the suggested sets are only tested.
