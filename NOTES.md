@@ -1,9 +1,8 @@
 # Notes
 
 ## Open questions
-- **Should `ŋ,a-z` be refused?** Its comma follows neither a run nor a code, so it's a character, and
-  the word gives ŋ, the comma, a, the hyphen and z. The preview shows that, but the designer probably
-  meant a run. `ŋ, a-z` gives the run, and the comma too.
+- **Should titlecase count toward partners?** Only the upper and lower mappings do, so ǆ and Ǆ are
+  partners, and ǅ has none. With the titlecase mapping, ǆ would have two. The same goes for ǉ, ǌ and ǳ.
 
 ## Rules that must always hold
 There are three kinds of people. Anyone can join as a **customer**, with no invitation. The **admin**
@@ -16,6 +15,7 @@ and a designer all that a customer can. A visitor who hasn't signed in sees noth
 | A font with no release yet, and any font's next release | Never sees | Sees and changes |
 | Their own requests | Makes, sees, edits and withdraws | The same |
 | Other people's requests, and the ranking | Never sees | Sees, and can't change |
+| A plan for a release | Never sees | Sees, and gathers from |
 | How many requests each account has | Never sees | Sees |
 | Why a character was declined | Sees, if one of their requests needs it | Sees and changes |
 
@@ -41,6 +41,11 @@ previews and marked text, the ranking, repeats and designers' lists.
 9. A designer publishes just the characters that they were looking at.
 10. A list that's accepted gives only characters that I typed, or that are in a run or a code that I
     typed. One that's refused changes nothing.
+11. Gathering from a plan adds just the characters that I was looking at, and the next release then
+    completes exactly as many more requests as those steps said.
+12. A plan stays within my budget, and has no character twice, and none that's published, in the next
+    release or declined.
+13. Nothing that a customer sees depends on a plan, until its characters are published.
 
 ## Other rules
 - é is one character however it was typed, so a font that has e and a loose accent still lacks it.
@@ -53,6 +58,27 @@ previews and marked text, the ranking, repeats and designers' lists.
   the next release" ranks what would be left.
 - "Better together" suggests up to three sets, each of which is all that some request lacks. It tries
   the 200 smallest, and none that has a declined character or is all in the next release.
+- A published font has a **plan** for any budget from 1 to 500 characters, which is 20 at first. Any
+  other budget is refused, and looking at a plan saves nothing.
+  - It starts from the published characters and the next release. It considers the requests that the
+    ranking counts and that would still lack something, unless they'd still lack a declined character.
+  - At each step, each remaining request offers the set that it still lacks. Of the different sets that
+    fit in what's left of the budget, the 200 smallest are tried, and those of one size go in Unicode's
+    order. The step takes the one that completes the most remaining requests for each character in it.
+    A tie goes to the one that completes more, and then by Unicode's order. The plan ends when no set
+    fits, and is never padded.
+  - "Both cases", which is on at first, adds its characters' partners to each set before sizes are
+    compared. Two characters are **partners** if Unicode's simple case mappings turn each into the
+    other, so ß, ı, ς and the ohm sign have none. A partner is left out if it's published, in the next
+    release, declined or in an earlier step. Otherwise it costs one, and can complete requests.
+  - Each step shows its characters in Unicode's order, the requests that it newly completes, and the
+    running totals of both. The plan says how much of the budget is unused, and an empty one says
+    whether nothing is left to complete, or nothing fits. It keeps up with changes.
+  - A designer can gather the whole plan, or up to any step. That's refused, and changes nothing, if
+    the plan for the same budget and switch no longer begins with those steps, with the same
+    characters and counts, or if the font would pass its limit.
+- The plan's characters, and the next release's, can each be copied as a complete list, for which any
+  list field gives exactly those characters.
 - A decline is for one font. A declined character leaves the ranking but is still missing, so no other
   character completes a request that needs it. A request is "Partly declined", or "Declined" if that's
   true of all that it lacks, and then it isn't counted as waiting.
@@ -62,6 +88,7 @@ previews and marked text, the ranking, repeats and designers' lists.
 - A character that's in the next release can't be declined. One that's declined can be added to it,
   and customers go on seeing it as declined until it's published.
 - Gathering a list skips what's already published.
+- `ŋ,a-z` is accepted as five characters, with no run, since its comma follows neither a run nor a code.
 - A font has up to 65,535 characters. No two fonts share a name, and no two of a font's releases share
   a version, whatever their case, the kind or amount of space between words, or invisible characters.
   Only a font with no release can be deleted.
