@@ -67,6 +67,15 @@ pub fn is_twin(character: Char) -> Bool {
   unicode.nfc(alone) != alone
 }
 
+// The same letter in the other case, if each turns into the other. So ς has none, since its capital
+// turns into σ.
+pub fn partner_of(character: Char) -> Char? {
+  (upper, lower) = (unicode.upper_char(character), unicode.lower_char(character))
+  if upper != character and unicode.lower_char(upper) == character { return upper }
+  if lower != character and unicode.upper_char(lower) == character { return lower }
+  none
+}
+
 pub fn in_order(characters: Set<Char>) -> List<Char> {
   claim every c: Char { result.has(c) == characters.has(c) }
   claim every i in 1..result.size { result[i - 1] < result[i] }

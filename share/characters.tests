@@ -82,3 +82,20 @@ test "invisible characters and emoji count" {
 
 expect code_of('ŋ') == "U+014B"
 expect code_of('😀') == "U+1F600"
+
+test "two characters are partners only if each turns into the other" {
+  for pair in ["éÉ", "iI", "ÿŸ", "σΣ", "ω\u{3a9}", "ǆǄ", "ᾀᾈ", "აᲐ", "𐐨𐐀"] {
+    [small, capital] = pair.chars.list() else panic("it's a pair")
+    expect partner_of(small) == capital and partner_of(capital) == small
+  }
+
+  for single in "ßẞıİςſµǅ7\u{2126}\u{212a}\u{345}".chars { expect partner_of(single) is none }
+}
+
+// The planner relies on this.
+test "every partner's partner is the character itself" {
+  for code in 0..=0x10ffff {
+    character = Char.of(u32(code)) else continue
+    if partner_of(character) is some(partner) { expect partner_of(partner) == character }
+  }
+}

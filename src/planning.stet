@@ -1,5 +1,6 @@
 // Which characters to draw when there's only time for some. A language needs several at once, so a
 // plan goes a whole set at a time. Each step takes what's best by itself, and doesn't look ahead.
+import ../share/characters
 import ./ranking { Gap }
 
 const max_tried = 200
@@ -9,10 +10,21 @@ pub type Budget = Int where 1 <= it <= 500, "Enter a whole number from 1 to 500.
 // `completes` leaves out the requests that earlier steps completed, and the totals include them.
 pub data Step { characters: List<Char>, completes: Int, total_characters: Int, total_requests: Int }
 
-// `gaps` are what the requests lack.
-pub fn steps(gaps: [Gap], budget: Budget) -> List<Step> {
-  offers = gaps.filter_map(gap => if gap.missing.size <= budget { copy gap.missing } else { none })
+// `gaps` are what the requests lack. A set also brings the partners that `may_bring` allows.
+pub fn steps(gaps: [Gap], budget: Budget, may_bring: fn(Char) -> Bool) -> List<Step> {
+  var offers = List<List<Char>>()
+  for gap in gaps {
+    if gap.missing.size <= budget { offers.push(with_partners(gap.missing, may_bring)) }
+  }
+
   counted(choose(offers, budget), gaps)
+}
+
+// This is only done once. A step takes a character and its partner together, so what's left of an
+// offer is still what its request lacks, with their partners.
+fn with_partners(missing: [Char], may_bring: fn(Char) -> Bool) -> List<Char> {
+  partners = missing.filter_map(characters.partner_of).filter(may_bring)
+  characters.in_order(Set.of(missing + partners))
 }
 
 // Counts by the requests themselves, as the desk does for the next release.
