@@ -61,7 +61,7 @@ fn set_up_users(name: Str) -> Customer {
     staff: [copy admin, copy clerk],  // They may see every user's data.
     staff_only: [
       "/_calls/people/*", "/_calls/declines/*", "/_calls/desk/*", "/_calls/fonts/*",
-      "/_calls/inbox/*", "/_calls/releases/*",
+      "/_calls/inbox/*", "/_calls/plans/*", "/_calls/releases/*",
     ],
     refused: [(signed_out, "/_calls/account/me"), (clerk, only_for_admins)],
     leavers: [(leaver, admin.new_call(Server.people.set_disabled(leaver_id, true)))],

@@ -131,7 +131,7 @@ fn rows_for(demands: [Demand], unreleased: Set<Char>) -> List<Wanted> {
   rows
 }
 
-fn fill(edit gaps: List<Gap>, additions: Set<Char>) {
+pub fn fill(edit gaps: List<Gap>, additions: Set<Char>) {
   claim gaps.size == old gaps.size
   claim every i, gap in gaps {
     gap.customer_id == (old gaps)[i].customer_id and every c: Char {
@@ -158,7 +158,7 @@ fn count_waiting(gaps: [Gap], declines: [Decline]) -> Int {
   gaps.count(gap => gap.missing.any(character => not decline.covers(declines, character)))
 }
 
-fn gaps_for(db: State, designer: Staff, font_id: Str) -> List<Gap> {
+pub fn gaps_for(db: State, designer: Staff, font_id: Str) -> List<Gap> {
   claim succeeds == (db.fonts.row(font_id) is not none)
   claim if succeeds { are_gaps(result, db, font_id, false) }
 

@@ -10,6 +10,8 @@ import ./helpers { published_font, spelled }
 import ./inbox
 import ./main { play }
 import ./people { invited }
+import ./planning
+import ./plans
 import ./progress { Progress }
 import ./releases
 import ./request { RequestDetails }
@@ -123,6 +125,23 @@ fn Model.ranking(self) -> List<(Char, Int, Int, Int)> {
   })
 
   rows.filter(row => row.2 > 0).sorted_by(row => (-row.1, -row.2))
+}
+
+// What each request that a plan considers would still lack.
+fn Model.considered(self) -> List<List<Char>> {
+  lacked = @counted().map(it => less(@missing(it), @gathered))
+  lacked.filter(it => not it.is_empty() and shared(it, @declined()).is_empty())
+}
+
+// Each character in the alphabet that has a partner, and that partner.
+const partners: List<(Char, Char)> = [
+  ('é', 'É'), ('ø', 'Ø'), ('ŋ', 'Ŋ'), ('Ŋ', 'ŋ'), ('\u{3a9}', 'ω'),
+]
+
+fn Model.plan(self, budget: Int, both_cases: Bool) -> List<planning.Step> {
+  left_out = @published() + @gathered + @declined()
+  allowed = partners.filter(pair => both_cases and not left_out.has(pair.1))
+  planning.model_steps(@considered(), budget, allowed)
 }
 
 // ## The server
@@ -272,6 +291,15 @@ fn compare_designers(scene: Scene, model: Model) {
   })
 }
 
+fn compare_plans(scene: Scene, model: Model) {
+  for (budget, both_cases) in [(2, false), (3, true), (9, true)] {
+    plan = scene.admin.send(Server.plans.for_font(scene.font_id, budget, both_cases))
+    expect plan.steps == model.plan(budget, both_cases)
+    expect plan.unused == budget - plan.steps.sum(step => step.characters.size)
+    expect plan.considered == model.considered().size
+  }
+}
+
 // Cy also has a request in Alder, and the admin has none.
 fn compare_people(scene: Scene, model: Model) {
   for person in scene.admin.send(Server.people.list()) {
@@ -307,6 +335,7 @@ test "the server agrees with a plain model" (steps: Steps) {
       take_step(scene, edit model, step, number)
       compare_customers(scene, model)
       compare_designers(scene, model)
+      compare_plans(scene, model)
       compare_people(scene, model)
     }
   })

@@ -10,6 +10,7 @@ import ./fonts
 import ./inbox
 import ./notices
 import ./people
+import ./plans
 import ./releases
 import ./requests
 import ./reset
@@ -31,6 +32,7 @@ pub fn add(edit router: backend.Router) {
   fonts.add_routes(edit router)
   inbox.add_routes(edit router)
   people.add_routes(edit router)
+  plans.add_routes(edit router)
   releases.add_routes(edit router)
   requests.add_routes(edit router)
   reset.add_routes(edit router)

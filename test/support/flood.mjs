@@ -26,6 +26,8 @@ export async function workAtDesk(designer, font_id, waiting) {
   const flooded = waiting > 1 ? runs * 5000 : 0;
   assert.equal((await designer("desk/wanted", { font_id, looks_ahead: false })).total, flooded + 1);
   assert.equal((await designer("desk/wanted", { font_id, looks_ahead: true })).total, flooded);
+  const plan = await designer("plans/for_font", { font_id, budget: 500, both_cases: true });
+  assert.deepEqual([plan.steps, plan.considered], [[], waiting - 1]);
   assert.equal((await designer("declines/list", { font_id }))[0].requests, 0);
   assert.equal((await designer("inbox/list", { font_id, query: {} })).total, waiting);
   await release(designer, font_id, "2.0", "ŋ");

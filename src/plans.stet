@@ -1,0 +1,34 @@
+// Designers plan a font's next release. No plan is saved, so each is worked out afresh.
+import server/backend { Staff }
+import ./access
+import ./decline
+import ./desk
+import ./planning { Budget, Step }
+import ./state { State }
+
+// `considered` counts the requests that there are to complete, whether or not the steps do.
+pub data Plan { budget: Budget, both_cases: Bool, steps: List<Step>, unused: Int, considered: Int }
+
+export query for_font(
+  designer: Staff,
+  db: State,
+  font_id: Text,
+  budget: Budget,
+  both_cases: Bool,
+) -> Plan {
+  font = access.font_to_work_on(db, designer, font_id)
+  (unreleased, declines) = (access.unreleased(db, designer, font_id), db.declines_for(font_id))
+  var gaps = desk.gaps_for(db, designer, font_id)
+  desk.fill(edit gaps, unreleased)
+  gaps.retain(gap => {
+    not gap.missing.is_empty() and not gap.missing.any(c => decline.covers(declines, c))
+  })
+
+  steps = planning.steps(gaps, budget, partner => {
+    both_cases
+      and not (font.has(partner) or unreleased.has(partner) or decline.covers(declines, partner))
+  })
+
+  unused = budget - steps.sum(step => step.characters.size)
+  Plan { budget, both_cases, steps, unused, considered: gaps.size }
+}
