@@ -5,6 +5,7 @@ import ./account { joined, signed_in }
 import ./helpers
 import ./main { play }
 import ./people { invited }
+import ./plans
 import ./privacy { try_remaining_calls }
 import ./declines
 
@@ -56,6 +57,8 @@ fn set_up_users(name: Str) -> Customer {
   admin.send(Server.declines.add(font_id, "ŋ", "No room."))
   decision = copy admin.send(Server.declines.list(font_id))[0].decision
   admin.send(Server.declines.reconsider(font_id, calls.Seen.of(decision)))
+  steps = admin.send(Server.plans.for_font(font_id, 20, true)).steps
+  admin.send(Server.plans.gather(font_id, 20, true, calls.Seen.of(steps)))
   Customer {
     people: [user],
     staff: [copy admin, copy clerk],  // They may see every user's data.

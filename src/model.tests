@@ -20,8 +20,8 @@ import ./requests
 with scenarios
 
 // With so few characters, steps often meet. These are in Unicode's order, and the last is a twin of
-// the one before it.
-const alphabet: List<Char> = ['é', 'ø', 'Ŋ', 'ŋ', '\u{3a9}', '\u{2126}']
+// the Greek capital. É, Ø and ω only come from plans.
+const alphabet: List<Char> = ['É', 'Ø', 'é', 'ø', 'Ŋ', 'ŋ', '\u{3a9}', 'ω', '\u{2126}']
 
 table Letters | text: Str {
   e           | "é"
@@ -44,6 +44,7 @@ type Step =
   | rewrite(Customer, Letters)
   | withdraw(Customer)
   | gather(Letters)
+  | gather_plan(both_cases: Bool, is_whole: Bool)
   | take_out(Letters)
   | publish
   | release(Letters)
@@ -133,7 +134,7 @@ fn Model.considered(self) -> List<List<Char>> {
   lacked.filter(it => not it.is_empty() and shared(it, @declined()).is_empty())
 }
 
-// Each character in the alphabet that has a partner, and that partner.
+// Each character that a request can lack and that has a partner, with that partner.
 const partners: List<(Char, Char)> = [
   ('é', 'É'), ('ø', 'Ø'), ('ŋ', 'Ŋ'), ('Ŋ', 'ŋ'), ('\u{3a9}', 'ω'),
 ]
@@ -180,6 +181,14 @@ fn take_step(scene: Scene, edit model: Model, step: Step, number: Int) {
       expect accepted(admin.post_call(Server.releases.add(font_id, letters.text)))
         == not added.is_empty()
       model.gathered = shared(alphabet, model.gathered + added)
+    }
+    :gather_plan(both_cases, is_whole) => {
+      seen = model.plan(4, both_cases).first_items(if is_whole { 4 } else { 1 }).list()
+      expect accepted(admin.post_call(Server.plans.gather(font_id, 4, both_cases, Seen.of(seen))))
+        == not seen.is_empty()
+      completed = model.completed_by(model.gathered)
+      model.gathered = shared(alphabet, model.gathered + seen.flat_map(it => copy it.characters))
+      expect model.completed_by(model.gathered) == completed + seen.sum(it => it.completes)
     }
     :take_out(letters) => {
       listed = letters_in(letters.text)

@@ -1,9 +1,11 @@
 // Designers plan a font's next release. No plan is saved, so each is worked out afresh.
+import calls { Seen }
 import server/backend { Staff }
 import ./access
 import ./decline
 import ./desk
 import ./planning { Budget, Step }
+import ./releases
 import ./state { State }
 
 // `considered` counts the requests that there are to complete, whether or not the steps do.
@@ -31,4 +33,23 @@ export query for_font(
 
   unused = budget - steps.sum(step => step.characters.size)
   Plan { budget, both_cases, steps, unused, considered: gaps.size }
+}
+
+// `seen` is the first steps of the plan on the designer's screen. Later ones are free to change.
+export mutation gather(
+  designer: Staff,
+  edit db: State,
+  font_id: Text,
+  budget: Budget,
+  both_cases: Bool,
+  seen: Seen<List<Step>>,
+) {
+  plan = for_font(designer, db, font_id, budget, both_cases)
+  if seen.value.is_empty() { fail calls.invalid("Choose at least one step.") }
+  steps = plan.steps.first_items(seen.value.size).list()
+  seen.check_unchanged(steps, message: "The plan has changed since you saw it. Look at it again.")
+
+  font = access.font_to_work_on(db, designer, font_id)
+  additions = Set.of(steps.flat_map(step => copy step.characters))
+  releases.extend_next(designer, edit db, font_id, font, additions)
 }

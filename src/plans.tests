@@ -1,12 +1,16 @@
-import server/scenarios { TestClient }
+import calls { Seen }
+import tasks
+import server/scenarios { TestClient, checkpoint, wait }
 import ./account { joined, signed_in }
 import ./declines
-import ./helpers { ask, published_font, release }
+import ./helpers { ask, published_font, release, spelled }
 import ./main { play }
 import ./people { invited }
 import ./planning { anns_texts, written }
+import ./desk
 import ./releases
 import ./request { SampleText }
+import ./requests
 
 with scenarios
 
@@ -95,9 +99,115 @@ test "a customer is refused a plan, and a disabled one's requests aren't in it" 
     (admin, (ann, ann_id)) = (signed_in("admin"), invited("ann"))
     tern = font_with(admin, ann)
     expect ann.send(Server.plans.for_font(tern, 20, false)) fails e and e.kind is :forbidden
+    expect gather_steps(ann, tern, 20, steps_for(admin, tern, 20)) fails e and e.kind is :forbidden
 
     admin.send(Server.people.set_disabled(ann_id, true))
     expect admin.send(Server.plans.for_font(tern, 20, false))
       == Plan { budget: 20, both_cases: false, steps: [], unused: 20, considered: 0 }
+  })
+}
+
+// ## Gathering
+
+fn steps_for(designer: TestClient, font_id: Str, budget: Budget) -> List<Step> {
+  designer.send(Server.plans.for_font(font_id, budget, false)).steps
+}
+
+fn gather_steps(designer: TestClient, font_id: Str, budget: Budget, steps: [Step]) {
+  designer.send(Server.plans.gather(font_id, budget, false, Seen.of(steps.list())))
+}
+
+pub fn next_release(designer: TestClient, font_id: Str) -> Text {
+  spelled(designer.send(Server.releases.next(font_id)).characters)
+}
+
+pub fn withdraw(customer: TestClient, text: Str) {
+  asked = customer.send(Server.requests.mine()).first_where(it => it.details.text == text)
+    else panic("they asked")
+  customer.send(Server.requests.withdraw(asked.id, Seen.of(asked.details)))
+}
+
+pub const look_again = "The plan has changed since you saw it. Look at it again."
+
+test "a designer gathers a plan up to a step, and the customer hears nothing" {
+  play(() => {
+    (admin, ann) = (signed_in("admin"), joined("ann"))
+    tern = font_with(admin, ann)
+    (shown, since) = (ann.send(Server.requests.mine()), checkpoint())
+    gather_steps(admin, tern, 9, steps_for(admin, tern, 9)[..2])
+    expect next_release(admin, tern) == "äåñö"
+    expect admin.send(Server.desk.totals(tern)).completed_by_next_release == 4
+    expect planned(admin, tern, 9) == "ü 1, ąęłż 2; 4 unused"
+
+    wait(1h)
+    expect ann.send(Server.requests.mine()) == shown
+    expect since.outgoing_calls("MAIL ann@example.com").is_empty()
+  })
+}
+
+test "steps that the plan no longer begins with are refused" {
+  play(() => {
+    (admin, ann) = (signed_in("admin"), joined("ann"))
+    tern = font_with(admin, ann)
+    steps = steps_for(admin, tern, 4)
+    withdraw(ann, "ñ")
+    expect gather_steps(admin, tern, 4, steps) fails e and e.message == look_again
+    expect next_release(admin, tern) == ""
+
+    gather_steps(admin, tern, 4, steps[..1])
+    expect next_release(admin, tern) == "äåö"
+  })
+}
+
+test "a step whose count has changed is refused" {
+  play(() => {
+    (admin, ann) = (signed_in("admin"), joined("ann"))
+    tern = font_with(admin, ann)
+    steps = steps_for(admin, tern, 4)
+    if each(true, false) { withdraw(ann, "öä") } else { _ = ask(ann, tern, "öåä") }
+    expect gather_steps(admin, tern, 4, steps[..1]) fails e and e.message == look_again
+    expect next_release(admin, tern) == ""
+  })
+}
+
+test "steps can't be skipped, added or taken from another plan" {
+  play(() => {
+    admin = signed_in("admin")
+    tern = font_with(admin, joined("ann"))
+    steps = steps_for(admin, tern, 9)
+    expect gather_steps(admin, tern, 9, []) fails e and e.message == "Choose at least one step."
+    expect gather_steps(admin, tern, 9, steps[1..]) fails e and e.message == look_again
+    expect gather_steps(admin, tern, 4, steps) fails e and e.message == look_again
+    expect admin.send(Server.plans.gather(tern, 9, true, Seen.of(steps))) fails e
+      and e.message == look_again
+    expect next_release(admin, tern) == ""
+  })
+}
+
+test "of two designers who gather a step at once, one is told to look again" {
+  play(() => {
+    designers = [signed_in("admin"), invited("dee", :designer).0]
+    tern = font_with(designers[0], joined("ann"))
+    seen = Seen.of(steps_for(designers[0], tern, 9)[..1].list())
+    replies =
+      tasks.map_index(2, i => designers[i].post_call(Server.plans.gather(tern, 9, false, seen)))
+    expect replies.count(reply => reply.status() == 200) == 1
+    expect replies.count(reply => reply.contains(look_again)) == 1
+    expect next_release(designers[0], tern) == "äåö"
+  })
+}
+
+test "gathering can't take a font past its limit" {
+  play(() => {
+    admin = signed_in("admin")
+    tern = published_font(admin, "Tern", "U+F0000-FFFFC")  // 65,533 characters
+    for text in ["a", "b", "c"] { _ = ask(admin, tern, SampleText.of(text) else never) }
+    steps = steps_for(admin, tern, 3)
+    expect gather_steps(admin, tern, 3, steps) fails e
+      and e.message == "A font can have up to 65,535 characters."
+    expect next_release(admin, tern) == ""
+
+    gather_steps(admin, tern, 3, steps[..2])
+    expect next_release(admin, tern) == "ab"
   })
 }

@@ -10,6 +10,7 @@ import ./fonts
 import ./helpers { ask, new_font, published_font, release }
 import ./main { play }
 import ./people { invited }
+import ./plans
 import ./releases
 
 with scenarios
@@ -17,6 +18,7 @@ with scenarios
 // two_worlds can't make up arguments that these would accept.
 pub fn try_remaining_calls(outsider: TestClient, font_id: Str) {
   _ = outsider.post_call(Server.releases.publish(font_id, Seen.of(['ŋ']), "2.0", ""))
+  _ = outsider.post_call(Server.plans.gather(font_id, 1, false, Seen.of([])))
   _ = outsider.post_call(Server.releases.strike(font_id, "a"))
   _ = outsider.post_call(Server.fonts.delete(font_id, Seen.of(['ŋ'])))
 }
@@ -33,6 +35,21 @@ test "a customer can't tell what's in the next release, even if it was declined"
     })
 
     _ = ask(ann, tern, "ŋ")
+    for outsider in [ann, anonymous()] { try_remaining_calls(outsider, tern) }
+  })
+}
+
+test "a customer can't tell that a plan has been gathered" {
+  set_time_limit(5m)
+  two_worlds.run(play, worlds => {
+    (admin, ann) = (signed_in("admin"), invited("ann").0)
+    tern = published_font(admin, "Tern")
+    _ = ask(ann, tern, "ŋé")
+    seen = Seen.of(admin.send(Server.plans.for_font(tern, 20, true)).steps)
+    _ = worlds.secretly(owner: admin, outsiders: [ann, anonymous()], () => {
+      admin.post_call(Server.plans.gather(tern, 20, true, seen))
+    })
+
     for outsider in [ann, anonymous()] { try_remaining_calls(outsider, tern) }
   })
 }

@@ -6,7 +6,7 @@ import ../share/characters
 import ../share/typed_list
 import ./access
 import ./decline
-import ./font { Release, ReleaseNotes, Version, key_of }
+import ./font { Font, Release, ReleaseNotes, Version, key_of }
 import ./notices
 import ./progress
 import ./state { State }
@@ -32,6 +32,17 @@ export mutation add(designer: Staff, edit db: State, font_id: Text, list: Text) 
     fail calls.invalid("{font.details.name} already has all of that.", field: "list")
   }
 
+  extend_next(designer, edit db, font_id, font, additions)
+}
+
+// Adds characters that aren't published to the next release, if the font has room for them.
+pub fn extend_next(
+  designer: Staff,
+  edit db: State,
+  font_id: Str,
+  font: Font,
+  additions: Set<Char>,
+) {
   gathered = access.unreleased(db, designer, font_id).union(additions)
   if font.character_count() + gathered.size > typed_list.max_characters {
     fail calls.invalid(typed_list.too_many().message, field: "list")

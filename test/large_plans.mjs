@@ -50,4 +50,7 @@ await withServer(async (admin, joined) => {
   const plan = await admin("plans/for_font", { font_id, budget, both_cases: true });
   // With 199 single characters left, a long set is tried. It ties with them, and completes more.
   assert.deepEqual(plan.steps.map((step) => step.completes), [...Array(300).fill(1), 200]);
+  await admin("plans/gather", { font_id, budget, both_cases: true, seen: plan.steps });
+  assert.equal((await admin("releases/next", { font_id })).characters.length, budget);
+  assert.equal((await admin("desk/totals", { font_id })).completed_by_next_release, 500);
 });

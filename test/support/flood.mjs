@@ -19,15 +19,16 @@ export async function flood(joined, font_id, accounts) {
 
 // Makes each call that reads a font's requests. `waiting` of them count, and one lacks just ŋ.
 export async function workAtDesk(designer, font_id, waiting) {
-  await designer("releases/add", { font_id, list: "ŋ" });
+  const choices = { font_id, budget: 500, both_cases: false };
+  const plan = await designer("plans/for_font", choices);
+  assert.deepEqual([plan.steps.map((step) => step.characters), plan.considered], [[["ŋ"]], waiting]);
+  await designer("plans/gather", { ...choices, seen: plan.steps });
   await designer("declines/add", { font_id, list: "é", reason: "No room." });
   assert.equal((await designer("desk/fonts"))[0].waiting, waiting);
   assert.deepEqual(await designer("desk/totals", { font_id }), { waiting, fulfilled: 0, completed_by_next_release: 1 });
   const flooded = waiting > 1 ? runs * 5000 : 0;
   assert.equal((await designer("desk/wanted", { font_id, looks_ahead: false })).total, flooded + 1);
   assert.equal((await designer("desk/wanted", { font_id, looks_ahead: true })).total, flooded);
-  const plan = await designer("plans/for_font", { font_id, budget: 500, both_cases: true });
-  assert.deepEqual([plan.steps, plan.considered], [[], waiting - 1]);
   assert.equal((await designer("declines/list", { font_id }))[0].requests, 0);
   assert.equal((await designer("inbox/list", { font_id, query: {} })).total, waiting);
   await release(designer, font_id, "2.0", "ŋ");
