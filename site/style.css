@@ -108,6 +108,10 @@ textarea.tall { min-height: 13rem; max-height: 60vh }
 .inbox-title { display: grid }
 .wanted .completes { color: var(--success); font-weight: 700 }
 
+/* The plan */
+.plan-choices { --gap: 1.5rem; align-items: start }
+.plan-choices input[name=budget] { max-width: 6rem }
+
 /* The next release */
 .next-release { max-width: 44rem }
 .next-release > form { padding-top: 1rem; border-top: 1px solid var(--border) }

@@ -10,11 +10,13 @@ import ./font_forms { FontButtons }
 import ./inbox_table { InboxTable }
 import ./layout { Shell }
 import ./next_release { NextReleasePanel }
+import ./plan_section { PlanSection }
 import ./specimen { CharacterMap, ReleaseHistory }
 import ./wanted_table { WantedTable }
 
 table Section | title: Str {
   wanted      | "Most wanted"
+  plan        | "Plan"
   requests    | "Requests"
   declined    | "Declined"
   characters  | "Characters"
@@ -26,6 +28,8 @@ view WorkbenchScreen(
   edit tab: Section = :wanted,
   edit ahead: Bool = false,
   edit filter: Text = "",
+  edit budget: Text = "20",
+  edit both_cases: Bool = true,
 ) at "/desk/{id}" in Shell {
   live next = await Server.releases.next(id)
   live font = await Server.catalog.one(id)
@@ -46,6 +50,7 @@ view WorkbenchScreen(
         <tabs.Panel id="sections" class="stack">
           match @tab {
             :wanted => <WantedTable font_id={id} ranking={@ranking} looks_ahead={edit @ahead}/>
+            :plan => <PlanSection font_id={id} budget={edit @budget} both_cases={edit @both_cases}/>
             :requests => <InboxTable font_id={id} filter={edit @filter}/>
             :declined => <DeclineList font_id={id} declines={@declines}/>
             :characters => <CharacterMap font={@font}/>

@@ -1,0 +1,114 @@
+// The characters to draw next, for a budget.
+import calls
+import fields
+import extra/data_table
+import ../../src/planning { Budget, Step }
+import ../../src/plans { Plan }
+import ./tiles { Tiles, counted }
+
+// `budget` is as it was typed.
+pub view PlanSection(font_id: Text, edit budget: Text, edit both_cases: Bool) {
+  live allowed = read_budget(@budget)
+
+  <div class="row plan-choices">
+    <label>
+      "Budget"
+      <input
+        name="budget"
+        aria-label="Budget"
+        aria-invalid={if @allowed is none { "true" }}
+        inputmode="numeric"
+        autocomplete="off"
+        data-never-store=""
+        value={edit @budget}
+      />
+      <small>"How many characters there’s time to draw"</small>
+    </label>
+    <label class="end">
+      <input type="checkbox" role="switch" checked={edit @both_cases}/>
+      "Both cases"
+    </label>
+  </div>
+  if @allowed is some(number) {
+    <LivePlan font_id={font_id} budget={number} both_cases={@both_cases}/>
+  } else {
+    <p class="alert danger" role="alert">"Enter a whole number from 1 to 500."</p>
+  }
+}
+
+fn read_budget(typed: Str) -> Budget? { Budget.of(try typed.trim().parse_digits(10)) }
+
+// The query is here and not in the screen, so the other sections never wait for it.
+view LivePlan(font_id: Text, budget: Budget, both_cases: Bool) {
+  live latest = Server.plans.for_font(font_id, budget, both_cases)
+  live shown = calls.keep_previous(@latest)
+
+  if @latest.failure is some(error) {
+    <p class="alert danger" role="alert">{error.message}</p>
+  } else if @shown.value is some(plan) {
+    <div class="stack plan" aria-busy={@shown.is_stale}>
+      <p role="status">{summary(plan)}</p>
+      if not plan.steps.is_empty() { <StepTable plan={plan}/> }
+    </div>
+  }
+}
+
+fn summary(plan: Plan) -> Text {
+  outcome = if plan.steps.last() is some(last) {
+    "{counted(last.total_characters)} would complete {last.total_requests.with_commas()} of {plan.considered.with_noun("request", "requests")}."
+  } else if plan.considered == 0 {
+    "Nothing is left to complete."
+  } else {
+    "Nothing fits, since each request needs more than {counted(plan.budget)}."
+  }
+
+  "{outcome} That leaves {plan.unused} of the budget unused."
+}
+
+data StepRow {
+  number: Size,
+  characters: List<Char>,
+  completes: Int,
+  total_characters: Int,
+  total_requests: Int,
+}
+
+StepRow is fields.Fields
+
+view StepTable(plan: Plan) {
+  live columns = [
+    data_table.column("characters", "Step", sortable: false, cell_class: "wrap"),
+    data_table.column("completes", "Completes", sortable: false, cell_class: "figure"),
+    data_table.column(
+      "total_characters",
+      "Characters so far",
+      sortable: false,
+      cell_class: "figure",
+    ),
+    data_table.column("total_requests", "Requests so far", sortable: false, cell_class: "figure"),
+  ]
+  live rows = List.filled_by(plan.steps.size, i => {
+    Step { characters, completes, total_characters, total_requests } = plan.steps[i]
+    StepRow { number: i + 1, characters, completes, total_characters, total_requests }
+  })
+
+  live table = data_table.table(@rows, row => "{row.number}", @columns)
+
+  <data_table.Table table={@table} label="Steps">
+    view cell(row, field) {
+      match field {
+        "characters" => <div class="placed">
+          <span class="muted number">"{row.number}"</span>
+          <Tiles
+            class="compact"
+            characters={row.characters}
+            tone={:missing}
+            limit={row.characters.size}
+          />
+        </div>
+        else => "{@table.cell_text(row, field)}"
+      }
+    }
+  </data_table.Table>
+  if @table.page_count > 1 { <data_table.Footer table={@table}/> }
+}

@@ -1,0 +1,85 @@
+// The Plan section, read back against answers that were worked out by hand.
+import test_tabs { BrowserTab, css }
+import server/scenarios { becomes_true }
+import ./account { joined, signed_in }
+import ./helpers { ask, new_font, release }
+import ./main { play }
+import ./people { invited }
+import ./plans { font_with }
+
+with scenarios, test_tabs
+
+// Gives each row as its characters, what it completes and the two running totals.
+fn steps_on(tab: BrowserTab) -> List<Text> {
+  cells = tab.texts(css(".plan .figure"))
+  List.filled_by(cells.size / 3, i => {
+    faces = tab.texts(css(".plan tbody tr:nth-child({i + 1}) .tile"))
+    "{faces.join("")} {cells[3 * i..3 * i + 3].join(" ")}"
+  })
+}
+
+fn summary_on(tab: BrowserTab) -> Text { tab.texts(css(".plan [role=status]")).join("") }
+
+test "a plan starts with a budget of 20 in both cases, and follows the designer's choices" {
+  play(() => {
+    admin = signed_in("admin")
+    tab = admin.open_tab("/desk/{font_with(admin, joined("ann"))}")
+    expect not tab.received_text().contains("total_characters")
+    tab.click("Plan")
+    expect tab.value("Budget") == "20" and tab.is_checked("Both cases")
+    expect steps_on(tab) == ["ÄÅÖäåö 3 6 3", "Ññ 1 8 4", "Üü 1 10 5", "ĄąĘęŁłŻż 2 18 7"]
+    expect summary_on(tab)
+      == "18 characters would complete 7 of 7 requests. That leaves 2 of the budget unused."
+
+    tab.click("Both cases")
+    tab.type("Budget", "9")
+    expect steps_on(tab) == ["äåö 3 3 3", "ñ 1 4 4", "ü 1 5 5", "ąęłż 2 9 7"]
+    tab.type("Budget", "7")
+    expect summary_on(tab)
+      == "5 characters would complete 5 of 7 requests. That leaves 2 of the budget unused."
+
+    tab.click("Requests")
+    tab.click("Plan")
+    expect steps_on(tab) == ["äåö 3 3 3", "ñ 1 4 4", "ü 1 5 5"]
+  })
+}
+
+test "an empty plan says why, and a plan keeps up with changes" {
+  play(() => {
+    (admin, (ann, ann_id)) = (signed_in("admin"), invited("ann"))
+    tern = font_with(admin, ann)
+    tab = admin.open_tab("/desk/{tern}?tab=plan&budget=1")
+    expect summary_on(tab)
+      == "Nothing fits, since each request needs more than 1 character. That leaves 1 of the budget unused."
+
+    release(admin, tern, "Ñ")
+    expect becomes_true(15s, () => steps_on(tab) == ["ñ 1 1 1"])
+    _ = ask(ann, tern, "añ")
+    expect becomes_true(15s, () => steps_on(tab) == ["ñ 2 1 2"])
+
+    admin.send(Server.people.set_disabled(ann_id, true))
+    expect becomes_true(15s, () => steps_on(tab).is_empty())
+    expect summary_on(tab) == "Nothing is left to complete. That leaves 1 of the budget unused."
+  })
+}
+
+test "a budget that's refused shows no plan" {
+  play(() => {
+    admin = signed_in("admin")
+    tab = admin.open_tab("/desk/{font_with(admin, joined("ann"))}?tab=plan")
+    for budget in ["0", "501", "", "-4", "2.5", "ten"] {
+      tab.type("Budget", budget)
+      expect tab.is_visible("Enter a whole number from 1 to 500.") and tab.count(css(".plan")) == 0
+      tab.type("Budget", "500")
+      expect steps_on(tab).size == 4
+    }
+  })
+}
+
+test "a font with no release has no plan" {
+  play(() => {
+    admin = signed_in("admin")
+    tab = admin.open_tab("/desk/{new_font(admin, "Wren")}?tab=plan")
+    expect tab.is_visible("First release") and not tab.is_visible("Budget")
+  })
+}
