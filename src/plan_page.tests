@@ -1,11 +1,11 @@
 // The Plan section, read back against answers that were worked out by hand.
 import test_tabs { BrowserTab, css }
-import server/scenarios { becomes_true }
+import server/scenarios { becomes_true, wait }
 import ./account { joined, signed_in }
 import ./helpers { ask, new_font, release }
 import ./main { play }
 import ./people { invited }
-import ./plans { font_with }
+import ./plans { font_with, look_again, next_release, withdraw }
 
 with scenarios, test_tabs
 
@@ -81,5 +81,92 @@ test "a font with no release has no plan" {
     admin = signed_in("admin")
     tab = admin.open_tab("/desk/{new_font(admin, "Wren")}?tab=plan")
     expect tab.is_visible("First release") and not tab.is_visible("Budget")
+  })
+}
+
+// ## Gathering
+
+test "a designer gathers a plan up to a step, and then the rest" {
+  play(() => {
+    admin = signed_in("admin")
+    tab = admin.open_tab("/desk/{font_with(admin, joined("ann"))}?tab=plan")
+    tab.click("Both cases")
+    tab.type("Budget", "9")
+    tab.click("Add up to step 2")
+    expect tab.texts(css(".gathered .tile")) == ["ä", "å", "ñ", "ö"]
+    expect tab.is_visible("It would complete 4 requests.")
+    expect steps_on(tab) == ["ü 1 1 1", "ąęłż 2 5 3"]
+
+    wait(1s)
+    tab.click(each("Add the whole plan", "Add up to step 2"))
+    expect tab.is_visible("It would complete 7 requests.")
+      and tab.count(css(".gathered .tile")) == 9
+    expect summary_on(tab).starts_with("Nothing is left to complete.")
+  })
+}
+
+test "a designer's own change to the next release doesn't stop them gathering" {
+  play(() => {
+    admin = signed_in("admin")
+    tab = admin.open_tab("/desk/{font_with(admin, joined("ann"))}?tab=plan&both_cases=false")
+    tab.click("Add ä ö")
+    wait(1s)
+    tab.click("Take out ä")
+    wait(1s)
+    tab.click(each("Add the whole plan", "Add up to step {steps_on(tab).size}"))
+    expect tab.is_visible("It would complete 7 requests.")
+  })
+}
+
+test "a designer whose screen is behind is told to look again, unless their steps still stand" {
+  play(() => {
+    (admin, ann) = (signed_in("admin"), joined("ann"))
+    tern = font_with(admin, ann)
+    tab = admin.open_tab("/desk/{tern}?tab=plan&budget=4&both_cases=false")
+    (withdrawn, button, added) = each(
+      ("ñ", "Add the whole plan", ""),
+      ("ñ", "Add up to step 1", "äåö"),
+      ("öä", "Add up to step 1", ""),
+    )
+    tab.set_network(:late_request(1s))
+    tab.click(button)
+    withdraw(ann, withdrawn)
+    wait(5s)
+    expect next_release(admin, tern) == added and tab.is_visible(look_again) == added.is_empty()
+    expect steps_on(tab) != ["äåö 3 3 3", "ñ 1 4 4"]
+  })
+}
+
+test "a change that has appeared on the screen stops one press, if it's in the steps being gathered" {
+  play(() => {
+    (admin, ann) = (signed_in("admin"), joined("ann"))
+    tern = font_with(admin, ann)
+    tab = admin.open_tab("/desk/{tern}?tab=plan&budget=4&both_cases=false")
+    withdraw(ann, "ñ")
+    expect becomes_true(15s, () => steps_on(tab) == ["äåö 3 3 3", "ü 1 4 4"])
+    wait(1s)
+    if each(true, false) {
+      tab.click("Add up to step 1")
+      expect next_release(admin, tern) == "äåö"
+    } else {
+      tab.click("Add the whole plan")
+      expect next_release(admin, tern) == ""
+      expect tab.screen().contains("this has changed since you opened it")
+      wait(5s)
+      tab.click("Add the whole plan")
+      expect next_release(admin, tern) == "äåöü"
+    }
+  })
+}
+
+test "a plan is gathered once, whatever the network does" {
+  play(() => {
+    admin = signed_in("admin")
+    tern = font_with(admin, joined("ann"))
+    tab = admin.open_tab("/desk/{tern}?tab=plan")
+    tab.set_network(each(:lost_request(1), :lost_reply(1), :repeat(5s)))
+    tab.click("Add up to step 1")
+    wait(45s)
+    expect next_release(admin, tern) == "ÄÅÖäåö" and not tab.is_visible(look_again)
   })
 }

@@ -1,6 +1,7 @@
 // The characters to draw next, for a budget.
 import calls
 import fields
+import icons { Icon }
 import extra/data_table
 import ../../src/planning { Budget, Step }
 import ../../src/plans { Plan }
@@ -40,6 +41,7 @@ fn read_budget(typed: Str) -> Budget? { Budget.of(try typed.trim().parse_digits(
 
 // The query is here and not in the screen, so the other sections never wait for it.
 view LivePlan(font_id: Text, budget: Budget, both_cases: Bool) {
+  var times_gathered = 0
   live latest = Server.plans.for_font(font_id, budget, both_cases)
   live shown = calls.keep_previous(@latest)
 
@@ -48,7 +50,16 @@ view LivePlan(font_id: Text, budget: Budget, both_cases: Bool) {
   } else if @shown.value is some(plan) {
     <div class="stack plan" aria-busy={@shown.is_stale}>
       <p role="status">{summary(plan)}</p>
-      if not plan.steps.is_empty() { <StepTable plan={plan}/> }
+      if not plan.steps.is_empty() {
+        // This starts over at the designer's own changes, so that those don't stop their next
+        // press.
+        <StepTable
+          font_id={font_id}
+          plan={plan}
+          key="{plan.budget} {plan.both_cases} {@times_gathered}"
+          on.gathered={@times_gathered += 1}
+        />
+      }
     </div>
   }
 }
@@ -75,7 +86,7 @@ data StepRow {
 
 StepRow is fields.Fields
 
-view StepTable(plan: Plan) {
+view StepTable(font_id: Text, plan: Plan, on.gathered) {
   live columns = [
     data_table.column("characters", "Step", sortable: false, cell_class: "wrap"),
     data_table.column("completes", "Completes", sortable: false, cell_class: "figure"),
@@ -86,6 +97,7 @@ view StepTable(plan: Plan) {
       cell_class: "figure",
     ),
     data_table.column("total_requests", "Requests so far", sortable: false, cell_class: "figure"),
+    data_table.actions_column("Actions", width: 150),
   ]
   live rows = List.filled_by(plan.steps.size, i => {
     Step { characters, completes, total_characters, total_requests } = plan.steps[i]
@@ -94,6 +106,11 @@ view StepTable(plan: Plan) {
 
   live table = data_table.table(@rows, row => "{row.number}", @columns)
 
+  <div class="row">
+    <GatherButton font_id={font_id} plan={plan} count={plan.steps.size} on.gathered={on.gathered()}>
+      "Add the whole plan"
+    </GatherButton>
+  </div>
   <data_table.Table table={@table} label="Steps">
     view cell(row, field) {
       match field {
@@ -106,9 +123,43 @@ view StepTable(plan: Plan) {
             limit={row.characters.size}
           />
         </div>
-        else => "{@table.cell_text(row, field)}"
+        "completes" | "total_characters" | "total_requests" => "{@table.cell_text(row, field)}"
+        else => <GatherButton
+          font_id={font_id}
+          plan={plan}
+          count={row.number}
+          on.gathered={on.gathered()}
+          class="small"
+          aria-label="Add up to step {row.number}"
+        >
+          "Add up to here"
+        </GatherButton>
       }
     }
   </data_table.Table>
   if @table.page_count > 1 { <data_table.Footer table={@table}/> }
+}
+
+// Adds the plan's first `count` steps to the next release. It sends the budget and the switch that
+// they came with, since the fields may have moved on.
+view GatherButton(
+  font_id: Text,
+  plan: Plan,
+  count: Size,
+  on.gathered,
+  children: view(),
+  ...button,
+) {
+  live decision = calls.deciding_on(plan.steps.first_items(count).list())
+
+  <button
+    on.click={
+      await Server.plans.gather(font_id, plan.budget, plan.both_cases, @decision.seen)
+      await on.gathered()
+    }
+    ...
+  >
+    <Icon name={icons.plus}/>
+    children()
+  </button>
 }
