@@ -55,6 +55,12 @@ test "a list that's written reads back" (drawn: List<Char>) {
   expect read(write(listed)).same_as(Set.of(listed))
 }
 
+test "every character that a font can have reads back from a written list" {
+  set_time_limit(2m)
+  all = between('\u{0}', '\u{10ffff}').filter(c => not c.is_space())
+  for listed in all.chunks(max_characters) { expect read(write(listed)).keys() == listed }
+}
+
 test "a list of plain characters gives just those, or is refused" (words: List<List<Piece>>) {
   listed = read(words.map(word => text_of(word)).join(" ")) catch _ { return }
   expect listed.same_as(Set.of(words.flat_map(word => word.map(it => it.character))))

@@ -2,10 +2,11 @@
 import test_tabs { BrowserTab, css }
 import server/scenarios { becomes_true, wait }
 import ./account { joined, signed_in }
-import ./helpers { ask, new_font, release }
+import ./helpers { ask, new_font, published_font, release, spelled }
 import ./main { play }
 import ./people { invited }
 import ./plans { font_with, look_again, next_release, withdraw }
+import ./releases
 
 with scenarios, test_tabs
 
@@ -92,13 +93,13 @@ test "a designer gathers a plan up to a step, and then the rest" {
     tab = admin.open_tab("/desk/{font_with(admin, joined("ann"))}?tab=plan")
     tab.click("Both cases")
     tab.type("Budget", "9")
-    tab.click("Add up to step 2")
+    tab.click("Add up to here, step 2")
     expect tab.texts(css(".gathered .tile")) == ["ä", "å", "ñ", "ö"]
     expect tab.is_visible("It would complete 4 requests.")
     expect steps_on(tab) == ["ü 1 1 1", "ąęłż 2 5 3"]
 
     wait(1s)
-    tab.click(each("Add the whole plan", "Add up to step 2"))
+    tab.click(each("Add the whole plan", "Add up to here, step 2"))
     expect tab.is_visible("It would complete 7 requests.")
       and tab.count(css(".gathered .tile")) == 9
     expect summary_on(tab).starts_with("Nothing is left to complete.")
@@ -113,7 +114,7 @@ test "a designer's own change to the next release doesn't stop them gathering" {
     wait(1s)
     tab.click("Take out ä")
     wait(1s)
-    tab.click(each("Add the whole plan", "Add up to step {steps_on(tab).size}"))
+    tab.click(each("Add the whole plan", "Add up to here, step {steps_on(tab).size}"))
     expect tab.is_visible("It would complete 7 requests.")
   })
 }
@@ -125,8 +126,8 @@ test "a designer whose screen is behind is told to look again, unless their step
     tab = admin.open_tab("/desk/{tern}?tab=plan&budget=4&both_cases=false")
     (withdrawn, button, added) = each(
       ("ñ", "Add the whole plan", ""),
-      ("ñ", "Add up to step 1", "äåö"),
-      ("öä", "Add up to step 1", ""),
+      ("ñ", "Add up to here, step 1", "äåö"),
+      ("öä", "Add up to here, step 1", ""),
     )
     tab.set_network(:late_request(1s))
     tab.click(button)
@@ -146,7 +147,7 @@ test "a change that has appeared on the screen stops one press, if it's in the s
     expect becomes_true(15s, () => steps_on(tab) == ["äåö 3 3 3", "ü 1 4 4"])
     wait(1s)
     if each(true, false) {
-      tab.click("Add up to step 1")
+      tab.click("Add up to here, step 1")
       expect next_release(admin, tern) == "äåö"
     } else {
       tab.click("Add the whole plan")
@@ -165,8 +166,42 @@ test "a plan is gathered once, whatever the network does" {
     tern = font_with(admin, joined("ann"))
     tab = admin.open_tab("/desk/{tern}?tab=plan")
     tab.set_network(each(:lost_request(1), :lost_reply(1), :repeat(5s)))
-    tab.click("Add up to step 1")
+    tab.click("Add up to here, step 1")
     wait(45s)
     expect next_release(admin, tern) == "ÄÅÖäåö" and not tab.is_visible(look_again)
+  })
+}
+
+// ## Copying
+
+test "the plan's characters are copied in the order of its steps, from every page" {
+  play(() => {
+    admin = signed_in("admin")
+    han = List.filled_by(30, i => "{Char(0x4e00 + i)}")
+    tab = admin.open_tab(
+      "/desk/{font_with(admin, joined("ann"), han + ["é", ",\u{2126}\u{feff}"])}?tab=plan&budget=35"
+    )
+    expect steps_on(tab).size == 25
+    tab.click("Copy the plan")
+    expect tab.copied() == "{han.join(" ")} É é , U+2126 U+FEFF"
+    expect tab.is_visible("Copied 35 characters.")
+  })
+}
+
+test "the next release's list is copied, and gives another font just those characters" {
+  play(() => {
+    admin = signed_in("admin")
+    (tern, wren) = (published_font(admin, "Tern", "A-Z a-z"), new_font(admin, "Wren"))
+    admin.send(Server.releases.add(tern, ", - 0 9 ŋ U+0301 U+2126 U+FEFF U+0400-047F"))
+    tab = admin.open_tab("/desk/{tern}")
+    tab.click("Copy the list")
+    list = tab.copied() else panic("it was copied")
+
+    tab.visit("/desk/{wren}")
+    tab.type("Characters to add", list)
+    expect tab.is_visible("That’s 136 characters:")
+    tab.click("Add to the release")
+    cyrillic = spelled(List.filled_by(128, i => Char(0x400 + i)))
+    expect next_release(admin, wren) == ",-09ŋ\u{301}{cyrillic}\u{2126}\u{feff}"
   })
 }

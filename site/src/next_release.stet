@@ -8,6 +8,7 @@ import ../../share/typed_list
 import ../../src/catalog { ShownFont }
 import ../../src/desk { Totals }
 import ../../src/releases { NextRelease }
+import ./copy_button { CopyButton }
 import ./layout { Field }
 import ./list_field { ListField }
 import ./naming
@@ -34,6 +35,7 @@ pub view NextReleasePanel(font: ShownFont, next: NextRelease, totals: Totals, ch
         <p>"It would complete " <strong>{completed}</strong> "."</p>
       }
       children()
+      <CopyButton label="Copy the list" characters={next.characters}/>
       <button class="primary" on.click={@is_publishing = true}>
         "Publish {counted(next.characters.size)}"
       </button>

@@ -5,6 +5,7 @@ import icons { Icon }
 import extra/data_table
 import ../../src/planning { Budget, Step }
 import ../../src/plans { Plan }
+import ./copy_button { CopyButton }
 import ./tiles { Tiles, counted }
 
 // `budget` is as it was typed.
@@ -23,7 +24,7 @@ pub view PlanSection(font_id: Text, edit budget: Text, edit both_cases: Bool) {
         data-never-store=""
         value={edit @budget}
       />
-      <small>"How many characters there’s time to draw"</small>
+      <small>"Characters to draw"</small>
     </label>
     <label class="end">
       <input type="checkbox" role="switch" checked={edit @both_cases}/>
@@ -110,6 +111,10 @@ view StepTable(font_id: Text, plan: Plan, on.gathered) {
     <GatherButton font_id={font_id} plan={plan} count={plan.steps.size} on.gathered={on.gathered()}>
       "Add the whole plan"
     </GatherButton>
+    <CopyButton
+      label="Copy the plan"
+      characters={plan.steps.flat_map(step => copy step.characters)}
+    />
   </div>
   <data_table.Table table={@table} label="Steps">
     view cell(row, field) {
@@ -130,7 +135,7 @@ view StepTable(font_id: Text, plan: Plan, on.gathered) {
           count={row.number}
           on.gathered={on.gathered()}
           class="small"
-          aria-label="Add up to step {row.number}"
+          aria-label="Add up to here, step {row.number}"
         >
           "Add up to here"
         </GatherButton>
