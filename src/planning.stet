@@ -12,8 +12,20 @@ pub data Step { characters: List<Char>, completes: Int, total_characters: Int, t
 
 // `gaps` are what the requests lack. A set also brings the partners that `may_bring` allows.
 pub fn steps(gaps: [Gap], budget: Budget, may_bring: fn(Char) -> Bool) -> List<Step> {
+  claim result.sum(step => step.characters.size) <= budget
+  claim has_no_repeats(result.map(step => step.characters))
+  claim every step in result {
+    every c in step.characters { may_bring(c) or gaps.any(gap => gap.missing.has(c)) }
+  }
+
+  claim are_counted(result, gaps)
+
   var offers = List<List<Char>>()
   for gap in gaps {
+    invariant every offer in offers {
+      is_ascending(offer) and every c in offer { may_bring(c) or gaps.any(it => it.missing.has(c)) }
+    }
+
     if gap.missing.size <= budget { offers.push(with_partners(gap.missing, may_bring)) }
   }
 
@@ -23,24 +35,43 @@ pub fn steps(gaps: [Gap], budget: Budget, may_bring: fn(Char) -> Bool) -> List<S
 // This is only done once. A step takes a character and its partner together, so what's left of an
 // offer is still what its request lacks, with their partners.
 fn with_partners(missing: [Char], may_bring: fn(Char) -> Bool) -> List<Char> {
+  claim is_ascending(result)
+  claim every c in result { missing.has(c) or may_bring(c) }
+
   partners = missing.filter_map(characters.partner_of).filter(may_bring)
   characters.in_order(Set.of(missing + partners))
 }
 
 // Counts by the requests themselves, as the desk does for the next release.
 fn counted(sets: [List<Char>], gaps: [Gap]) -> List<Step> {
-  var listed = List<Step>(), drawn = Set<Char>(), completed = 0
-  for set in sets {
+  claim result.size == sets.size and every i, step in result { step.characters == sets[i] }
+  claim are_counted(result, gaps)
+
+  var listed = List<Step>(), drawn = Set<Char>(), completed = 0, size = 0
+  for at, set in sets {
+    invariant listed.size == at and every i, step in listed { step.characters == sets[i] }
+    invariant every c: Char { drawn.has(c) == draws(listed, c) }
+    invariant size == listed.sum(it => it.characters.size)
+    invariant completed == listed.sum(it => it.completes)
+    invariant are_counted(listed, gaps)
+
+    spec earlier = listed
     drawn.extend(set)
+    size += set.size
     total = ranking.completed_by(gaps, drawn)
     listed.push(Step {
       characters: set,
       completes: total - completed,
-      total_characters: drawn.size,
+      total_characters: size,
       total_requests: total,
     })
 
     completed = total
+    prove every i in 0..at { identical(listed[..i + 1], earlier[..i + 1]) }
+    prove identical(listed[..at + 1], listed)
+    prove every c: Char { drawn.has(c) == draws(listed, c) }
+    prove gaps.count(gap => ranking.is_completed_by(gap, drawn))
+      == gaps.count(gap => is_completed(listed, gap))
   }
 
   listed
@@ -48,15 +79,32 @@ fn counted(sets: [List<Char>], gaps: [Gap]) -> List<Step> {
 
 // There's an offer for each request, in Unicode's order. Returns the set that each step takes.
 fn choose(take offers: List<List<Char>>, budget: Budget) -> List<List<Char>> {
+  proved require every offer in offers { is_ascending(offer) }
+  claim result.sum(set => set.size) <= budget
+  claim has_no_repeats(result)
+  claim every set in result {
+    every c in set { is_in_any(old offers, c) }
+  }
+
   var sets = List<List<Char>>(), unused: Int = budget
   loop {
+    invariant unused >= 0 and unused == budget - sets.sum(set => set.size) and has_no_repeats(sets)
+    invariant every set in sets {
+      every c in set { is_in_any(old offers, c) }
+    }
+
+    invariant every offer in offers {
+      is_ascending(offer)
+        and every c in offer { is_in_any(old offers, c) and not is_in_any(sets, c) }
+    }
+
     // A step takes no more from an offer than from the budget, so one that's too large stays so.
     offers.retain(offer => 0 < offer.size <= unused)
     offers.sort_by(offer => (offer.size, offer[..]))
     if offers.is_empty() { return sets }
 
     best = copy offers[find_best(offers)]
-    for edit offer in offers { remove_all(edit offer, best) }
+    remove_from_each(edit offers, best)
     unused -= best.size
     sets.push(best)
   }
@@ -99,9 +147,67 @@ fn is_inside(part: [Char], whole: [Char]) -> Bool {
   false
 }
 
+fn remove_from_each(edit offers: List<List<Char>>, drawn: [Char]) {
+  proved require every offer in offers { is_ascending(offer) }
+  claim offers.size == old offers.size
+  claim every i, offer in offers {
+    is_ascending(offer) and every c in offer { (old offers)[i].has(c) and not drawn.has(c) }
+  }
+
+  for edit offer in offers { remove_all(edit offer, drawn) }
+}
+
 fn remove_all(edit offer: List<Char>, drawn: [Char]) {
-  for character in drawn {
+  proved require is_ascending(offer)
+  claim is_ascending(offer)
+  claim every c: Char { offer.has(c) == ((old offer).has(c) and not drawn.has(c)) }
+
+  for i, character in drawn {
+    invariant is_ascending(offer)
+    invariant every c: Char {
+      offer.has(c) == ((old offer).has(c) and not drawn[..i].has(c))
+    }
+
     at = offer.partition_point(it => it < character)
     if offer.get(at) == character { _ = offer.remove(at) }
+  }
+}
+
+// ## What the claims mean
+
+pub spec fn draws(listed: [Step], character: Char) -> Bool {
+  any step in listed { step.characters.has(character) }
+}
+
+// The request lacks something, and the steps draw all of it.
+pub spec fn is_completed(listed: [Step], gap: Gap) -> Bool {
+  gap.missing.size > 0 and every c in gap.missing { draws(listed, c) }
+}
+
+// Wherever the plan is cut off, its counts add up to what's drawn and completed by then.
+pub spec fn are_counted(listed: [Step], gaps: [Gap]) -> Bool {
+  every i, step in listed {
+    step.total_characters == listed[..i + 1].sum(it => it.characters.size)
+      and step.total_requests == listed[..i + 1].sum(it => it.completes)
+      and step.total_requests == gaps.count(gap => is_completed(listed[..i + 1], gap))
+  }
+}
+
+// Each set is in Unicode's order, and no character is in two of them.
+pub spec fn has_no_repeats(sets: [List<Char>]) -> Bool {
+  every j, set in sets {
+    is_ascending(set) and every i in 0..j {
+      every c in set { not sets[i].has(c) }
+    }
+  }
+}
+
+spec fn is_in_any(sets: [List<Char>], character: Char) -> Bool {
+  any set in sets { set.has(character) }
+}
+
+spec fn is_ascending(set: [Char]) -> Bool {
+  every j in 0..set.size {
+    every i in 0..j { set[i] < set[j] }
   }
 }
