@@ -131,7 +131,7 @@ fn rows_for(demands: [Demand], unreleased: Set<Char>) -> List<Wanted> {
   rows
 }
 
-pub fn fill(edit gaps: List<Gap>, additions: Set<Char>) {
+fn fill(edit gaps: List<Gap>, additions: Set<Char>) {
   claim gaps.size == old gaps.size
   claim every i, gap in gaps {
     gap.customer_id == (old gaps)[i].customer_id and every c: Char {
@@ -225,7 +225,7 @@ spec fn is_waiting(gap: Gap, declines: [Decline]) -> Bool {
 }
 
 // It isn't fulfilled yet, and all that it lacks is in the next release.
-spec fn is_fulfilled_next(gap: Gap, db: State, font_id: Text) -> Bool {
+pub spec fn is_fulfilled_next(gap: Gap, db: State, font_id: Text) -> Bool {
   gap.missing.size > 0 and every c in gap.missing { db.is_gathered(font_id, c) }
 }
 

@@ -8,6 +8,8 @@ import ./catalog
 import ./decline { Reason }
 import ./declines { Decision }
 import ./fonts { FontDetails, NewFont }
+import ./planning { Budget, Step }
+import ./plans
 import ./releases
 import ./requests { NewRequest, RequestDetails }
 import ./roles { Role }
@@ -206,6 +208,21 @@ pub fn gathering_is_unseen(
     _ = outcome(() => releases.take_out(designer, edit db, font_id, list))
   }
 
+  proof_only(look_alike(old db, db, customer_id))
+}
+
+pub fn gathering_a_plan_is_unseen(
+  edit db: State,
+  designer: Staff,
+  font_id: Text,
+  budget: Budget,
+  both_cases: Bool,
+  seen: Seen<List<Step>>,
+  customer_id: Text,
+) -> ProofOnly<Bool> fails nothing {
+  claim result
+
+  _ = outcome(() => plans.gather(designer, edit db, font_id, budget, both_cases, seen))
   proof_only(look_alike(old db, db, customer_id))
 }
 
