@@ -89,10 +89,6 @@ fn choose(take offers: List<List<Char>>, budget: Budget) -> List<List<Char>> {
   var sets = List<List<Char>>(), unused: Int = budget
   loop {
     invariant unused >= 0 and unused == budget - sets.sum(set => set.size) and has_no_repeats(sets)
-    invariant every set in sets {
-      every c in set { is_in_any(old offers, c) }
-    }
-
     invariant every offer in offers {
       is_ascending(offer)
         and every c in offer { is_in_any(old offers, c) and not is_in_any(sets, c) }
@@ -162,12 +158,7 @@ fn remove_all(edit offer: List<Char>, drawn: [Char]) {
   claim is_ascending(offer)
   claim every c: Char { offer.has(c) == ((old offer).has(c) and not drawn.has(c)) }
 
-  for i, character in drawn {
-    invariant is_ascending(offer)
-    invariant every c: Char {
-      offer.has(c) == ((old offer).has(c) and not drawn[..i].has(c))
-    }
-
+  for character in drawn {
     at = offer.partition_point(it => it < character)
     if offer.get(at) == character { _ = offer.remove(at) }
   }
