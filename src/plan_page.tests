@@ -64,6 +64,22 @@ test "an empty plan says why, and a plan keeps up with changes" {
   })
 }
 
+test "the plan isn't worked out for a designer who has moved to another section" {
+  play(() => {
+    (admin, ann) = (signed_in("admin"), joined("ann"))
+    tern = font_with(admin, ann)
+    tab = admin.open_tab("/desk/{tern}?tab=plan")
+    tab.click("Most wanted")
+    wait(2s)
+    earlier = tab.received_text().size
+    _ = ask(ann, tern, "ø")
+    wait(2s)
+    received = tab.received_text()
+    since = received[earlier..]
+    expect since.contains("ø") and not since.contains("considered")
+  })
+}
+
 test "a budget that's refused shows no plan" {
   play(() => {
     admin = signed_in("admin")
@@ -169,6 +185,31 @@ test "a plan is gathered once, whatever the network does" {
     tab.click("Add up to here, step 1")
     wait(45s)
     expect next_release(admin, tern) == "ÄÅÖäåö" and not tab.is_visible(look_again)
+  })
+}
+
+test "a step on a later page gathers all the steps before it" {
+  play(() => {
+    admin = signed_in("admin")
+    han = List.filled_by(30, i => "{Char(0x4e00 + i)}")
+    tern = font_with(admin, joined("ann"), han)
+    tab = admin.open_tab("/desk/{tern}?tab=plan&budget=30")
+    tab.click("Next page")
+    tab.click("Add up to here, step 27")
+    expect next_release(admin, tern) == han[..27].join("")
+    expect steps_on(tab) == ["{han[27]} 1 1 1", "{han[28]} 1 2 2", "{han[29]} 1 3 3"]
+  })
+}
+
+test "a designer is told when a plan would take the font past its limit" {
+  play(() => {
+    admin = signed_in("admin")
+    tern = published_font(admin, "Tern", "U+F0000-FFFFC")  // 65,533 characters
+    _ = ask(admin, tern, "abc")
+    tab = admin.open_tab("/desk/{tern}?tab=plan")
+    tab.click("Add the whole plan")
+    expect tab.is_visible("A font can have up to 65,535 characters.")
+    expect next_release(admin, tern) == ""
   })
 }
 
