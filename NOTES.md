@@ -77,8 +77,11 @@ previews and marked text, the ranking, repeats and designers' lists.
   - A designer can gather the whole plan, or up to any step. That's refused, and changes nothing, if
     the plan for the same budget and switch no longer begins with those steps, with the same
     characters and counts, or if the font would pass its limit.
+  - If someone else's change to those steps has appeared on the screen, the next press is stopped once,
+    as it is for publishing, since the designer may not have noticed.
+  - Steps are shown 25 to a page. The budget and the switch are kept in the address.
 - The plan's characters, and the next release's, can each be copied as a complete list, for which any
-  list field gives exactly those characters.
+  list field gives exactly those characters. A plan's are in the order of its steps.
 - A decline is for one font. A declined character leaves the ranking but is still missing, so no other
   character completes a request that needs it. A request is "Partly declined", or "Declined" if that's
   true of all that it lacks, and then it isn't counted as waiting.

@@ -1,12 +1,17 @@
 # The Letters We're Missing
 
-A type foundry's request desk. A customer picks a font and pastes the text that they need to set, sees which characters it lacks, and watches that list shrink. Designers see the missing characters ranked by the requests they'd complete and then by those they'd help. They gather characters for the next release in private and publish it, or decline a character with a reason. NOTES.md has the rules, and an open question.
+A type foundry's request desk. A customer picks a font and pastes the text that they need to set, sees which characters it lacks, and watches that list shrink. Designers see the missing characters ranked by the requests they'd complete and then by those they'd help. They plan the next release for the time that they have, gather its characters in private and publish it, or decline a character with a reason. NOTES.md has the rules, and an open question.
 
     ADMIN_EMAIL=you@example.com ADMIN_PASSWORD=… stet run --watch    # serves it at http://127.0.0.1:8081
     stet test                                                        # needs Node 22.15 or later
     stet prove
 
 Sign in as the admin, add a font at the Desk, and publish its characters. Invite designers under People. Customers join by themselves, with a code that's mailed to them, and `stet run` prints that mail. Designers can invite and disable customers. Admins give roles, and can demote or disable each other.
+
+## Planning a release
+A language needs several characters at once, so the ranking is a poor guide to a whole release. Open **Plan** on a published font's screen at the Desk, and give a budget of 1 to 500 characters. Each step takes the set that completes the most requests for each character in it. "Both cases" brings É with é. That gives a good plan, and not always the best possible, since a step doesn't look ahead, and tries only the 200 smallest sets that requests lack.
+
+Add the plan to the next release, whole or up to any step. "Copy the plan", and "Copy the list" under the next release, give all their characters as a list that any list field here reads back exactly. One that's hard to see or to tell apart goes by its code, such as U+0301.
 
 ## How a list is read
 Designers type a list to gather, take out, decline or strike characters. It has words with white space between them, and each word is one of these.
@@ -32,7 +37,9 @@ These are about the server's replies and what it saves. That the page asks for t
 - **Reasons and progress.** A request comes with the reason for each decline of something that it lacks, and no other. It comes with each release since it was made that brought some of its text, and no other.
 - **The preview** gets its list from the same proved function, and the font that it's sent has just the published characters. The few lines of the view that join those two are only tested.
 - **The ranking,** from the saved rows to the reply. It counts each of the font's requests, apart from those of accounts that are recorded as disabled. That disabling an account records it is only tested. It has the first 1,000 of the characters that are missing and not declined, with exact counts of requests completed, requests helped and customers. The order follows the first two, and then Unicode. All of that holds when looking past the next release too. The counts of requests waiting, fulfilled and completed by the next release are exact. The desk's cards, the list of requests and the suggested sets are only tested.
-- **Customers learn nothing of unpublished work or of each other's requests.** When a customer lists or opens fonts or requests, or makes, edits or withdraws a request, the reply or refusal depends only on the published fonts, their declines, and that customer's own name and requests. None of those changes when someone else makes, edits or withdraws a request, or when a designer gathers characters or works on a font with no release. That a new request's id gives nothing away, that the calls for accounts, the mail and an open page's connection don't either, and that designers' calls refuse a customer, are only tested. The compiler checks that only two functions can open a private row.
+- **A plan** stays within its budget, and says exactly how much is unused. It has no character twice, and none that's published, in the next release or declined. Each step's characters are in Unicode's order. Its counts and running totals are exact, and count just the requests that the next release would complete with those steps and not without them. Which sets it picks, which characters are partners, that it goes on until nothing fits, and its count of the requests that are left to complete are only tested.
+- **Gathering from a plan** is accepted only if the plan for that budget and switch begins with the steps that the call says the designer saw. It adds just their characters, and the next release then completes exactly as many more requests as they said. It changes nothing else, and a refusal changes nothing. That steps which still stand are accepted, and that the page sends the ones that it showed, are only tested.
+- **Customers learn nothing of unpublished work or of each other's requests.** When a customer lists or opens fonts or requests, or makes, edits or withdraws a request, the reply or refusal depends only on the published fonts, their declines, and that customer's own name and requests. None of those changes when someone else makes, edits or withdraws a request, or when a designer gathers characters, from a list or a plan, or works on a font with no release. That a new request's id gives nothing away, that the calls for accounts, the mail and an open page's connection don't either, and that designers' calls refuse a customer, are only tested. The compiler checks that only two functions can open a private row.
 - **Publishing** adds one release, with just the characters that the call says the designer saw, and lifts just their declines. The others keep their reasons. A designer whose list is up to date, and isn't empty, is only refused a version that's taken. Which versions count as the same, and that the page sends the list that it showed, are only tested.
 - **Fair requests are accepted.** A new one is saved as it was sent, unless its font isn't published, it's a repeat, or its customer has 100. An edit saves the title and the text that were sent, changes nothing else in the request, and can't make it a repeat. Its customer can withdraw a request that hasn't changed since they saw it. That a fair edit is accepted is only tested.
 - **Declining** covers just the listed characters that the font lacks. It changes no font and no other font's declines, and replaces no earlier reason.
@@ -51,16 +58,20 @@ The proofs take Stet's store, its sign-in and its Unicode tables on trust. They 
 - Only staff can disable an account or set someone else's name. The store checks that at every change.
 
 ## What's only tested
-Everything else, such as what gathering and reconsidering do, that fonts' names differ, the limit on a font's size, the mail, accounts and their numbers of requests, and the page's views.
+Everything else, such as what gathering a list and reconsidering do, that a copied list reads back, that fonts' names differ, the limit on a font's size, the mail, accounts and their numbers of requests, and the page's views.
 - src/model.tests takes random steps on the server and on a plain model of NOTES.md, and compares what customers and designers then read.
+- src/planning.tests compares plans with a plain model of the steps, and share/typed_list.tests writes and reads back every character.
 - Scenes run the real page and server with several people, stale screens, lost replies and crashes. Most of those in src/privacy.tests run twice, with a secret and without it, and compare what each route sends an outsider.
 - test/largest.mjs runs the built server with the largest font, and a hundred of the longest requests.
+- test/large_plans.mjs gets a plan for 500 from 2,000 requests within two seconds, and another from requests that are made to be slow.
 - test/flood.mjs works at the desk while 25 accounts each have a hundred of those. slow/disabled_flood.mjs, which is run by hand, reads the counts under People while there are 150 such accounts, and works at the desk after disabling them.
+
+If a browser won't copy a list, a dialog shows it to copy by hand. No test covers that.
 
 ## Finding your way
 - share/characters.stet says what a character is, and share/typed_list.stet reads designers' lists. Both the server and the page use them.
 - src/state.stet has the tables and their rules, and src/access.stet says who may see what. src/privacy.stet proves that customers see no more.
-- src/progress.stet, src/ranking.stet and src/bundles.stet work out the answers. src/routes.stet lists the files that the page calls.
+- src/progress.stet, src/ranking.stet, src/bundles.stet and src/planning.stet work out the answers. src/routes.stet lists the files that the page calls.
 - site/ is the page, which starts in site/src/app.stet.
 
 The page uses Stet's look, data tables, dialogs, tabs, toasts, tooltips and icons. It leaves out the combobox, since a foundry's fonts fit in a plain select, and its MultiSelect, since designers paste characters by the hundred and don't pick them. It has no menus, since nothing has more than a few buttons.
