@@ -1,8 +1,9 @@
 # Notes
 
 ## Open questions
-- **Should titlecase count toward partners?** Only the upper and lower mappings do, so ǆ and Ǆ are
-  partners, and ǅ has none. With the titlecase mapping, ǆ would have two. The same goes for ǉ, ǌ and ǳ.
+- **Should the mail for a decline list the characters that its customer doesn't need?** It lists just
+  those that their requests need. A customer sees a reason only for their own characters, and the rest
+  of a decline could show what someone else has asked for (rule 3).
 
 ## Rules that must always hold
 There are three kinds of people. Anyone can join as a **customer**, with no invitation. The **admin**
@@ -46,11 +47,15 @@ previews and marked text, the ranking, repeats and designers' lists.
 12. A plan stays within my budget, and has no character twice, and none that's published, in the next
     release or declined.
 13. Nothing that a customer sees depends on a plan, until its characters are published.
+14. When a character that my request needs is declined, I get one mail for that decline, with its
+    reason, unless my account is disabled.
+15. A decline that's refused mails nobody.
 
 ## Other rules
 - é is one character however it was typed, so a font that has e and a loose accent still lacks it.
   Yoruba's ẹ́ has no composed form, so it needs ẹ and the accent.
-- Requests are measured afresh each time they're read. Only publishing sends mail about them.
+- Requests are measured afresh each time they're read. Only publishing and declining send mail about
+  them, so reconsidering sends none, and nor does making or editing a request after a decline.
 - An invisible character is shown by a label, and can be released or declined like any other.
 - "Helps" includes the requests that a character completes. Ties go in Unicode's order. The ranking
   shows its first 1,000 characters.
@@ -69,8 +74,9 @@ previews and marked text, the ranking, repeats and designers' lists.
     fits, and is never padded.
   - "Both cases", which is on at first, adds its characters' partners to each set before sizes are
     compared. Two characters are **partners** if Unicode's simple case mappings turn each into the
-    other, so ß, ı, ς and the ohm sign have none. A partner is left out if it's published, in the next
-    release, declined or in an earlier step. Otherwise it costs one, and can complete requests.
+    other, so ß, ı, ς and the ohm sign have none. Titlecase doesn't count, so ǅ has none either. A
+    partner is left out if it's published, in the next release, declined or in an earlier step.
+    Otherwise it costs one, and can complete requests.
   - Each step shows its characters in Unicode's order, the requests that it newly completes, and the
     running totals of both. The plan says how much of the budget is unused, and an empty one says
     whether nothing is left to complete, or nothing fits. It keeps up with changes.
@@ -101,6 +107,18 @@ previews and marked text, the ranking, repeats and designers' lists.
 - A request's title and text can be edited, but not its font. Its progress counts the releases since
   it was first made.
 - When a release fulfills a customer's requests, they get one mail, which has none of their text.
+- The mail for a decline goes to each customer with a request for that font that needs a character
+  which it newly declines. The form for declining says that they'll be mailed.
+  - Its subject is "We've declined some characters". It gives the font's name, the newly declined
+    characters that their requests need, the whole reason, how many of their requests need any of
+    those characters, and a link to their requests. It has no request's title or text.
+  - The characters are in Unicode's order, each with its code, as in `ŋ U+014B`. One that a copied list
+    would give by its code has just the code. After 20, it says how many more there are.
+  - It says how things stood at the decline, and is still sent if that has since been reconsidered.
+- Both mails wait out a restart, or up to three days without the relay. Neither goes to an account that
+  was disabled at the time, or is when the mail's turn comes.
+- A font's screen at the Desk shows the names of all six sections without sideways scrolling, even on
+  a phone.
 - While an account is disabled, its requests are left out of designers' lists and counts, apart from
   People. That counts all of an account's requests in all fonts, whatever their status, and can be
   sorted by that number. It opens during a flood that's too large for the Desk.
