@@ -146,7 +146,7 @@ pub fn write(listed: [Char]) -> Text {
   listed.map(c => if stands_alone(c) { "{c}" } else { characters.code_of(c) }).join(" ")
 }
 
-fn stands_alone(character: Char) -> Bool {
+pub fn stands_alone(character: Char) -> Bool {
   unicode.is_printable(character)
     and not unicode.is_default_ignorable(character)
     and unicode.mark_category(character) is none

@@ -91,6 +91,20 @@ pub fn requests_for(db: State, designer: Staff, font_id: Str) -> List<OwnedReque
   })
 }
 
+// These two reach the same requests as `requests_for`, but a customer at a time, so that a call
+// needn't hold all of a flood.
+pub fn customers_for(db: State, _designer: Staff, font_id: Str) -> Set<Text> {
+  Set.of(db.counted_ids(font_id).map(id => db.requests.get(id)?.owner else never))
+}
+
+pub fn requests_from(db: State, designer: Staff, font_id: Str, customer_id: Str) -> List<Request> {
+  require designer.role >= Role.designer.rank()
+
+  db.requests_by(customer_id)
+    .map(((id, stored)) => open_request(User.of_staff(designer), id, stored)?.request else never)
+    .filter(request => request.font_id == font_id)
+}
+
 // Another customer's request gets the same answer as one that doesn't exist.
 pub fn request_to_see(db: State, user: User, id: Str) -> OwnedRequest {
   stored = db.requests.get(id) else fail calls.not_found(no_such_request)

@@ -5,6 +5,7 @@ import ../share/characters
 import ./access
 import ./account
 import ./decline { Decline, Reason }
+import ./decline_notices
 import ./progress
 import ./releases
 import ./state { State }
@@ -75,13 +76,9 @@ export mutation add(
     fail calls.invalid("Some of that is in the next release. Take it out first.", field: "list")
   }
 
-  declines.push(Decline {
-    characters: refused,
-    reason,
-    declined_at: tx.now,
-    designer_id: designer.id,
-  })
-
+  added = Decline { characters: refused, reason, declined_at: tx.now, designer_id: designer.id }
+  decline_notices.add(designer, db, edit tx, font_id, font.details.name, added)
+  declines.push(added)
   db.declines.put(font_id, declines)
 }
 

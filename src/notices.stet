@@ -47,9 +47,21 @@ pub fn send_all() {
   Notices {}.run_calls(database, :one_peer, job => send(mailer, site_url, job))
 }
 
-// If this fails, it's called again later.
 fn send(mailer: Mailer, site_url: Href, job: jobs.Job<Notice>) {
   Notice { customer_id, font_name, version, requests } = job.value
+  news = "{font_name} {version} is out, and fulfills {requests} of your requests."
+  send_news(mailer, site_url, job.idempotency_key, customer_id, "Your characters are ready", news)
+}
+
+// Mails `news` to a customer, with a link to their requests. If this fails, its job is tried again.
+pub fn send_news(
+  mailer: Mailer,
+  site_url: Href,
+  idempotency_key: Str,
+  customer_id: Str,
+  subject: Str,
+  news: Str,
+) {
   customer = database.members().get(customer_id) else return
   if customer.disabled { return }
   address = smtp.Address.parse_international(customer.name) else return
@@ -58,9 +70,9 @@ fn send(mailer: Mailer, site_url: Href, job: jobs.Job<Notice>) {
   message = smtp.Mail {
     sender: smtp.Mailbox { name: "", address: mailer.sender },
     to: [smtp.Mailbox { name: "", address }],
-    subject: "Your characters are ready",
-    text: "{font_name} {version} is out, and fulfills {requests} of your requests.\n\n{link}\n",
+    subject,
+    text: "{news}\n\n{link}\n",
   }
 
-  jobs.require_sent(mail.try_send_smtp(mailer.relay, job.idempotency_key, message))
+  jobs.require_sent(mail.try_send_smtp(mailer.relay, idempotency_key, message))
 }
