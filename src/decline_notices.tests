@@ -1,12 +1,17 @@
 import calls { Edit, Seen }
-import server/scenarios { Checkpoint, TestClient, checkpoint, wait }
+import tasks
+import server/scenarios {
+  Checkpoint, TestClient, checkpoint, kill, power_loss, set_disk_fault, set_peer, start, wait,
+}
 import ./account { joined, signed_in }
+import ./decline { Reason }
 import ./declines
 import ./helpers { ask, published_font }
 import ./main { play }
 import ./people { invited }
 import ./request { RequestDetails }
 import ./requests
+import ./releases
 
 with scenarios
 
@@ -140,5 +145,128 @@ test "a mail has only the characters that its customer needs in that font, after
     wait(1m)
     expect mails_to("ann", since) == [tern_mail(["é U+00E9"], ["No room."], 1)]
     expect mails_to("bo", since) == [tern_mail(["ŋ U+014B"], ["No room."], 1)]
+  })
+}
+
+// ## When things go wrong
+
+test "a decline is accepted at once while the relay is down, and its mail outlasts a restart" {
+  play(() => {
+    (admin, ann) = (signed_in("admin"), joined("ann"))
+    (tern, _) = tern_and_plover(admin)
+    _ = ask(ann, tern, "ŋ")
+    set_peer("smtp", :down)
+
+    since = checkpoint()
+    admin.send(Server.declines.add(tern, "ŋ", "No room."))
+    expect checkpoint().at - since.at < 1_000
+    wait(each(0s, 1m))
+    if each(false, true) { power_loss() } else { kill() }
+    start([])
+    wait(1m)
+    expect mails_to("ann", since).is_empty()
+
+    set_peer("smtp", :ok)
+    wait(30m)
+    expect mails_to("ann", since) == [tern_mail(["ŋ U+014B"], ["No room."], 1)]
+  })
+}
+
+test "a mail that's waiting outlasts reconsidering, but not its account being disabled" {
+  play(() => {
+    (admin, ann, (bo, bo_id)) = (signed_in("admin"), joined("ann"), invited("bo"))
+    (tern, _) = tern_and_plover(admin)
+    _ = (ask(ann, tern, "ŋ"), ask(bo, tern, "ŋ"))
+    set_peer("smtp", :down)
+
+    since = checkpoint()
+    admin.send(Server.declines.add(tern, "ŋ", "No room."))
+    admin.send(Server.people.set_disabled(bo_id, true))
+    decision = copy admin.send(Server.declines.list(tern))[0].decision
+    admin.send(Server.declines.reconsider(tern, Seen.of(decision)))
+    set_peer("smtp", :ok)
+    wait(30m)
+    expect mails_to("ann", since) == [tern_mail(["ŋ U+014B"], ["No room."], 1)]
+    expect mails_to("bo", since).is_empty()
+  })
+}
+
+test "a decline that's refused or can't be saved mails nobody" {
+  play(() => {
+    (admin, ann) = (signed_in("admin"), joined("ann"))
+    (tern, _) = tern_and_plover(admin)
+    _ = ask(ann, tern, "ŋéa")
+    admin.send(Server.releases.add(tern, "é"))
+
+    since = checkpoint()
+    for list in ["ŋé", "ŋ z-a", "a"] {
+      expect admin.send(Server.declines.add(tern, list, "No.")) fails e and e.kind is :invalid
+    }
+
+    declining = Server.declines.add(tern, "ŋ", "No.")
+    expect ann.send(declining) fails e and e.kind is :forbidden
+    set_disk_fault(:full)
+    expect admin.post_call(declining).status() == 507
+    set_disk_fault(:ok)
+    wait(1m)
+    expect since.outgoing_calls("MAIL ").is_empty()
+  })
+}
+
+test "of two designers who decline a character at once, only one has their reason mailed" {
+  play(() => {
+    (designers, ann) = ([signed_in("admin"), invited("di", :designer).0], joined("ann"))
+    (tern, _) = tern_and_plover(designers[0])
+    _ = ask(ann, tern, "ŋ")
+
+    since = checkpoint()
+    simulate(only: [], () => {
+      replies =
+        tasks.map_index(2, i => designers[i].post_call(Server.declines.add(tern, "ŋ", "No {i}.")))
+      expect replies.map(reply => reply.status()).sorted() == [200, 400]
+      winner = replies.find_where(reply => reply.status() == 200) else never
+      wait(1m)
+      expect mails_to("ann", since) == [tern_mail(["ŋ U+014B"], ["No {winner}."], 1)]
+    })
+  })
+}
+
+// A relay may be cut off after it has taken a mail. Its id then lets a mailbox hide the repeat.
+test "whatever fails, a decline is mailed exactly when it was saved, and under one id" {
+  play(() => {
+    (admin, ann) = (signed_in("admin"), joined("ann"))
+    (tern, _) = tern_and_plover(admin)
+    _ = ask(ann, tern, "ŋ")
+
+    since = checkpoint()
+    simulate(() => {
+      _ = admin.post_call(Server.declines.add(tern, "ŋ", "No room."))
+      wait(1s)
+    })
+
+    wait(30m, jumps: 10)
+    ids = Set.of(since.outgoing_calls("MAIL ").map(it => it.header("message-id")))
+    expect ids.size == admin.send(Server.declines.list(tern)).size and not ids.has("")
+    expect mails_to("ann", since).all(it => it == tern_mail(["ŋ U+014B"], ["No room."], 1))
+  })
+}
+
+test "no reason is cut short, or keeps its mail from being sent" {
+  play(() => {
+    (admin, ann) = (signed_in("admin"), joined("ann"))
+    (tern, _) = tern_and_plover(admin)
+    _ = ask(ann, tern, "ŋ")
+
+    since = checkpoint()
+    lines = each<List<Text>>(
+      ["𐐨".repeat(500)],
+      ["No.", ".", "..", "", "Bcc: bo@example.com"],
+      [" <b>=41</b> \{0}\t", "\u{0}\u{1b}\u{85}\u{2028} "],
+    )
+    reason = Reason.of(lines.join(each("\n", "\r\n"))) else panic("it's a fair reason")
+    admin.send(Server.declines.add(tern, "ŋ", reason))
+    wait(1m)
+    expect mails_to("ann", since) == [tern_mail(["ŋ U+014B"], lines, 1)]
+    expect since.outgoing_calls("MAIL ").size == 1
   })
 }

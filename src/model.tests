@@ -2,8 +2,9 @@
 // customers and designers then read. The model uses none of the server's code.
 import calls { Edit, Seen }
 import extra/data_table { Query }
-import server/scenarios { Reply, TestClient, kill, start }
+import server/scenarios { Checkpoint, Reply, TestClient, checkpoint, kill, start, wait }
 import ./account { joined, signed_in }
+import ./decline_notices { mails_to, tern_mail }
 import ./declines { Decision }
 import ./desk { Totals }
 import ./helpers { published_font, spelled }
@@ -66,6 +67,7 @@ data Model {
   declines: List<Decision> = [],
   requests: List<Asked> = [],
   is_cy_disabled: Bool = false,
+  decline_mails: List<(Text, List<Text>)> = [],  // each customer's name, and their mail's lines
 }
 
 fn letters_in(text: Str) -> List<Char> { alphabet.filter(c => text.chars.has(c)) }
@@ -103,6 +105,28 @@ fn Model.progress(self, asked: Asked) -> Text {
   }
 
   line
+}
+
+fn Model.decline(edit self, refused: List<Char>, reason: Str) {
+  @declines.push(Decision { characters: refused, reason })
+  for name in ["ann", "bo", "cy"] {
+    own = @counted().filter(it => it.customer == name)
+    held_back = own.map(it => shared(@missing(it), refused)).filter(it => not it.is_empty())
+    listed = refused.filter(c => held_back.any(it => it.has(c))).map(mailed_as)
+    if not listed.is_empty() {
+      @decline_mails.push((name, tern_mail(listed, [reason], held_back.size)))
+    }
+  }
+}
+
+table mailed_as(letter: Char) -> Text {
+  'é'        => "é U+00E9"
+  'ø'        => "ø U+00F8"
+  'Ŋ'        => "Ŋ U+014A"
+  'ŋ'        => "ŋ U+014B"
+  '\u{3a9}'  => "\u{3a9} U+03A9"
+  '\u{2126}' => "U+2126"
+  else       => panic("nobody asks for that")
 }
 
 // What the model would be if `letters` were published.
@@ -222,9 +246,7 @@ fn take_step(scene: Scene, edit model: Model, step: Step, number: Int) {
       is_fair = not refused.is_empty() and shared(refused, model.gathered).is_empty()
       expect accepted(admin.post_call(Server.declines.add(font_id, letters.text, "No {number}")))
         == is_fair
-      if is_fair {
-        model.declines.push(Decision { characters: refused, reason: "No {number}" })
-      }
+      if is_fair { model.decline(refused, "No {number}") }
     }
     :reconsider => if not model.declines.is_empty() {
       admin.send(Server.declines.reconsider(font_id, Seen.of(model.declines.remove(0))))
@@ -317,6 +339,15 @@ fn compare_people(scene: Scene, model: Model) {
   }
 }
 
+// This leaves out the mail for releases.
+fn compare_mail(since: Checkpoint, model: Model) {
+  wait(1s)
+  for name in ["ann", "bo", "cy"] {
+    expect mails_to(name, since).filter(lines => not lines[0].contains(" is out, "))
+      == model.decline_mails.filter(it => it.0 == name).map(it => copy it.1)
+  }
+}
+
 fn accepted(reply: Reply) -> Bool {
   expect reply.status() is 200 | 400
   reply.status() == 200
@@ -335,6 +366,8 @@ test "the server agrees with a plain model" (steps: Steps) {
     scene.admin.send(Server.releases.add(alder, "é"))
     scene.admin.send(Server.declines.add(alder, "ø", "Not in Alder."))
 
+    wait(1s)
+    since = checkpoint()
     var model = Model {}
     ask(edit model, scene.font_id, "cy", cy, details_for(:small, 0))
     opening: List<Step> = [
@@ -346,6 +379,7 @@ test "the server agrees with a plain model" (steps: Steps) {
       compare_designers(scene, model)
       compare_plans(scene, model)
       compare_people(scene, model)
+      compare_mail(since, model)
     }
   })
 }
