@@ -1,5 +1,6 @@
 import calls { Edit, Seen }
 import tasks
+import test_tabs { css }
 import server/scenarios {
   Checkpoint, TestClient, checkpoint, kill, power_loss, set_disk_fault, set_peer, start, wait,
 }
@@ -145,6 +146,26 @@ test "a mail has only the characters that its customer needs in that font, after
     wait(1m)
     expect mails_to("ann", since) == [tern_mail(["é U+00E9"], ["No room."], 1)]
     expect mails_to("bo", since) == [tern_mail(["ŋ U+014B"], ["No room."], 1)]
+  })
+}
+
+test "the form says that customers will be mailed, and a lost reply doesn't mail them twice"
+    with test_tabs {
+  play(() => {
+    (admin, ann) = (signed_in("admin"), joined("ann"))
+    (tern, _) = tern_and_plover(admin)
+    _ = ask(ann, tern, "ŋ")
+    tab = admin.open_tab("/desk/{tern}")
+    tab.click("Decline ŋ")
+    expect tab.has_text(css("dialog"), "Every customer who needs one of these will be mailed")
+
+    since = checkpoint()
+    tab.type("Reason", "No room.\nSorry.")
+    tab.set_network(:lost_reply(1))
+    tab.click("Decline")
+    wait(1m)
+    expect tab.is_visible("No character is waiting to be drawn.") and tab.count(css("dialog")) == 0
+    expect mails_to("ann", since) == [tern_mail(["ŋ U+014B"], ["No room.", "Sorry."], 1)]
   })
 }
 

@@ -28,7 +28,7 @@ pub view DeclineDialog(font_id: Text, suggested: List<Char>, on.close) {
           "Reason"
           <textarea name="reason" aria-label="Reason" required autofocus></textarea>
           <small>
-            "Every customer who needs one of these will read it, so don’t quote anyone’s text."
+            "Every customer who needs one of these will be mailed this reason, so don’t quote anyone’s text."
           </small>
         </label>
       </div>
