@@ -27,6 +27,13 @@
 @media (width < 70rem) { .with-aside { grid-template-columns: minmax(0, 1fr) } }
 @media (width < 50rem) { .halves { grid-template-columns: minmax(0, 1fr) } }
 
+/* A font's six sections don't fit in one row on a phone, so they take two. */
+.sections { flex-wrap: wrap; row-gap: 0 }
+@media (width < 32rem) {
+  .sections { column-gap: 0 }
+  .sections > * { flex: 1 0 33%; justify-content: center }
+}
+
 .cards {
   display: grid; grid-template-columns: repeat(auto-fill, minmax(min(20rem, 100%), 1fr)); gap: 1rem;
   padding: 0; list-style: none;

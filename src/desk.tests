@@ -1,5 +1,5 @@
 // The designers' screens, read back against answers that were worked out by hand.
-import test_tabs { BrowserTab, css }
+import test_tabs { BrowserTab, css, role }
 import server/scenarios { TestClient, becomes_true }
 import ./account { joined, signed_in }
 import ./helpers { ask, new_font, published_font, release }
@@ -122,5 +122,25 @@ test "a customer's requests don't count while their account is disabled" {
 
     admin.send(Server.people.set_disabled(spammer_id, false))
     expect becomes_true(15s, () => ranking_on(tab) == ["ŋ 2 2 1", "ø 1 1 1"])
+  })
+}
+
+test "on a phone, all six sections can be read without scrolling sideways" with test_tabs {
+  play(() => {
+    admin = signed_in("admin")
+    tab = admin.open_tab("/desk/{busy_font(admin)}")
+    names: List<Text> = ["Most wanted", "Plan", "Requests", "Declined", "Characters", "Releases"]
+    for width in [320, 390, 520] {
+      tab.resize(width, 800)
+      for name in names {
+        tab.click(role(:tab, name))
+        expect tab.texts(role(:tab)) == names
+        expect tab.bounding_boxes(role(:tab))
+          .all(it => it.x >= 0.0 and it.x + it.width <= F64(width))
+        for part in [css("html"), css("[role=tablist]"), role(:tab)] {
+          expect not tab.overflows_horizontally(part)
+        }
+      }
+    }
   })
 }

@@ -71,6 +71,7 @@ view WorkbenchScreen(
 view SectionTabs(edit selected: Section) {
   <tabs.Tabs
     id="sections"
+    class="sections"
     aria-label="Sections"
     items={Section.all}
     selected={@selected}
