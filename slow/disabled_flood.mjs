@@ -3,16 +3,19 @@
 // more than a call can hold.
 // After `stet build`, run `PROGRAM=tmp/main PORT=8090 slow/disabled_flood.mjs`.
 import assert from "node:assert/strict";
-import { flood, fontInUse, workAtDesk } from "../test/support/flood.mjs";
+import { declineMost, flood, fontInUse, workAtDesk } from "../test/support/flood.mjs";
 import { withServer } from "../test/support/server.mjs";
 
-await withServer(async (admin, joined) => {
+await withServer(async (admin, joined, mailed) => {
   const font_id = await fontInUse(admin);
   const ann = await joined("ann");
   const details = { title: "Menu", text: "é" };
   const id = await ann("requests/ask", { font_id, details });
   await flood(joined, font_id, 150);
   await assert.rejects(admin("desk/fonts"), /got 507/);
+
+  // A request's own screen still opens, and has a button for declining.
+  await declineMost(admin, font_id, mailed, 150);
 
   const people = await admin("people/list");
   const counts = (start) => people.filter(({ name }) => name.startsWith(start)).map(({ requests }) => requests);

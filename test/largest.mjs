@@ -4,7 +4,7 @@
 import assert from "node:assert/strict";
 import { release, run, withServer } from "./support/server.mjs";
 
-await withServer(async (call) => {
+await withServer(async (call, _joined, mailed) => {
   const font_id = await call("fonts/add", { details: { name: "Everything", description: "" } });
   await release(call, font_id, "1.0", run(0, 1));
   for (let i = 0; i < 100; i++) {
@@ -19,6 +19,9 @@ await withServer(async (call) => {
   assert.equal((await call("desk/totals", { font_id })).fulfilled, 13);
   assert.equal((await call("desk/fonts"))[0].waiting, 87);
   assert.equal((await call("requests/mine")).length, 100);
+
+  await call("declines/add", { font_id, list: run(65_535, 65_535), reason: run(0, 500) });
+  assert.deepEqual(await mailed(/ more$|^This holds back/, 2), ["and 65,515 more", "This holds back 14 of your requests."]);
 
   // No copied list is longer than this one, in which every character goes by a six-digit code.
   const other_id = await call("fonts/add", { details: { name: "Private", description: "" } });

@@ -35,6 +35,14 @@ export async function workAtDesk(designer, font_id, waiting) {
   assert.equal((await designer("desk/totals", { font_id })).fulfilled, 1);
 }
 
+// Declines as much as a list can hold, with the longest reason. Each of the flood's accounts needs
+// some of it.
+export async function declineMost(designer, font_id, mailed, accounts) {
+  const list = Array.from({ length: 65_535 }, (_, i) => run(i * 13, 1)).join("");
+  await designer("declines/add", { font_id, list, reason: run(0, 500) });
+  assert.equal((await mailed(/^This holds back \d+ of your requests/, accounts)).length, accounts);
+}
+
 // Returns the id of a font that has a to z, and one ordinary request.
 export async function fontInUse(admin) {
   const font_id = await admin("fonts/add", { details: { name: "Tern", description: "" } });

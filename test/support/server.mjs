@@ -38,18 +38,26 @@ function client({ printsTimes }) {
   };
 }
 
-// Gives `scene` the admin's client, and a function that joins a customer and returns theirs.
+// Gives `scene` the admin's client, a function that joins a customer and returns theirs, and one that
+// waits until `count` lines of mail match a pattern and returns those.
 export async function withServer(scene) {
   const folder = mkdtempSync(join(tmpdir(), "letters-"));
   const settings = { DATA: join(folder, "data"), SMTP: "log", ADMIN_EMAIL: "admin@example.com", ADMIN_PASSWORD: password };
   const server = spawn(PROGRAM, [], { env: { ...process.env, ...settings }, stdio: ["ignore", "ignore", "pipe"] });
   const exited = once(server, "exit");
-  const codes = [];
+  const [codes, mailLines] = [[], []];
   createInterface(server.stderr).on("line", (line) => {
     const code = line.match(/^mail: +(\w{4}-\w{4}-\w{4})$/)?.[1];
     if (code) codes.push(code);
-    else if (!/^(audit|mail):/.test(line)) console.error(line);
+    else if (line.startsWith("mail:")) mailLines.push(line.replace(/^mail: *"?|"$/g, ""));
+    else if (!line.startsWith("audit:")) console.error(line);
   });
+
+  async function mailed(pattern, count) {
+    const matches = () => mailLines.filter((line) => pattern.test(line));
+    await waitFor(`mail with ${pattern}`, () => matches().length >= count);
+    return matches();
+  }
 
   async function joined(name) {
     const [call, account] = [client({ printsTimes: false }), { name, email: `${name}@example.com`, password }];
@@ -63,7 +71,7 @@ export async function withServer(scene) {
     await waitFor("the server", () => fetch(`${site}/healthz`).then((reply) => reply.ok, () => false));
     const admin = client({ printsTimes: true });
     await admin("account/sign_in", { email: settings.ADMIN_EMAIL, password });
-    await scene(admin, joined);
+    await scene(admin, joined, mailed);
   } finally {
     server.kill();
     await exited;
