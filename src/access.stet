@@ -94,15 +94,30 @@ pub fn requests_for(db: State, designer: Staff, font_id: Str) -> List<OwnedReque
 // These two reach the same requests as `requests_for`, but a customer at a time, so that a call
 // needn't hold all of a flood.
 pub fn customers_for(db: State, _designer: Staff, font_id: Str) -> Set<Text> {
-  Set.of(db.counted_ids(font_id).map(id => db.requests.get(id)?.owner else never))
+  claim every id: Text {
+    result.has(id) == (db.disabled.row(id) is none and not db.asked_by(id, font_id).is_empty())
+  }
+
+  owners = db.counted_ids(font_id).map(id => db.requests.get(id)?.owner else never)
+  spec counted = db.counted_requests(font_id)
+  prove every row in counted { identical(db.requests.row(row.0), some(row.1)) }
+  prove every i, owner in owners { owner == counted[i].1.owner }
+  prove every row in counted { owners.has(row.1.owner) }
+  prove every row in counted { db.disabled.row(row.1.owner) is none }
+  prove every row in counted { not db.asked_by(row.1.owner, font_id).is_empty() }
+  Set.of(owners)
 }
 
 pub fn requests_from(db: State, designer: Staff, font_id: Str, customer_id: Str) -> List<Request> {
   require designer.role >= Role.designer.rank()
+  claim identical(result, db.asked_by(customer_id, font_id))
 
-  db.requests_by(customer_id)
+  requests = db.requests_by(customer_id)
     .map(((id, stored)) => open_request(User.of_staff(designer), id, stored)?.request else never)
-    .filter(request => request.font_id == font_id)
+  spec saved = db.requests.entries().filter(row => row.1.owner == customer_id)
+  prove every i, request in requests { identical(request, state.inside(saved[i].1)) }
+  prove identical(requests, saved.map(row => state.inside(row.1)))
+  requests.filter(request => request.font_id == font_id)
 }
 
 // Another customer's request gets the same answer as one that doesn't exist.

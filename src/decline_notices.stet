@@ -9,6 +9,7 @@ import ./access
 import ./decline { Decline }
 import ./mail_settings
 import ./notices
+import ./progress
 import ./request { Request }
 import ./state { State, database }
 
@@ -43,12 +44,57 @@ pub fn add(
   font_name: Str,
   decline: Decline,
 ) {
-  for customer_id in access.customers_for(db, designer, font_id) {
-    requests = access.requests_from(db, designer, font_id, customer_id)
-    if notice_for(customer_id, requests, font_name, decline) is some(notice) {
-      DeclineNotices {}.add(edit tx, customer_id, notice)
+  for notice in notices_for(designer, db, font_id, font_name, decline) {
+    DeclineNotices {}.add(edit tx, notice.customer_id, notice)
+  }
+}
+
+fn notices_for(
+  designer: Staff,
+  db: State,
+  font_id: Str,
+  font_name: Str,
+  decline: Decline,
+) -> List<DeclineNotice> {
+  // A customer has one exactly if they aren't disabled and have a request that's held back.
+  claim every id: Text {
+    result.any(notice => notice.customer_id == id)
+      == (db.disabled.row(id) is none
+        and any request in db.asked_by(id, font_id) { is_held_back(request, decline) })
+  }
+
+  claim every j, later in result {
+    every i in 0..j { result[i].customer_id != later.customer_id }
+  }
+
+  claim every notice in result {
+    is_notice(notice, db.asked_by(notice.customer_id, font_id), font_name, decline)
+  }
+
+  // Nobody is told of a character that only someone else has asked for, or is told of none.
+  claim every notice in result {
+    not notice.listed.is_empty() and every c in notice.listed {
+      any request in db.asked_by(notice.customer_id, font_id) {
+        progress.needs(request.details.text, c)
+      }
     }
   }
+
+  customers = access.customers_for(db, designer, font_id)
+  var found = List<DeclineNotice>()
+  for customer_id in customers {
+    invariant every id: Text {
+      found.any(notice => notice.customer_id == id)
+        == (customers.has(id)
+          and not _rest.has(id)
+          and any request in db.asked_by(id, font_id) { is_held_back(request, decline) })
+    }
+
+    requests = access.requests_from(db, designer, font_id, customer_id)
+    if notice_for(customer_id, requests, font_name, decline) is some(notice) { found.push(notice) }
+  }
+
+  found
 }
 
 fn notice_for(
@@ -57,12 +103,30 @@ fn notice_for(
   font_name: Str,
   decline: Decline,
 ) -> DeclineNotice? {
-  held_back = requests
-    .map(request => declined_in(request.details.text, decline))
-    .filter(declined => not declined.is_empty())
-  if held_back.is_empty() { return none }
+  claim (result is not none) == any request in requests { is_held_back(request, decline) }
+  claim if result is some(notice) {
+    notice.customer_id == customer_id and is_notice(notice, requests, font_name, decline)
+  }
 
-  needed = characters.in_order(Set.of(held_back.flat_map(declined => copy declined)))
+  var found = Set<Char>(), held_back = 0
+  for at, request in requests {
+    invariant held_back == requests[..at].count(it => is_held_back(it, decline))
+    invariant every c: Char {
+      found.has(c)
+        == (decline.characters.has(c)
+          and any i in 0..at { progress.needs(requests[i].details.text, c) })
+    }
+
+    declined = declined_in(request.details.text, decline)
+    prove if declined.size > 0 { declined.has(declined[0]) and is_held_back(request, decline) }
+    prove declined.is_empty() == not is_held_back(request, decline)
+    if not declined.is_empty() { held_back += 1 }
+    found.extend(declined)
+  }
+
+  if held_back == 0 { return none }
+  needed = characters.in_order(found)
+  prove are_needed(needed, requests, decline)
   listed = needed.first_items(max_listed)
   DeclineNotice {
     customer_id,
@@ -70,11 +134,15 @@ fn notice_for(
     listed,
     more: needed.size - listed.size,
     reason: decline.reason,
-    requests: held_back.size,
+    requests: held_back,
   }
 }
 
 fn declined_in(text: Str, decline: Decline) -> List<Char> {
+  claim every c: Char {
+    result.has(c) == (progress.needs(text, c) and decline.characters.has(c))
+  }
+
   characters.needed_for(text).filter(character => decline.characters.has(character))
 }
 
@@ -108,4 +176,36 @@ fn news_in(notice: DeclineNotice) -> Text {
 fn line_for(character: Char) -> Text {
   code = characters.code_of(character)
   if typed_list.stands_alone(character) { "{character} {code}" } else { code }
+}
+
+// ## What the claims mean
+
+spec fn is_held_back(request: Request, decline: Decline) -> Bool {
+  any c in decline.characters { progress.needs(request.details.text, c) }
+}
+
+// It has the first 20 of the declined characters that the requests need, and exact counts.
+spec fn is_notice(
+  notice: DeclineNotice,
+  requests: [Request],
+  font_name: Str,
+  decline: Decline,
+) -> Bool {
+  notice.font_name == font_name
+    and notice.reason == decline.reason
+    and notice.requests == requests.count(request => is_held_back(request, decline))
+    and any needed: List<Char> {
+      are_needed(needed, requests, decline)
+        and notice.listed == needed[..min(20, needed.size)]
+        and notice.more == max(0, needed.size - 20)
+    }
+}
+
+spec fn are_needed(needed: [Char], requests: [Request], decline: Decline) -> Bool {
+  is_in_order = every i in 1..needed.size { needed[i - 1] < needed[i] }
+  is_in_order and every c: Char {
+    needed.has(c)
+      == (decline.characters.has(c)
+        and any request in requests { progress.needs(request.details.text, c) })
+  }
 }

@@ -64,6 +64,17 @@ export mutation add(
       }
   }
 
+  // Mail is queued once, for just the decline that's saved, and not at all for one that's refused.
+  claim decline_notices.add.calls.size == if succeeds { 1 } else { 0 }
+  claim if succeeds {
+    every decline_notices.add(_, seen, _, mailed_font_id, font_name, mailed) returned _ {
+      identical(seen, old db)
+        and mailed_font_id == font_id
+        and db.fonts.row(font_id)?.details.name == font_name
+        and identical(db.declines_for(font_id).last(), some(mailed))
+    }
+  }
+
   font = access.font_to_work_on(db, designer, font_id)
   var declines = db.declines_for(font_id)
   refused =

@@ -144,6 +144,14 @@ pub spec fn State.counted_requests(self, font_id: Text) -> List<(Text, Private<R
     .filter(row => @disabled.row(row.1.owner) is none)
 }
 
+// A customer's requests for a font.
+pub spec fn State.asked_by(self, customer_id: Text, font_id: Text) -> List<Request> {
+  @requests.entries()
+    .filter(row => row.1.owner == customer_id)
+    .map(row => inside(row.1))
+    .filter(request => request.font_id == font_id)
+}
+
 pub const database = saved_state.Database<State>.new()
 
 // Users sign in with an email address that they've shown is theirs. Their session is in a cookie.
