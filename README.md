@@ -1,6 +1,6 @@
 # The Letters We're Missing
 
-A type foundry's request desk. A customer picks a font and pastes the text that they need to set, sees which characters it lacks, and watches that list shrink. Designers see the missing characters ranked by the requests they'd complete and then by those they'd help. They plan the next release for the time that they have, gather its characters in private and publish it, or decline a character with a reason. NOTES.md has the rules, and an open question.
+A type foundry's request desk. A customer picks a font and pastes the text that they need to set, sees which characters it lacks, and watches that list shrink. Designers see the missing characters ranked by the requests they'd complete and then by those they'd help. They plan the next release for the time that they have, gather its characters in private and publish it, or decline a character with a reason. Customers get a mail when a release fulfills a request, and when a character that one needs is declined. NOTES.md has the rules, and an open question.
 
     ADMIN_EMAIL=you@example.com ADMIN_PASSWORD=… stet run --watch    # serves it at http://127.0.0.1:8081
     stet test                                                        # needs Node 22.15 or later
@@ -43,6 +43,7 @@ These are about the server's replies and what it saves. That the page asks for t
 - **Publishing** adds one release, with just the characters that the call says the designer saw, and lifts just their declines. The others keep their reasons. A designer whose list is up to date, and isn't empty, is only refused a version that's taken. Which versions count as the same, and that the page sends the list that it showed, are only tested.
 - **Fair requests are accepted.** A new one is saved as it was sent, unless its font isn't published, it's a repeat, or its customer has 100. An edit saves the title and the text that were sent, changes nothing else in the request, and can't make it a repeat. Its customer can withdraw a request that hasn't changed since they saw it. That a fair edit is accepted is only tested.
 - **Declining** covers just the listed characters that the font lacks. It changes no font and no other font's declines, and replaces no earlier reason.
+- **Who is mailed about a decline.** One that's accepted makes exactly one notice for each customer with a request for that font that needs a newly declined character, unless they're recorded as disabled, and none for anyone else. One that's refused makes none. A notice has the font's name, the whole reason, the first 20 of those characters that the customer needs, in Unicode's order, and exact counts of the rest and of their requests that are held back. Queuing each notice, wording it as a mail and delivering it are only tested, and so is that no other call sends one.
 - **Striking** takes just the listed characters from that font.
 - **A list that's accepted** gives only characters that were typed in it, or that lie between the ends of a run or a range of codes in it, or that a code in it names. That it gives all that it should, which lists are refused, how it's split at white space and how a code's digits are read are only tested.
 - **No mutation can break these,** and they're also checked at every change:
@@ -58,20 +59,21 @@ The proofs take Stet's store, its sign-in and its Unicode tables on trust. They 
 - Only staff can disable an account or set someone else's name. The store checks that at every change.
 
 ## What's only tested
-Everything else, such as what gathering a list and reconsidering do, that a copied list reads back, that fonts' names differ, the limit on a font's size, the mail, accounts and their numbers of requests, and the page's views.
-- src/model.tests takes random steps on the server and on a plain model of NOTES.md, and compares what customers and designers then read.
+Everything else, such as what gathering a list and reconsidering do, that a copied list reads back, that fonts' names differ, the limit on a font's size, the rest of the mail, accounts and their numbers of requests, and the page's views.
+- src/model.tests takes random steps on the server and on a plain model of NOTES.md, and compares what customers and designers then read, and the mail about declines.
 - src/planning.tests compares plans with a plain model of the steps, and share/typed_list.tests writes and reads back every character.
 - Scenes run the real page and server with several people, stale screens, lost replies and crashes. Most of those in src/privacy.tests run twice, with a secret and without it, and compare what each route sends an outsider.
+- src/decline_notices.tests reads whole mails, and sends them through outages and crashes. A scene in src/desk.tests measures the sections at a phone's width, and needs Chromium.
 - test/largest.mjs runs the built server with the largest font, and a hundred of the longest requests.
 - test/large_plans.mjs gets a plan for 500 from 2,000 requests within two seconds, and another from requests that are made to be slow.
-- test/flood.mjs works at the desk while 25 accounts each have a hundred of those. slow/disabled_flood.mjs, which is run by hand, reads the counts under People while there are 150 such accounts, and works at the desk after disabling them.
+- test/flood.mjs works at the desk while 25 accounts each have a hundred of those, and declines something that each of them needs. slow/disabled_flood.mjs, which is run by hand, declines and reads the counts under People while there are 150 such accounts, and works at the desk after disabling them.
 
 If a browser won't copy a list, a dialog shows it to copy by hand. No test covers that.
 
 ## Finding your way
 - share/characters.stet says what a character is, and share/typed_list.stet reads designers' lists. Both the server and the page use them.
 - src/state.stet has the tables and their rules, and src/access.stet says who may see what. src/privacy.stet proves that customers see no more.
-- src/progress.stet, src/ranking.stet, src/bundles.stet and src/planning.stet work out the answers. src/routes.stet lists the files that the page calls.
+- src/progress.stet, src/ranking.stet, src/bundles.stet and src/planning.stet work out the answers, and src/notices.stet and src/decline_notices.stet mail customers. src/routes.stet lists the files that the page calls.
 - site/ is the page, which starts in site/src/app.stet.
 
 The page uses Stet's look, data tables, dialogs, tabs, toasts, tooltips and icons. It leaves out the combobox, since a foundry's fonts fit in a plain select, and its MultiSelect, since designers paste characters by the hundred and don't pick them. It has no menus, since nothing has more than a few buttons.
@@ -84,6 +86,6 @@ For a hosting service, run `stet release --verify --target x86_64-linux-gnu` and
 - STET_BEHIND_PROXY=https says that a proxy in front of it handles TLS. With no proxy, as on a local network, set it to `none`. Passwords and cookies then travel unencrypted.
 - DATA is the folder that it saves in, which has to be on a disk that lasts. After the first start, set DATA_THERE=1, so that it won't start empty if that disk is missing. Back it up with `out/backup --from FOLDER --to NEW_FOLDER`, and never with cp. Do that before an upgrade, since an older build may refuse what a newer one has saved.
 - ADMIN_EMAIL and ADMIN_PASSWORD add an admin. Use an address that's yours, since its mail can reset the password. If no admin can sign in, a new address adds another.
-- SMTP is the mail relay's HOST:PORT, and SMTP_LOGIN is user:password@HOST if it needs a login. MAIL_FROM is the sender's address, and SITE_URL is where a mail's links lead.
+- SMTP is the mail relay's HOST:PORT, and SMTP_LOGIN is user:password@HOST if it needs a login. MAIL_FROM is the sender's address, and SITE_URL is where a mail's links lead. If the server or the connection stops just as the relay takes a mail about a release or a decline, it's sent again with the same Message-ID, by which many mailboxes hide the repeat.
 
-Designers' screens read all of a font's requests, and a call may use 256 MiB. So somewhere past 3,000 of the longest requests for one font, the Desk and that font's screen stop opening. People still opens, and shows how many requests each account has. Sort it by Requests, and disable the accounts that made them to bring the screens back.
+Designers' screens read all of a font's requests, and a call may use 256 MiB. So somewhere past 3,000 of the longest requests for one font, the Desk and that font's screen stop opening. People still opens, and shows how many requests each account has. Sort it by Requests, and disable the accounts that made them to bring the screens back. Declining reads all of a font's requests too, but a customer at a time. With 15,000 of the longest it takes about four seconds, while other saves wait, and it's refused if it would take ten.
