@@ -31,28 +31,39 @@ A list is refused, and changes nothing, if it has:
 - More than 65,535 different characters, or none.
 
 ## What's proved
-These are about the server's replies and what it saves. That the page asks for the right thing and draws the answer is only tested.
+The proofs are about the server's replies and what it saves. These gaps apply to several of the rules below.
+- **The page is only tested.** So where a rule speaks of what a designer saw, the proof is about the list that their page sent. REVIEWS.md has two cases where that list includes someone else's change, with no warning.
+- **That a fair change is accepted is only tested,** unless its rule says otherwise. The proofs say what it does if it is.
+- **Which characters a designer's list gives is mostly only tested.** The rules for declining and striking start from those characters, and the rule for lists says what's proved of them.
+- **Disabling an account is only tested.** The rules start from the saved record of who is disabled.
 
-- **Fulfilment.** A customer is sent each of their requests and no other, measured against its own font. Its missing list is exactly the characters of the composed text, other than white space, that are in no published release. Composing leaves text that's already in NFC alone. Otherwise it keeps each twin, such as the ohm sign, and applies NFC just between them. So a twin that was typed, unless it's white space, is missing exactly when the font hasn't published that very character. A request is fulfilled exactly when nothing is missing, and is otherwise Open, Partly declined or Declined by how many of them are declined.
+**For customers**
+- **Fulfilment.** A customer is sent each of their requests and no other. Its missing list is exactly the characters of its text, apart from white space, that are in no published release of its font. It's fulfilled exactly when nothing is missing. Otherwise it's Open, Partly declined or Declined, as none, some or all of what's missing is declined.
+- **Accents and lookalikes.** Letters and their accents are first joined by Unicode's NFC. But a character that NFC would swap for a lookalike, such as the ohm sign, is kept as it was typed. Unless it's white space, it's missing exactly when the font hasn't published that very character.
 - **Reasons and progress.** A request comes with the reason for each decline of something that it lacks, and no other. It comes with each release since it was made that brought some of its text, and no other.
-- **The preview** gets its list from the same proved function, and the font that it's sent has just the published characters. The few lines of the view that join those two are only tested.
-- **The ranking,** from the saved rows to the reply. It counts each of the font's requests, apart from those of accounts that are recorded as disabled. That disabling an account records it is only tested. It has the first 1,000 of the characters that are missing and not declined, with exact counts of requests completed, requests helped and customers. The order follows the first two, and then Unicode. All of that holds when looking past the next release too. The counts of requests waiting, fulfilled and completed by the next release are exact. The desk's cards, the list of requests and the suggested sets are only tested.
-- **A plan** stays within its budget, and says exactly how much is unused. It has no character twice, and none that's published, in the next release or declined. Each step's characters are in Unicode's order. Its counts and running totals are exact, and count just the requests that the next release would complete with those steps and not without them. Which sets it picks, which characters are partners, that it goes on until nothing fits, and its count of the requests that are left to complete are only tested.
-- **Gathering from a plan** is accepted only if the plan for that budget and switch begins with the steps that the call says the designer saw. It adds just their characters, and the next release then completes exactly as many more requests as they said. It changes nothing else, and a refusal changes nothing. That steps which still stand are accepted, and that the page sends the ones that it showed, are only tested.
-- **Customers learn nothing of unpublished work or of each other's requests.** When a customer lists or opens fonts or requests, or makes, edits or withdraws a request, the reply or refusal depends only on the published fonts, their declines, and that customer's own name and requests. None of those changes when someone else makes, edits or withdraws a request, or when a designer gathers characters, from a list or a plan, or works on a font with no release. That a new request's id gives nothing away, that the calls for accounts, the mail and an open page's connection don't either, and that designers' calls refuse a customer, are only tested. The compiler checks that only two functions can open a private row.
-- **Publishing** adds one release, with just the characters that the call says the designer saw, and lifts just their declines. The others keep their reasons. A designer whose list is up to date, and isn't empty, is only refused a version that's taken. Which versions count as the same, and that the page sends the list that it showed, are only tested.
-- **Fair requests are accepted.** A new one is saved as it was sent, unless its font isn't published, it's a repeat, or its customer has 100. An edit saves the title and the text that were sent, changes nothing else in the request, and can't make it a repeat. Its customer can withdraw a request that hasn't changed since they saw it. That a fair edit is accepted is only tested.
-- **Declining** covers just the listed characters that the font lacks. It changes no font and no other font's declines, and replaces no earlier reason.
-- **Who is mailed about a decline.** One that's accepted makes exactly one notice for each customer with a request for that font that needs a newly declined character, unless they're recorded as disabled, and none for anyone else. One that's refused makes none. A notice has the font's name, the whole reason, the first 20 of those characters that the customer needs, in Unicode's order, and exact counts of the rest and of their requests that are held back. Queuing each notice, wording it as a mail and delivering it are only tested, and so is that no other call sends one.
-- **Striking** takes just the listed characters from that font.
-- **A list that's accepted** gives only characters that were typed in it, or that lie between the ends of a run or a range of codes in it, or that a code in it names. That it gives all that it should, which lists are refused, how it's split at white space and how a code's digits are read are only tested.
-- **No mutation can break these,** and they're also checked at every change:
-  - Only designers change fonts, releases and declines.
-  - Only its customer makes, edits or withdraws a request.
-  - A new release has just the characters that had been gathered for it.
-  - A published release never disappears or gains a character, and only loses one by recording it as struck.
+- **The preview** finds what's missing by the same proved code, and is sent just the font's published characters.
+- **Asking, editing and withdrawing.** A request with a valid title and text is accepted and saved as it was sent, unless its font isn't published, it's a repeat, or its customer has 100. An edit saves the title and the text that were sent, changes nothing else in the request, and can't make it a repeat. A customer can always withdraw a request that hasn't changed since they saw it.
+- **Customers learn nothing of unpublished work or of each other's requests** when they list or open fonts or requests, or make, edit or withdraw a request. The reply or refusal depends only on the published fonts, their declines, and that customer's own name and requests. None of those changes when someone else makes, edits or withdraws a request, or when a designer gathers characters or works on a font with no release. The compiler also checks that only two functions can open a saved request or a next release. It's only tested that designers' calls refuse a customer, and that nothing leaks by a new request's id, the calls for accounts, the mail or an open page's connection.
+- **Who should be mailed about a decline.** The list has each customer once who isn't disabled and has a request for that font that needs a newly declined character, and nobody else. For each it has the font's name, the whole reason, the first 20 such characters that they need, in Unicode's order, and exact counts of the rest and of their requests that are held back. Mailing is started once for a decline that's accepted, and never for one that's refused. That it then goes by this list, words and delivers each mail, and is started by nothing else, is only tested.
 
-The proofs take Stet's store, its sign-in and its Unicode tables on trust. They say nothing about a call that panics or about timing. Only the last four rules cover a mutation that's added later. For the rest, a new call needs claims of its own.
+**For designers**
+- **The ranking** counts all of a font's requests, apart from disabled accounts'. It has the first 1,000 of the characters that are missing and not declined, with exact counts of requests completed, requests helped and customers. The order follows the first two counts, and then Unicode. That holds when looking past the next release too. The counts of requests waiting, fulfilled and completed by the next release are exact. The desk's cards, the list of requests and the suggested sets are only tested.
+- **A plan** stays within its budget, and says exactly how much is unused. It has no character twice, and none that's published, in the next release or declined. Each step's characters are in Unicode's order. Its counts and running totals are exact, and count just the requests that those steps would complete and the next release alone wouldn't. That it's a good plan is only tested: which sets it picks, which capitals and small letters go together, and that it goes on until nothing fits. So is its count of the requests that are left to complete.
+- **Gathering from a plan** is accepted only if the plan, for the same budget and "Both cases", still begins with the steps that the designer saw. It adds just their characters, and the next release then completes exactly as many more requests as they said. It changes nothing else, and a refusal changes nothing.
+- **Publishing** adds one release, with just the characters that the designer saw, and lifts just their declines. The other declines keep their reasons. If the designer's list is up to date and isn't empty, it's accepted unless its version is taken. Which versions count as the same is only tested, and so is the mail for a release.
+- **Declining** covers just the listed characters that the font lacks. It changes no font and no other font's declines, and replaces no earlier reason.
+- **Striking** takes just the listed characters from that font.
+- **Reading a list** gives only characters that were typed in it, that a code or a range of codes in it covers, or that lie between two characters with a dash between them. The rest of "How a list is read" is only tested, including which of those dashes make a run, how words and codes are read, and that nothing is left out. So is that gathering, taking out, declining and striking are handed just what was read.
+
+**At every change**
+
+No call can break these, even one that's added later, and the server checks them too as it saves. For any rule above, a new call needs claims of its own.
+- Only designers change fonts, releases and declines.
+- Only its customer makes, edits or withdraws a request.
+- A new release has just the characters that had been gathered for it.
+- A published release never disappears or gains a character, and only loses one by recording it as struck.
+
+The proofs take Stet's store, its sign-in and its Unicode tables on trust. They say nothing about a call that panics or about timing.
 
 ## What's checked as it runs
 - A reason, a title, a version and a name each have a character that can be seen. Their types check that, and the limits on their length. Which characters count as seen is only tested.
