@@ -30,3 +30,31 @@ These follow from the rules as they're written, or from limits that are known, b
 - **A mail that the relay rejects is given up at once,** and only the log says so. That happened for `552 5.2.2 Mailbox full` and for a bare `550`, though the relay took mail again seconds later. A sending limit, `550 5.4.5`, was tried again after five minutes. Rule 14 and README.md name no such exception.
 - **A flood slows the Desk sooner if the font has many declines.** README.md puts the trouble past 3,000 of the longest requests. With 200 earlier declines of ten characters each, 2,500 such requests made the ranking, the declines and the list of requests take 7 to 8 seconds each. With 400 declines, 2,000 requests made them take 19 to 25. Anyone can open the 20 accounts that this needs.
 - **A run that touches other characters is read as plain characters, and accepted.** `A-Za-z` gives just `- A Z a z`, and `а-яё` gives `- а я ё`. So the font gains a hyphen and misses its alphabet, unless the designer reads the preview. README.md's table allows this. Should such a word be refused?
+
+## 2027-01-09, of e0251c2
+
+The code is the same as in the review above, so what that found still stands. I looked elsewhere.
+
+### What I tried
+I ran the built server with a real SMTP peer, and the page in Chromium. These were right:
+- Accounts: inviting someone who is disabled, senior or already a member, joining while invited, two admins demoting each other at once 150 times, a new ADMIN_EMAIL, and mail to seven unusual or international addresses.
+- Storage: upgrading data saved by 3caf32a that had invisible names, and eight `kill -9`s during asking and publishing, which lost no request, release or mail. It refused to start on a store that was cut short, missing or in use.
+- A decline and a release for 500 customers, who each got one mail for each.
+- Privacy in the HTML that the server draws, another person signing in on the same browser, and being demoted or disabled with a screen open.
+- Editing in two tabs, editing texts with markup and control characters, several presses on a slow line, and a colleague publishing under an open dialog.
+- Searching, filtering and paging a font's requests, a font of about 65,000 characters on the page, and one with 200 releases and 1,000 requests.
+
+I couldn't try `out/backup`, since this toolchain lacks the part that `stet deploy docker` needs.
+
+### Bugs, worst first
+1. **Pasting a book into a request freezes the tab for minutes.**
+   - Input: a font has `A-Z a-z 0-9 .,;:!?`. A customer opens New request, and pastes 1,000,000 characters of Russian, which is about one long novel. I repeated a paragraph that began `Все люди рождаются свободными и равными`. The form says "Paste what you need to set", and gives no limit.
+   - Right answer: within a second or two, either the preview or the message that a request has up to 5,000 characters. The same paste took 1.3 seconds for a font that has those letters.
+   - What it did: the tab was frozen for five and a half minutes. It took 3 seconds for 100,000 characters, 15 for 250,000, and nearly a minute for 500,000. Even then, the limit wasn't mentioned until "Send request" was pressed. Reloading is no way out: with 500,000, it brought the text back, and froze for another 51 seconds.
+2. **A half-written request can come back with another font chosen, with no warning.** This one is small, since it needs a change to the fonts while the customer is writing.
+   - Input: Tern is the only font, and has `A-Z a-z`. A customer opens New request from My requests, where Tern is already chosen, and types a title and `ŋa`. They click Fonts. A designer publishes Plover, with `A-Z a-z ŋ`. The customer presses Back, and then "Send request".
+   - Right answer: the form comes back with Tern, or says that its font has changed. SPEC.md has the customer choose the font, and NOTES.md says that it can't be edited afterward.
+   - What it did: the title and the text came back, with Plover chosen and no notice. The request was saved for Plover, as Fulfilled, and nothing was waiting for Tern. A reload switches the font in the same way, and so does renaming a font so that it comes first. A font that the customer had picked by hand was kept.
+
+### For the owner to decide
+- **Should a byte order mark make two texts different?** It counts as a missing character, but as a space when looking for a repeat. A customer who has asked for `hello` with U+FEFF in front, as from a text file, has an open request. Asking for plain `hello` is then refused with "You’ve already asked for this text", though the font can set it. They can edit the first request instead.
