@@ -1,4 +1,5 @@
 // What a designer is told when they publish a list that someone else has changed.
+import calls { Seen }
 import test_tabs { BrowserTab, css }
 import server/scenarios { TestClient, wait }
 import ./account { signed_in }
@@ -87,5 +88,148 @@ test "a designer's own changes never stop them, and don't excuse a colleague's" 
     desk.open_dialog()
     expect desk.press_publish() == ["Added ₹"] and desk.releases() == ["ŋ"]
     expect desk.press_publish().is_empty() and desk.releases() == ["ŋ", "ñ₹"]
+  })
+}
+
+// ## Any changes, in any order
+
+table Letter | character: Char {
+  e_acute    | 'é'
+  n_tilde    | 'ñ'
+  o_slash    | 'ø'
+  eng        | 'ŋ'
+  rupee      | '₹'
+}
+
+type When = under_the_dialog | as_it_is_sent
+
+type Move =
+  | eli_toggles(Letter)
+  | eli_publishes
+  | dee_toggles(Letter)
+  | dee_types(Letter, Letter)
+  | dee_changes_section
+  | dee_reloads
+  | dee_publishes(eli_toggles: (Letter, When)?)
+
+// A scene is slow, so few are drawn, and each has to be long.
+type Moves = List<Move> where it.size == 12
+
+// `news` has each character that Eli was the last to move, and that isn't where Dee last knew it.
+data Model { gathered: Set<Char>, news: Set<Char> = Set(), releases: List<Text> = [] }
+
+fn toggle(edit set: Set<Char>, character: Char) {
+  if not set.swap_remove(character) { set.add(character) }
+}
+
+fn Model.is_published(self, character: Char) -> Bool {
+  @releases.any(it => it.chars.has(character))
+}
+
+fn Model.publish(edit self) {
+  @releases.push(spelled(replace(edit @gathered, Set()).keys().sorted()))
+}
+
+fn Model.warning(self) -> List<Text> {
+  heading_of: List<(Char, Text)> = @news.keys().sorted().map(c => {
+    if @gathered.has(c) {
+      (c, "Added")
+    } else if @is_published(c) {
+      (c, "Already published")
+    } else {
+      (c, "Taken out")
+    }
+  })
+
+  ["Added", "Taken out", "Already published"].filter_map(heading => {
+    listed = heading_of.filter(it => it.1 == heading).map(it => "{it.0}")
+    if listed.is_empty() { none } else { some("{heading} {listed.join(" ")}") }
+  })
+}
+
+fn eli_toggles(desk: Desk, edit model: Model, character: Char) {
+  if model.is_published(character) { return }
+  if model.gathered.has(character) {
+    desk.eli_takes_out("{character}")
+  } else {
+    desk.eli_adds("{character}")
+  }
+
+  toggle(edit model.gathered, character)
+  toggle(edit model.news, character)
+}
+
+fn dee_types(desk: Desk, edit model: Model, typed: [Char]) {
+  desk.dee_adds(spelled(typed))
+  for character in typed {
+    if not model.is_published(character) and model.gathered.add(character) {
+      model.news.swap_remove(character)
+    }
+  }
+}
+
+fn dee_publishes(desk: Desk, edit model: Model, meanwhile: (Letter, When)?) {
+  if model.gathered.is_empty() { return }
+  desk.open_dialog()
+  if meanwhile is some((letter, :under_the_dialog)) {
+    eli_toggles(desk, edit model, letter.character)
+  }
+
+  // She's stopped as it's sent by a change that her page hasn't had.
+  if meanwhile is some((letter, :as_it_is_sent)) and model.news.is_empty() {
+    desk.tab.set_network(:late_request(1s))
+    desk.tab.click("Publish")
+    eli_toggles(desk, edit model, letter.character)
+    wait(2s)
+  } else {
+    _ = desk.press_publish()
+  }
+
+  expect desk.warning() == model.warning()
+  if model.news.is_empty() { model.publish() } else { desk.tab.click("Cancel") }
+  model.news.clear()
+}
+
+fn make_move(desk: Desk, edit model: Model, move: Move) {
+  match move {
+    :eli_toggles(letter) => eli_toggles(desk, edit model, letter.character)
+    :eli_publishes => if not model.gathered.is_empty() {
+      seen = Seen.of(model.gathered.keys().sorted())
+      desk.eli.send(Server.releases.publish(desk.tern, seen, "1.{model.releases.size + 1}", ""))
+      for character in seen.value { toggle(edit model.news, character) }
+      model.publish()
+    }
+    :dee_toggles(letter) => if model.gathered.swap_remove(letter.character) {
+      desk.tab.click("Take out {letter.character}")
+      model.news.swap_remove(letter.character)
+    } else {
+      dee_types(desk, edit model, [letter.character])
+    }
+    :dee_types(first, second) => dee_types(desk, edit model, [first.character, second.character])
+    :dee_changes_section => {
+      desk.tab.click("Releases")
+      desk.tab.click("Most wanted")
+    }
+    :dee_reloads => {
+      desk.tab.reload()
+      model.news.clear()
+    }
+    :dee_publishes(meanwhile) => dee_publishes(desk, edit model, meanwhile)
+  }
+
+  wait(2s)
+  expect desk.releases() == model.releases
+}
+
+test "a press of Publish is stopped just when someone else has changed the list, and says how" (
+  moves: Moves,
+) {
+  set_time_limit(5m)
+  play(() => {
+    desk = open_desk("é ŋ")
+    var model = Model { gathered: Set.of(['é', 'ŋ']) }
+    for move in moves + [:dee_publishes(none), :dee_publishes(none)] {
+      make_move(desk, edit model, move)
+    }
   })
 }
