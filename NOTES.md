@@ -39,7 +39,8 @@ previews and marked text, the ranking, repeats and designers' lists.
 7. A published release never disappears, and never gains a character. It only loses one by showing it
    as struck. A designer can strike one that was listed by mistake, which may reopen a request.
 8. A declined character always comes with a reason, and declining it never fulfills a request.
-9. A designer publishes just the characters that they were looking at.
+9. A designer publishes just the characters that they were looking at, and never someone else's change
+   to the list that they had open without being warned first.
 10. A list that's accepted gives only characters that I typed, or that are in a run or a code that I
     typed. One that's refused changes nothing.
 11. Gathering from a plan adds just the characters that I was looking at, and the next release then
@@ -97,6 +98,13 @@ previews and marked text, the ranking, repeats and designers' lists.
 - A character that's in the next release can't be declined. One that's declined can be added to it,
   and customers go on seeing it as declined until it's published.
 - Gathering a list skips what's already published.
+- If someone else has changed the next release since a designer opened the font's screen, their next
+  "Publish" is stopped once, whether the change came before or after the dialog opened.
+  - They're told which characters were added, which were taken out, and which a colleague has already
+    published: up to 20 of each, and how many more.
+  - Their own changes on that screen never stop them, and don't excuse a colleague's, even if they
+    type a character that the colleague had added. Their own in another tab count as a colleague's.
+  - A change that has since been undone, by anyone, stops nothing.
 - `ŋ,a-z` is accepted as five characters, with no run, since its comma follows neither a run nor a code.
 - A font has up to 65,535 characters. No two fonts share a name, and no two of a font's releases share
   a version, whatever their case, the kind or amount of space between words, or invisible characters.

@@ -13,6 +13,9 @@ A language needs several characters at once, so the ranking is a poor guide to a
 
 Add the plan to the next release, whole or up to any step. "Copy the plan", and "Copy the list" under the next release, give all their characters as a list that any list field here reads back exactly. One that's hard to see or to tell apart goes by its code, such as U+0301.
 
+## Publishing
+If someone else has changed the next release since you opened the font's screen, your next "Publish" is stopped once, and you're told which characters were added and which were taken out. The list as it stood when you opened the screen counts as seen, even the part behind "8 more". So you aren't warned of a change from before that, and reloading or coming back to the screen opens it anew.
+
 ## How a list is read
 Designers type a list to gather, take out, decline or strike characters. It has words with white space between them, and each word is one of these.
 

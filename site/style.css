@@ -123,6 +123,9 @@ textarea.tall { min-height: 13rem; max-height: 60vh }
 .next-release { max-width: 44rem }
 .next-release > form { padding-top: 1rem; border-top: 1px solid var(--border) }
 .private { display: flex; align-items: center; gap: 0.4rem; color: var(--muted-foreground); font-size: 0.875em }
+.changes, .changes dl { display: grid; gap: 0.35rem; margin: 0 }
+.changes dt { font-weight: 600 }
+.changes dd { margin: 0 }
 .list-preview { display: grid; gap: 0.35rem }
 .removable { width: auto; padding: 0 }
 .removable:is(:hover, :focus-visible) .tile { border-color: var(--destructive); text-decoration: line-through }

@@ -4,7 +4,7 @@ import test_tabs { BrowserTab, css }
 import server/scenarios { TestClient, wait }
 import ./account { signed_in }
 import ./catalog
-import ./helpers { published_font, spelled }
+import ./helpers { ask, published_font, spelled }
 import ./main { play }
 import ./people { invited }
 import ./releases
@@ -88,6 +88,100 @@ test "a designer's own changes never stop them, and don't excuse a colleague's" 
     desk.open_dialog()
     expect desk.press_publish() == ["Added ₹"] and desk.releases() == ["ŋ"]
     expect desk.press_publish().is_empty() and desk.releases() == ["ŋ", "ñ₹"]
+  })
+}
+
+test "no way of changing the list on the screen stops its designer, or excuses a colleague" {
+  play(() => {
+    desk = open_desk("ŋ")
+    _ = ask(desk.eli, desk.tern, "éñ")
+    wait(2s)
+    is_warned = each(false, true)
+    if is_warned { desk.eli_takes_out("ŋ") }
+    desk.dee_adds("ø")
+    (buttons, added): (List<Text>, Text) = each(
+      (["Add é"], "éø"),
+      (["Add é ñ"], "éñø"),
+      (["Plan", "Both cases", "Add the whole plan"], "éñø"),
+      (["take them all out", "Take out", "Add ñ"], "ñ"),
+    )
+    for button in buttons {
+      desk.tab.click(button)
+      wait(1s)
+    }
+
+    desk.open_dialog()
+    if is_warned { expect desk.press_publish() == ["Taken out ŋ"] }
+    expect desk.press_publish().is_empty()
+    expect desk.releases().map(it => it.replace("ŋ", "")) == [added]
+  })
+}
+
+test "a designer's own change doesn't stop them while it's still on its way" {
+  play(() => {
+    desk = open_desk("ŋ")
+    desk.tab.set_network(each(:late_request(1500ms), :late_reply(1500ms), :lost_reply(1)))
+    desk.tab.type("Characters to add", "é")
+    desk.tab.click("Add to the release")
+    desk.open_dialog()
+    desk.tab.click("Publish")
+    wait(45s)
+    expect desk.releases() == ["éŋ"]
+  })
+}
+
+test "a colleague's change isn't excused by arriving with the answer to the designer's own" {
+  play(() => {
+    desk = open_desk("ŋ")
+    desk.tab.set_network(:late_request(1500ms))
+    desk.dee_adds("é")
+    desk.eli_adds("₹")
+    desk.open_dialog()
+    expect desk.press_publish() == ["Added ₹"]
+  })
+}
+
+test "a change that the page hasn't had stops one press too, and is named" {
+  play(() => {
+    desk = open_desk("ŋ")
+    desk.open_dialog()
+    desk.tab.set_network(:late_request(1s))
+    desk.tab.click("Publish")
+    desk.eli_adds("₹")
+    expect desk.warning() == ["Added ₹"]
+    expect desk.press_publish().is_empty() and desk.releases() == ["ŋ₹"]
+  })
+}
+
+test "the warning names 20 of each, and says how many more there are" {
+  play(() => {
+    desk = open_desk("а-я")
+    desk.eli_takes_out("а-ф")
+    desk.eli_adds("U+0391-03A1 0-9")
+    desk.open_dialog()
+    expect desk.press_publish() == [
+      "Added 0 1 2 3 4 5 6 7 8 9 Α Β Γ Δ Ε Ζ Η Θ Ι Κ 7 more",
+      "Taken out а б в г д е ж з и й к л м н о п р с т у 1 more",
+    ]
+  })
+}
+
+test "a double click doesn't get past the warning, and a later change brings another" {
+  play(() => {
+    desk = open_desk("ŋ")
+    desk.eli_adds("₹")
+    desk.open_dialog()
+    desk.tab.double_click("Publish")
+    wait(1s)
+    expect desk.warning() == ["Added ₹"] and desk.releases().is_empty()
+
+    desk.eli_adds("é")
+    expect desk.press_publish() == ["Added é"]
+    desk.tab.type("Version", "1.0")
+    expect desk.press_publish().is_empty()
+    expect desk.tab.texts(css(".field-error")) == ["That version has already been published."]
+    desk.tab.type("Version", "2.0")
+    expect desk.press_publish().is_empty() and desk.releases() == ["éŋ₹"]
   })
 }
 

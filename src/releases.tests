@@ -190,7 +190,8 @@ test "a colleague's addition doesn't go out with a release unread" with test_tab
     admin.send(Server.releases.add(tern, "é"))
     wait(10s)
     expect tab.has_text(css("dialog"), "The next release has changed")
-    expect tab.texts(css("dialog .tile")) == ["é", "ŋ"] and gathered(admin, tern) == "éŋ"
+    expect tab.texts(css("dialog form > .tiles .tile")) == ["é", "ŋ"]
+      and gathered(admin, tern) == "éŋ"
   })
 }
 

@@ -2,22 +2,22 @@
 import icons { Icon }
 import ../../share/typed_list
 import ../../src/bundles { Bundle }
-import ../../src/releases
+import ./seen_release { watching_release }
 import ./tiles { Tiles, counted }
 
-pub view BundleList(font_id: Text, bundles: List<Bundle>) {
+pub view BundleList(release: watching_release, bundles: List<Bundle>) {
   <aside class="card stack bundles">
     <hgroup>
       <h2>"Better together"</h2>
       <p>"These sets complete the most requests for each character drawn."</p>
     </hgroup>
     for bundle in bundles key typed_list.write(bundle.characters) {
-      <BundleRow font_id={font_id} bundle={bundle}/>
+      <BundleRow release={release} bundle={bundle}/>
     }
   </aside>
 }
 
-view BundleRow(font_id: Text, bundle: Bundle) {
+view BundleRow(release: watching_release, bundle: Bundle) {
   live list = typed_list.write(bundle.characters)
 
   <div class="bundle">
@@ -27,11 +27,7 @@ view BundleRow(font_id: Text, bundle: Bundle) {
         "{counted(bundle.characters.size)} complete {bundle.completes.with_noun("request", "requests")}"
       </small>
     </div>
-    <button
-      class="small"
-      aria-label="Add {@list}"
-      on.click={await Server.releases.add(font_id, @list)}
-    >
+    <button class="small" aria-label="Add {@list}" on.click={await release.add(@list)}>
       <Icon name={icons.plus}/>
       "Add"
     </button>

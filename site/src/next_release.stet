@@ -1,10 +1,7 @@
 // The characters that are gathered for a font's next release, and the form that publishes them.
-import calls
 import icons { Icon }
 import widgets/dialog
 import widgets/toasts
-import ../../share/characters { code_of }
-import ../../share/typed_list
 import ../../src/catalog { ShownFont }
 import ../../src/desk { Totals }
 import ../../src/releases { NextRelease }
@@ -12,11 +9,18 @@ import ./copy_button { CopyButton }
 import ./layout { Field }
 import ./list_field { ListField }
 import ./naming
+import ./seen_release { Changes, watching_release }
 import ./specimen
-import ./tiles { StaticTiles, Tile, Tiles, counted, tip_for }
+import ./tiles { StaticTiles, Tile, Tiles, Tone, counted, tip_for }
 
 // `children` is for anything that a designer should read before they publish.
-pub view NextReleasePanel(font: ShownFont, next: NextRelease, totals: Totals, children: view()) {
+pub view NextReleasePanel(
+  font: ShownFont,
+  next: NextRelease,
+  totals: Totals,
+  release: watching_release,
+  children: view(),
+) {
   var is_publishing = false
 
   <aside class="card stack next-release">
@@ -29,7 +33,7 @@ pub view NextReleasePanel(font: ShownFont, next: NextRelease, totals: Totals, ch
       </p>
     </hgroup>
     if not next.characters.is_empty() {
-      <Gathered font_id={font.id} characters={next.characters}/>
+      <Gathered release={release} characters={next.characters}/>
       if not font.releases.is_empty() {
         completed = totals.completed_by_next_release.with_noun("request", "requests")
         <p>"It would complete " <strong>{completed}</strong> "."</p>
@@ -40,21 +44,21 @@ pub view NextReleasePanel(font: ShownFont, next: NextRelease, totals: Totals, ch
         "Publish {counted(next.characters.size)}"
       </button>
     }
-    <AddForm font={font} next={next}/>
+    <AddForm font={font} next={next} release={release}/>
   </aside>
   if @is_publishing {
-    <PublishDialog font={font} next={next} on.close={@is_publishing = false}/>
+    <PublishDialog font={font} next={next} release={release} on.close={@is_publishing = false}/>
   }
 }
 
-view Gathered(font_id: Text, characters: [Char]) {
+view Gathered(release: watching_release, characters: [Char]) {
   <StaticTiles class="gathered" characters={characters} limit={120}>
     view tile(character) {
       <button
         class="plain removable"
         aria-label="Take out {naming.face(character)}"
         data-tip={tip_for(character)}
-        on.click={await Server.releases.take_out(font_id, code_of(character))}
+        on.click={await release.take_out([character])}
       >
         <Tile character={character} tone={:unreleased}/>
       </button>
@@ -62,27 +66,27 @@ view Gathered(font_id: Text, characters: [Char]) {
   </StaticTiles>
   <small class="muted">
     "Click one to take it out, or "
-    <button class="link" on.click={take_all_out(font_id, characters)}>"take them all out"</button>
+    <button class="link" on.click={take_all_out(release, characters)}>"take them all out"</button>
     "."
   </small>
 }
 
-action take_all_out(font_id: Text, listed: List<Char>) {
+action take_all_out(release: watching_release, listed: List<Char>) {
   skip if running
 
   question = "Take {counted(listed.size)} out of the next release?"
   if await dialog.confirm(question, accept: "Take out", is_destructive: true) {
-    await Server.releases.take_out(font_id, typed_list.write(listed))
+    await release.take_out(listed)
   }
 }
 
-view AddForm(font: ShownFont, next: NextRelease) {
+view AddForm(font: ShownFont, next: NextRelease, release: watching_release) {
   var list = ""
   live known = specimen.released_characters(font) + next.characters
 
   <form
     on.submit={
-      await Server.releases.add(font.id, @list)
+      await release.add(@list)
       @list = ""
     }
   >
@@ -96,13 +100,16 @@ view AddForm(font: ShownFont, next: NextRelease) {
   </form>
 }
 
-view PublishDialog(font: ShownFont, next: NextRelease, on.close) {
-  live decision = calls.deciding_on(next.characters)
+view PublishDialog(font: ShownFont, next: NextRelease, release: watching_release, on.close) {
+  var stopped_by: Changes? = none
 
   <dialog.Dialog aria-label="Publish a release" on.close={on.close()}>
     <form
       on.submit={
-        await Server.releases.publish(font.id, @decision.seen, form)
+        @stopped_by = none
+        // allow(unchecked-edit): The version is only a suggestion, and replaces nothing.
+        @stopped_by = await release.publish(form)
+        if @stopped_by is not none { return }
         toasts.show("Published. We’ll email everyone whose request it fulfills.", kind: :success)
         on.close()
       }
@@ -111,10 +118,46 @@ view PublishDialog(font: ShownFont, next: NextRelease, on.close) {
       <Tiles class="compact" characters={next.characters} tone={:unreleased} limit={120}/>
       <Field label="Version" name="version" value={next.suggested_version} required autofocus/>
       <div><label>"Notes for customers" <textarea name="notes"></textarea></label></div>
+      if @stopped_by is some(changes) { <ChangeWarning release={release} changes={changes}/> }
       <footer>
         <button type="button" on.click={on.close()}>"Cancel"</button>
         <button class="primary">"Publish"</button>
       </footer>
     </form>
   </dialog.Dialog>
+}
+
+// This takes the focus, since under a long list it may be out of sight.
+view ChangeWarning(release: watching_release, changes: Changes) {
+  // If the dialog was closed before this could be drawn, the next press is stopped instead.
+  task note_as_told {
+    restart on changes
+
+    release.note_as_told(changes)
+  }
+
+  <div class="alert warning changes" role="alert" tabindex="-1" autofocus>
+    <p>"The next release has changed since you saw it. Look it over, and publish again."</p>
+    <dl>
+      <ChangeList heading="Added" characters={changes.added} tone={:unreleased}/>
+      <ChangeList heading="Taken out" characters={changes.taken_out} tone={:plain}/>
+      <ChangeList heading="Already published" characters={changes.published} tone={:released}/>
+    </dl>
+  </div>
+}
+
+view ChangeList(heading: Str, characters: [Char], tone: Tone) {
+  if not characters.is_empty() {
+    <dt>{heading}</dt>
+    <dd>
+      <Tiles
+        class="compact"
+        role="group"
+        aria-label={heading}
+        characters={characters}
+        tone={tone}
+        limit={20}
+      />
+    </dd>
+  }
 }

@@ -6,10 +6,16 @@ import extra/data_table
 import ../../src/planning { Budget, Step }
 import ../../src/plans { Plan }
 import ./copy_button { CopyButton }
+import ./seen_release { watching_release }
 import ./tiles { Tiles, counted }
 
 // `budget` is as it was typed.
-pub view PlanSection(font_id: Text, edit budget: Text, edit both_cases: Bool) {
+pub view PlanSection(
+  font_id: Text,
+  release: watching_release,
+  edit budget: Text,
+  edit both_cases: Bool,
+) {
   live allowed = read_budget(@budget)
 
   <div class="row plan-choices">
@@ -32,7 +38,7 @@ pub view PlanSection(font_id: Text, edit budget: Text, edit both_cases: Bool) {
     </label>
   </div>
   if @allowed is some(number) {
-    <LivePlan font_id={font_id} budget={number} both_cases={@both_cases}/>
+    <LivePlan font_id={font_id} release={release} budget={number} both_cases={@both_cases}/>
   } else {
     <p class="alert danger" role="alert">"Enter a whole number from 1 to 500."</p>
   }
@@ -41,7 +47,7 @@ pub view PlanSection(font_id: Text, edit budget: Text, edit both_cases: Bool) {
 fn read_budget(typed: Str) -> Budget? { Budget.of(try typed.trim().parse_digits(10)) }
 
 // The query is here and not in the screen, so the other sections never wait for it.
-view LivePlan(font_id: Text, budget: Budget, both_cases: Bool) {
+view LivePlan(font_id: Text, release: watching_release, budget: Budget, both_cases: Bool) {
   var times_gathered = 0
   live latest = Server.plans.for_font(font_id, budget, both_cases)
   live shown = calls.keep_previous(@latest)
@@ -55,7 +61,7 @@ view LivePlan(font_id: Text, budget: Budget, both_cases: Bool) {
         // This starts over at the designer's own changes, so that those don't stop their next
         // press.
         <StepTable
-          font_id={font_id}
+          release={release}
           plan={plan}
           key="{plan.budget} {plan.both_cases} {@times_gathered}"
           on.gathered={@times_gathered += 1}
@@ -87,7 +93,7 @@ data StepRow {
 
 StepRow is fields.Fields
 
-view StepTable(font_id: Text, plan: Plan, on.gathered) {
+view StepTable(release: watching_release, plan: Plan, on.gathered) {
   live columns = [
     data_table.column("characters", "Step", sortable: false, cell_class: "wrap"),
     data_table.column("completes", "Completes", sortable: false, cell_class: "figure"),
@@ -108,7 +114,7 @@ view StepTable(font_id: Text, plan: Plan, on.gathered) {
   live table = data_table.table(@rows, row => "{row.number}", @columns)
 
   <div class="row">
-    <GatherButton font_id={font_id} plan={plan} count={plan.steps.size} on.gathered={on.gathered()}>
+    <GatherButton release={release} plan={plan} count={plan.steps.size} on.gathered={on.gathered()}>
       "Add the whole plan"
     </GatherButton>
     <CopyButton
@@ -130,7 +136,7 @@ view StepTable(font_id: Text, plan: Plan, on.gathered) {
         </div>
         "completes" | "total_characters" | "total_requests" => "{@table.cell_text(row, field)}"
         else => <GatherButton
-          font_id={font_id}
+          release={release}
           plan={plan}
           count={row.number}
           on.gathered={on.gathered()}
@@ -148,7 +154,7 @@ view StepTable(font_id: Text, plan: Plan, on.gathered) {
 // Adds the plan's first `count` steps to the next release. It sends the budget and the switch that
 // they came with, since the fields may have moved on.
 view GatherButton(
-  font_id: Text,
+  release: watching_release,
   plan: Plan,
   count: Size,
   on.gathered,
@@ -159,7 +165,7 @@ view GatherButton(
 
   <button
     on.click={
-      await Server.plans.gather(font_id, plan.budget, plan.both_cases, @decision.seen)
+      await release.gather(plan, @decision.seen)
       await on.gathered()
     }
     ...

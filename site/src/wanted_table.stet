@@ -5,10 +5,15 @@ import ../../share/characters { code_of }
 import ../../src/desk { Ranking, Wanted }
 import ./decline_views { DeclineDialog }
 import ./naming
+import ./seen_release { watching_release }
 import ./tiles { NamedTile }
-import ../../src/releases
 
-pub view WantedTable(font_id: Text, ranking: Ranking, edit looks_ahead: Bool) {
+pub view WantedTable(
+  font_id: Text,
+  release: watching_release,
+  ranking: Ranking,
+  edit looks_ahead: Bool,
+) {
   var declining: Char? = none
   live columns = [
     data_table.column("character", "Character", sortable: false),
@@ -37,6 +42,7 @@ pub view WantedTable(font_id: Text, ranking: Ranking, edit looks_ahead: Bool) {
     view cell(row, field) {
       <WantedCell
         font_id={font_id}
+        release={release}
         row={row}
         field={field}
         on.decline={@declining = row.character}
@@ -54,7 +60,7 @@ pub view WantedTable(font_id: Text, ranking: Ranking, edit looks_ahead: Bool) {
   }
 }
 
-view WantedCell(font_id: Text, row: Wanted, field: Text, on.decline) {
+view WantedCell(font_id: Text, release: watching_release, row: Wanted, field: Text, on.decline) {
   match field {
     "character" => <div class="placed">
       <span class="muted number">"{row.place}"</span>
@@ -73,11 +79,11 @@ view WantedCell(font_id: Text, row: Wanted, field: Text, on.decline) {
       "{row.helps}"
     </a>
     "customers" => "{row.customers}"
-    else => <WantedButtons font_id={font_id} row={row} on.decline={on.decline()}/>
+    else => <WantedButtons release={release} row={row} on.decline={on.decline()}/>
   }
 }
 
-view WantedButtons(font_id: Text, row: Wanted, on.decline) {
+view WantedButtons(release: watching_release, row: Wanted, on.decline) {
   if row.is_in_next_release {
     <span class="badge warning">"In next release"</span>
   } else {
@@ -91,7 +97,7 @@ view WantedButtons(font_id: Text, row: Wanted, on.decline) {
     <button
       class="small"
       aria-label="Add {naming.face(row.character)}"
-      on.click={await Server.releases.add(font_id, code_of(row.character))}
+      on.click={await release.add(code_of(row.character))}
     >
       <Icon name={icons.plus}/>
       "Add"

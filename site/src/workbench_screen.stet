@@ -11,6 +11,7 @@ import ./inbox_table { InboxTable }
 import ./layout { Shell }
 import ./next_release { NextReleasePanel }
 import ./plan_section { PlanSection }
+import ./seen_release { watching_release }
 import ./specimen { CharacterMap, ReleaseHistory }
 import ./wanted_table { WantedTable }
 
@@ -36,6 +37,7 @@ view WorkbenchScreen(
   live totals = await Server.desk.totals(id)
   live declines = await Server.declines.list(id)
   live ranking = await Server.desk.wanted(id, @ahead)
+  live release = watching_release(@font, @next)
 
   <title>{@font.details.name}</title>
   <header>
@@ -49,8 +51,18 @@ view WorkbenchScreen(
         <SectionTabs selected={edit @tab}/>
         <tabs.Panel id="sections" class="stack">
           match @tab {
-            :wanted => <WantedTable font_id={id} ranking={@ranking} looks_ahead={edit @ahead}/>
-            :plan => <PlanSection font_id={id} budget={edit @budget} both_cases={edit @both_cases}/>
+            :wanted => <WantedTable
+              font_id={id}
+              release={@release}
+              ranking={@ranking}
+              looks_ahead={edit @ahead}
+            />
+            :plan => <PlanSection
+              font_id={id}
+              release={@release}
+              budget={edit @budget}
+              both_cases={edit @both_cases}
+            />
             :requests => <InboxTable font_id={id} filter={edit @filter}/>
             :declined => <DeclineList font_id={id} declines={@declines}/>
             :characters => <CharacterMap font={@font}/>
@@ -60,10 +72,12 @@ view WorkbenchScreen(
       </div>
     }
     <div class="stack">
-      <NextReleasePanel font={@font} next={@next} totals={@totals}>
+      <NextReleasePanel font={@font} next={@next} totals={@totals} release={@release}>
         <Overruled characters={@next.characters} declines={@declines}/>
       </NextReleasePanel>
-      if not @ranking.bundles.is_empty() { <BundleList font_id={id} bundles={@ranking.bundles}/> }
+      if not @ranking.bundles.is_empty() {
+        <BundleList release={@release} bundles={@ranking.bundles}/>
+      }
     </div>
   </div>
 }

@@ -1,0 +1,77 @@
+// What a designer knows of a font's next release. That's the list as it stood when they opened the
+// font's screen or were last warned, with their own changes since. It's all that they can publish.
+import calls { Seen }
+import ../../share/characters
+import ../../share/typed_list
+import ../../src/catalog { ShownFont }
+import ../../src/font { ReleaseNotes, Version }
+import ../../src/planning { Step }
+import ../../src/plans { Plan }
+import ../../src/releases { NextRelease }
+import ./specimen
+
+// What other people have done to the list.
+pub data Changes { added: List<Char>, taken_out: List<Char>, published: List<Char> }
+
+// Every change that the font's screen makes to the list has to go through this.
+pub helper watching_release(font: ShownFont, next: NextRelease) {
+  var seen = Set.of(next.characters)
+
+  pub live is_saving = not (Server.releases.add.pending.is_empty()
+    and Server.releases.take_out.pending.is_empty()
+    and Server.plans.gather.pending.is_empty())
+
+  pub fn add(list: Text) {
+    // What a colleague had added is still theirs, even if it's typed again.
+    theirs = Set.of(next.characters).difference(@seen)
+    await Server.releases.add(font.id, list)
+    typed = typed_list.read(list) catch _ { panic("the server has just read this list") }
+    @seen.add_all(typed.difference(theirs).difference(released_in(font)))
+  }
+
+  pub fn gather(plan: Plan, steps: Seen<List<Step>>) {
+    await Server.plans.gather(font.id, plan.budget, plan.both_cases, steps)
+    for step in steps.value { @seen.extend(step.characters) }
+  }
+
+  pub fn take_out(unwanted: List<Char>) {
+    await Server.releases.take_out(font.id, typed_list.write(unwanted))
+    @seen.remove_all(Set.of(unwanted))
+  }
+
+  // The server refuses a list that differs from what they know, and this then returns how.
+  pub fn publish(version: Version, notes: ReleaseNotes) -> Changes? {
+    await until not @is_saving
+
+    // allow(unchecked-edit): `seen` doesn't follow the query, so no refresh changes it.
+    known = Seen.of(characters.in_order(@seen))
+    await Server.releases.publish(font.id, known, version, notes) catch error {
+      if error.kind is not :invalid { fail error }
+
+      // `font` and `next` are as they were at the press, which may have been before the change.
+      listed = Set.of((await Server.releases.next(font.id)).characters)
+      if listed.same_as(@seen) { fail error }
+      released = released_in(await Server.catalog.one(font.id))
+      return changes(@seen, listed, released)
+    }
+
+    @seen.clear()
+    none
+  }
+
+  pub fn note_as_told(told: Changes) {
+    @seen.extend(told.added)
+    @seen.remove_all(Set.of(told.taken_out + told.published))
+  }
+}
+
+fn released_in(font: ShownFont) -> Set<Char> { Set.of(specimen.released_characters(font)) }
+
+fn changes(seen: Set<Char>, listed: Set<Char>, released: Set<Char>) -> Changes {
+  gone = characters.in_order(seen.difference(listed))
+  Changes {
+    added: characters.in_order(listed.difference(seen)),
+    taken_out: gone.filter(character => not released.has(character)),
+    published: gone.filter(character => released.has(character)),
+  }
+}
