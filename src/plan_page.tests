@@ -7,6 +7,7 @@ import ./main { play }
 import ./people { invited }
 import ./plans { font_with, look_again, next_release, withdraw }
 import ./releases
+import ./request { SampleText }
 
 with scenarios, test_tabs
 
@@ -173,6 +174,45 @@ test "a change that has appeared on the screen stops one press, if it's in the s
       tab.click("Add the whole plan")
       expect next_release(admin, tern) == "äåöü"
     }
+  })
+}
+
+test "a button that someone else's change has brought is stopped once, if it would add that change" {
+  play(() => {
+    admin = signed_in("admin")
+    (first, later) = each(("ŋ", "é"), ("é", "ŋ"))
+    tern = font_with(admin, joined("ann"), [first])
+    tab = admin.open_tab("/desk/{tern}?tab=plan&both_cases=false")
+    _ = ask(joined("bo"), tern, SampleText.of(later) else panic("it's short"))
+    wait(2s)
+    expect steps_on(tab) == ["é 1 1 1", "ŋ 1 2 2"]
+    if later == "ŋ" {
+      tab.click("Add up to here, step 1")
+      expect next_release(admin, tern) == "é"
+    } else {
+      tab.click("Add up to here, step 2")
+      expect next_release(admin, tern) == ""
+      wait(1s)
+      tab.click("Add up to here, step 2")
+      expect next_release(admin, tern) == "éŋ"
+    }
+  })
+}
+
+test "a change to the first step stops a button on the next page" {
+  play(() => {
+    admin = signed_in("admin")
+    letters = List.filled_by(30, i => "{Char(0x431 + i)}")
+    tern = font_with(admin, joined("ann"), letters)
+    tab = admin.open_tab("/desk/{tern}?tab=plan&budget=30&both_cases=false")
+    _ = ask(joined("bo"), tern, "ю")
+    wait(2s)
+    tab.click("Next page")
+    tab.click("Add up to here, step 27")
+    expect next_release(admin, tern) == ""
+    wait(1s)
+    tab.click("Add up to here, step 27")
+    expect next_release(admin, tern) == "бвгдежзийклмнопрстуфхцчшщъю"
   })
 }
 
