@@ -1,6 +1,6 @@
 // The Plan section, read back against answers that were worked out by hand.
 import test_tabs { BrowserTab, css }
-import server/scenarios { becomes_true, wait }
+import server/scenarios { TestClient, becomes_true, wait }
 import ./account { joined, signed_in }
 import ./helpers { ask, new_font, published_font, release, spelled }
 import ./main { play }
@@ -284,5 +284,113 @@ test "the next release's list is copied, and gives another font just those chara
     tab.click("Add to the release")
     cyrillic = spelled(List.filled_by(128, i => Char(0x400 + i)))
     expect next_release(admin, wren) == ",-09ŋ\u{301}{cyrillic}\u{2126}\u{feff}"
+  })
+}
+
+// ## Any changes, in any order
+
+table Letter | text: SampleText {
+  e_acute    | "é"
+  n_tilde    | "ñ"
+  o_slash    | "ø"
+  eng        | "ŋ"
+  rupee      | "₹"
+}
+
+// Dee presses the button for one of the first steps, or for the whole plan.
+type Move =
+  | bo_asks(Letter)
+  | eli_toggles(Letter)
+  | dee_toggles(Letter)
+  | dee_changes_budget
+  | dee_leaves_and_returns(bo_asks: Letter?)
+  | dee_presses(step: StepNumber?)
+
+type StepNumber = Int where 1 <= it <= 4
+type Moves = List<Move> where it.size == 12
+
+data Scene { tern: Text, bo: TestClient, eli: TestClient, tab: BrowserTab }
+
+// The plan's letters, each with the requests that it completes.
+fn Scene.rows(self) -> List<Text> { steps_on(@tab).map(row => row.words().list()[..2].join(" ")) }
+
+// Returns the letters that someone else's change puts in another step, or gives another count.
+fn Scene.moved_by(self, change: fn()) -> List<Char> {
+  earlier = @rows()
+  change()
+  wait(2s)
+  var moved = List<Char>()
+  for i, row in @rows() {
+    if earlier.get(i) != row { moved.push(row.chars.list()[0]) }
+  }
+
+  moved
+}
+
+fn Scene.bo_asks(self, letter: Letter, number: Int) {
+  _ = ask(@bo, @tern, SampleText.of(letter.text + "a".repeat(number + 1)) else panic("it's short"))
+}
+
+// `news` has the letters whose steps someone else has changed since Dee started afresh.
+fn make_move(scene: Scene, edit news: List<Char>, move: Move, number: Int) {
+  Scene { tern, eli, tab, .. } = scene
+  gathered = next_release(eli, tern)
+  match move {
+    :bo_asks(letter) => news += scene.moved_by(() => scene.bo_asks(letter, number))
+    :eli_toggles(letter) => news += scene.moved_by(() => {
+      if gathered.contains(letter.text) {
+        eli.send(Server.releases.take_out(tern, letter.text))
+      } else {
+        eli.send(Server.releases.add(tern, letter.text))
+      }
+    })
+    :dee_toggles(letter) => if gathered.contains(letter.text) {
+      tab.click("Take out {letter.text}")
+    } else {
+      tab.type("Characters to add", letter.text)
+      tab.click("Add to the release")
+    }
+    :dee_changes_budget => {
+      tab.type("Budget", if tab.value("Budget") == "3" { "4" } else { "3" })
+      news.clear()
+    }
+    :dee_leaves_and_returns(meanwhile) => news += scene.moved_by(() => {
+      tab.click("Releases")
+      if meanwhile is some(letter) { scene.bo_asks(letter, number) }
+      tab.click("Plan")
+    })
+    :dee_presses(step) => {
+      rows = scene.rows()
+      count = step else rows.size
+      if not 1 <= count <= rows.size { return }
+      wanted = rows[..count].map(row => row.chars.list()[0])
+      button = if step is none { "Add the whole plan" } else { "Add up to here, step {count}" }
+      if wanted.any(letter => news.has(letter)) {
+        tab.click(button)
+        wait(1s)
+        expect next_release(eli, tern) == gathered
+      }
+
+      tab.click(button)
+      expect next_release(eli, tern) == spelled((gathered.chars.list() + wanted).sorted())
+      news.clear()
+    }
+  }
+
+  wait(2s)
+}
+
+test "a plan's button is stopped once just when someone else has changed a step that it would add" (
+  moves: Moves,
+) {
+  set_time_limit(5m)
+  play(() => {
+    (eli, bo) = (signed_in("admin"), joined("bo"))
+    tern = font_with(eli, bo, ["ñ", "ø", "₹"])
+    tab = invited("dee", :designer).0.open_tab("/desk/{tern}?tab=plan&budget=4&both_cases=false")
+    var news = List<Char>()
+    for number, move in moves + [:dee_presses(1), :dee_presses(none)] {
+      make_move(Scene { tern, bo, eli, tab }, edit news, move, number)
+    }
   })
 }
