@@ -1,6 +1,10 @@
 # Notes
 
 ## Open questions
+- **Should a designer's own change to a plan ever stop them?** It doesn't. But a plan doesn't say who
+  changed it, so the first plan that's shown after their own save is taken as their own work. That
+  hides someone else's change if it reaches the page only with that plan, which is a gap in rule 11.
+  Stopping a press after their own changes too would close it.
 - **Should the mail for a decline list the characters that its customer doesn't need?** It lists just
   those that their requests need. A customer sees a reason only for their own characters, and the rest
   of a decline could show what someone else has asked for (rule 3).
@@ -44,7 +48,8 @@ previews and marked text, the ranking, repeats and designers' lists.
 10. A list that's accepted gives only characters that I typed, or that are in a run or a code that I
     typed. One that's refused changes nothing.
 11. Gathering from a plan adds just the characters that I was looking at, and the next release then
-    completes exactly as many more requests as those steps said.
+    completes exactly as many more requests as those steps said. I never gather someone else's change
+    to the plan that I had open without being warned first.
 12. A plan stays within my budget, and has no character twice, and none that's published, in the next
     release or declined.
 13. Nothing that a customer sees depends on a plan, until its characters are published.
@@ -84,8 +89,11 @@ previews and marked text, the ranking, repeats and designers' lists.
   - A designer can gather the whole plan, or up to any step. That's refused, and changes nothing, if
     the plan for the same budget and switch no longer begins with those steps, with the same
     characters and counts, or if the font would pass its limit.
-  - If someone else's change to those steps has appeared on the screen, the next press is stopped once,
-    as it is for publishing, since the designer may not have noticed.
+  - Every button is stopped once if someone else has changed any step that it would add, even if the
+    button is new or on another page, or the designer has been to another section since. A change to
+    later steps alone doesn't stop it. Once they've been warned of a step, no button stops for it.
+  - Gathering from the plan, or changing the budget or the switch, starts afresh. The designer's other
+    changes on that screen don't stop them, and don't excuse an earlier one by someone else.
   - Steps are shown 25 to a page. The budget and the switch are kept in the address.
 - The plan's characters, and the next release's, can each be copied as a complete list, for which any
   list field gives exactly those characters. A plan's are in the order of its steps.

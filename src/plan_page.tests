@@ -1,7 +1,8 @@
 // The Plan section, read back against answers that were worked out by hand.
-import test_tabs { BrowserTab, css }
+import test_tabs { BrowserTab, css, role }
 import server/scenarios { TestClient, becomes_true, wait }
 import ./account { joined, signed_in }
+import ./declines
 import ./helpers { ask, new_font, published_font, release, spelled }
 import ./main { play }
 import ./people { invited }
@@ -213,6 +214,65 @@ test "a change to the first step stops a button on the next page" {
     wait(1s)
     tab.click("Add up to here, step 27")
     expect next_release(admin, tern) == "бвгдежзийклмнопрстуфхцчшщъю"
+  })
+}
+
+test "a warning covers just the steps that its button would add, and a double click doesn't pass it" {
+  play(() => {
+    admin = signed_in("admin")
+    tern = font_with(admin, joined("ann"), ["ŋ"])
+    tab = admin.open_tab("/desk/{tern}?tab=plan&both_cases=false")
+    _ = (ask(admin, tern, "é"), ask(admin, tern, "₹"))
+    wait(2s)
+    for button in ["Add up to here, step 2", "Add the whole plan"] {
+      tab.double_click(button)
+      wait(1s)
+      expect next_release(admin, tern) == ""
+    }
+
+    tab.click("Add up to here, step 3")
+    expect next_release(admin, tern) == "éŋ₹"
+  })
+}
+
+test "a change that the page hasn't had stops just one press" {
+  play(() => {
+    admin = signed_in("admin")
+    tern = font_with(admin, joined("ann"), ["ŋ"])
+    tab = admin.open_tab("/desk/{tern}?tab=plan&both_cases=false")
+    tab.set_network(:late_request(1s))
+    tab.click("Add up to here, step 1")
+    _ = ask(admin, tern, "é")
+    wait(5s)
+    expect tab.is_visible(look_again)
+    tab.click("Add up to here, step 2")
+    expect next_release(admin, tern) == "éŋ"
+  })
+}
+
+test "a designer's own change elsewhere on the screen doesn't stop them, or excuse someone else's" {
+  play(() => {
+    admin = signed_in("admin")
+    tern = font_with(admin, joined("ann"), ["añ", "ø", "ŋ"])
+    admin.send(Server.declines.add(tern, "ø", "No."))
+    tab = admin.open_tab("/desk/{tern}?tab=plan&both_cases=false")
+    is_warned = each(false, true)
+    if is_warned { _ = ask(admin, tern, "é") }
+    wait(2s)
+    (section, buttons, typed): (Text, List<Text>, List<(Text, Text)>) = each(
+      ("Most wanted", ["Add ñ"], []),
+      ("Most wanted", ["Decline ñ", "Decline"], [("Reason", "No.")]),
+      ("Declined", ["Reconsider “No.”"], []),
+      ("Plan", ["Correct the list", "Strike"], [("Characters to strike", "a")]),
+    )
+    tab.click(section)
+    tab.click(buttons[0])
+    for (field, text) in typed { tab.type(field, text) }
+    for button in buttons[1..] { tab.click(role(:button, button)) }
+    tab.click("Plan")
+    wait(1s)
+    tab.click("Add the whole plan")
+    expect next_release(admin, tern).contains("ŋ") == not is_warned
   })
 }
 

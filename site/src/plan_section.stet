@@ -6,6 +6,7 @@ import extra/data_table
 import ../../src/planning { Budget, Step }
 import ../../src/plans { Plan }
 import ./copy_button { CopyButton }
+import ./seen_plan { watching_plan }
 import ./seen_release { watching_release }
 import ./tiles { Tiles, counted }
 
@@ -13,6 +14,7 @@ import ./tiles { Tiles, counted }
 pub view PlanSection(
   font_id: Text,
   release: watching_release,
+  watcher: watching_plan,
   edit budget: Text,
   edit both_cases: Bool,
 ) {
@@ -38,7 +40,7 @@ pub view PlanSection(
     </label>
   </div>
   if @allowed is some(number) {
-    <LivePlan font_id={font_id} release={release} budget={number} both_cases={@both_cases}/>
+    <LivePlan font_id={font_id} release={release} watcher={watcher} budget={number} both_cases={@both_cases}/>
   } else {
     <p class="alert danger" role="alert">"Enter a whole number from 1 to 500."</p>
   }
@@ -47,10 +49,33 @@ pub view PlanSection(
 fn read_budget(typed: Str) -> Budget? { Budget.of(try typed.trim().parse_digits(10)) }
 
 // The query is here and not in the screen, so the other sections never wait for it.
-view LivePlan(font_id: Text, release: watching_release, budget: Budget, both_cases: Bool) {
+view LivePlan(font_id: Text, release: watching_release, watcher: watching_plan, budget: Budget, both_cases: Bool) {
   var times_gathered = 0
   live latest = Server.plans.for_font(font_id, budget, both_cases)
   live shown = calls.keep_previous(@latest)
+
+  task note_shown {
+    run while not seen_plan.is_saving
+    restart on @latest
+
+    if @latest is some(plan) { watcher.note_shown(plan) }
+  }
+
+  fn gather(plan: Plan, count: Size) {
+    steps = plan.steps.first_items(count).list()
+    if watcher.needs_warning(steps) {
+      fail calls.invalid("That wasn’t added, because this has changed since you opened it. Look over the plan, and press again.")
+    }
+
+    await release.gather(plan, steps) catch error {
+      // If the server has told them to look at the plan again, the next press isn't stopped too.
+      if error.code == "changed_elsewhere" { watcher.start_afresh(@latest) }
+      fail error
+    }
+
+    watcher.start_afresh(@latest)
+    @times_gathered += 1
+  }
 
   if @latest.failure is some(error) {
     <p class="alert danger" role="alert">{error.message}</p>
@@ -58,13 +83,11 @@ view LivePlan(font_id: Text, release: watching_release, budget: Budget, both_cas
     <div class="stack plan" aria-busy={@shown.is_stale}>
       <p role="status">{summary(plan)}</p>
       if not plan.steps.is_empty() {
-        // This starts over at the designer's own changes, so that those don't stop their next
-        // press.
+        // A new plan starts on its first page.
         <StepTable
-          release={release}
           plan={plan}
           key="{plan.budget} {plan.both_cases} {@times_gathered}"
-          on.gathered={@times_gathered += 1}
+          on.gather={await gather(plan, value)}
         />
       }
     </div>
@@ -93,7 +116,8 @@ data StepRow {
 
 StepRow is fields.Fields
 
-view StepTable(release: watching_release, plan: Plan, on.gathered) {
+// `on.gather` is given how many of the first steps to add to the next release.
+view StepTable(plan: Plan, on.gather: Size) {
   live columns = [
     data_table.column("characters", "Step", sortable: false, cell_class: "wrap"),
     data_table.column("completes", "Completes", sortable: false, cell_class: "figure"),
@@ -114,7 +138,7 @@ view StepTable(release: watching_release, plan: Plan, on.gathered) {
   live table = data_table.table(@rows, row => "{row.number}", @columns)
 
   <div class="row">
-    <GatherButton release={release} plan={plan} count={plan.steps.size} on.gathered={on.gathered()}>
+    <GatherButton on.gather={await on.gather(plan.steps.size)}>
       "Add the whole plan"
     </GatherButton>
     <CopyButton
@@ -136,10 +160,7 @@ view StepTable(release: watching_release, plan: Plan, on.gathered) {
         </div>
         "completes" | "total_characters" | "total_requests" => "{@table.cell_text(row, field)}"
         else => <GatherButton
-          release={release}
-          plan={plan}
-          count={row.number}
-          on.gathered={on.gathered()}
+          on.gather={await on.gather(row.number)}
           class="small"
           aria-label="Add up to here, step {row.number}"
         >
@@ -151,25 +172,9 @@ view StepTable(release: watching_release, plan: Plan, on.gathered) {
   if @table.page_count > 1 { <data_table.Footer table={@table}/> }
 }
 
-// Adds the plan's first `count` steps to the next release. It sends the budget and the switch that
-// they came with, since the fields may have moved on.
-view GatherButton(
-  release: watching_release,
-  plan: Plan,
-  count: Size,
-  on.gathered,
-  children: view(),
-  ...button,
-) {
-  live decision = calls.deciding_on(plan.steps.first_items(count).list())
-
-  <button
-    on.click={
-      await release.gather(plan, @decision.seen)
-      await on.gathered()
-    }
-    ...
-  >
+view GatherButton(on.gather, children: view(), ...button) {
+  // The second half of a double click mustn't get past a warning.
+  <button on.click={if event.click_count < 2 { await on.gather() }} ...>
     <Icon name={icons.plus}/>
     children()
   </button>

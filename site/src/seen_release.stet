@@ -13,13 +13,13 @@ import ./specimen
 // What other people have done to the list.
 pub data Changes { added: List<Char>, taken_out: List<Char>, published: List<Char> }
 
+pub live is_saving = not Server.releases.add.pending.is_empty()
+  or not Server.releases.take_out.pending.is_empty()
+  or not Server.plans.gather.pending.is_empty()
+
 // Every change that the font's screen makes to the list has to go through this.
 pub helper watching_release(font: ShownFont, next: NextRelease) {
   var seen = Set.of(next.characters)
-
-  pub live is_saving = not (Server.releases.add.pending.is_empty()
-    and Server.releases.take_out.pending.is_empty()
-    and Server.plans.gather.pending.is_empty())
 
   pub fn add(list: Text) {
     // What a colleague had added is still theirs, even if it's typed again.
@@ -29,9 +29,11 @@ pub helper watching_release(font: ShownFont, next: NextRelease) {
     @seen.add_all(typed.difference(theirs).difference(released_in(font)))
   }
 
-  pub fn gather(plan: Plan, steps: Seen<List<Step>>) {
-    await Server.plans.gather(font.id, plan.budget, plan.both_cases, steps)
-    for step in steps.value { @seen.extend(step.characters) }
+  // This sends the budget and the switch that the steps came with, since the fields may have moved on.
+  pub fn gather(plan: Plan, steps: List<Step>) {
+    // allow(unchecked-edit): `watching_plan` has stopped a press after someone else's change.
+    await Server.plans.gather(font.id, plan.budget, plan.both_cases, Seen.of(steps))
+    for step in steps { @seen.extend(step.characters) }
   }
 
   pub fn take_out(unwanted: List<Char>) {

@@ -11,6 +11,7 @@ import ./inbox_table { InboxTable }
 import ./layout { Shell }
 import ./next_release { NextReleasePanel }
 import ./plan_section { PlanSection }
+import ./seen_plan { watching_plan }
 import ./seen_release { watching_release }
 import ./specimen { CharacterMap, ReleaseHistory }
 import ./wanted_table { WantedTable }
@@ -38,6 +39,7 @@ view WorkbenchScreen(
   live declines = await Server.declines.list(id)
   live ranking = await Server.desk.wanted(id, @ahead)
   live release = watching_release(@font, @next)
+  live plan_watcher = watching_plan()
 
   <title>{@font.details.name}</title>
   <header>
@@ -60,6 +62,7 @@ view WorkbenchScreen(
             :plan => <PlanSection
               font_id={id}
               release={@release}
+              watcher={@plan_watcher}
               budget={edit @budget}
               both_cases={edit @both_cases}
             />
