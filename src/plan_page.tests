@@ -228,6 +228,7 @@ test "a warning covers just the steps that its button would add, and a double cl
       tab.double_click(button)
       wait(1s)
       expect next_release(admin, tern) == ""
+      expect tab.has_text(css("#notices"), "this has changed since you opened it")
     }
 
     tab.click("Add up to here, step 3")

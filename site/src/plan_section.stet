@@ -173,8 +173,20 @@ view StepTable(plan: Plan, on.gather: Size) {
 }
 
 view GatherButton(on.gather, children: view(), ...button) {
-  // The second half of a double click mustn't get past a warning.
-  <button on.click={if event.click_count < 2 { await on.gather() }} ...>
+  var last_refusal: calls.CallError? = none
+
+  <button
+    on.click={
+      // The second half of a double click mustn't get past a warning, or clear it.
+      if event.click_count > 1 and @last_refusal is some(refusal) { fail refusal }
+      @last_refusal = none
+      await on.gather() catch refusal {
+        @last_refusal = refusal
+        fail refusal
+      }
+    }
+    ...
+  >
     <Icon name={icons.plus}/>
     children()
   </button>
