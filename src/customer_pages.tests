@@ -139,6 +139,39 @@ test "a customer edits a request, but not to a blank or a book, and then withdra
   })
 }
 
+const too_long = "This text is too long. A request can have up to 5,000 characters."
+
+test "a book gets a message in place of the preview, and is neither cut nor saved" {
+  set_time_limit(2m)
+  play(() => {
+    _ = published_font(signed_in("admin"), "Tern", "A-Z a-z")
+    ann = joined("ann")
+    tab = ann.open_tab("/requests/new")
+    expect tab.has_text(css("form"), "5,000 characters")
+
+    sentence = "Все люди рождаются свободными и равными. "
+    book = Text.from_chars(sentence.repeat(25_000).chars.list()[..1_000_000])
+    tab.type("What it’s for", "A novel")
+    for text in [copy book, "ж".repeat(5_001)] {
+      tab.type("Your text", "")
+      tab.paste("Your text", text)
+      expect tab.texts(css(".preview")) == [too_long]
+      tab.click("Send request")
+      wait(1s)
+      expect tab.value("Your text") == text and ann.send(Server.requests.mine()).is_empty()
+    }
+
+    tab.type("Your text", "")
+    tab.paste("Your text", "ж".repeat(5_000))
+    expect tab.is_visible("Tern is missing 1 character")
+    tab.click("Send request")
+    tab.click("Edit")
+    expect tab.has_text(css("form"), "5,000 characters")
+    tab.paste("Your text", book)
+    expect tab.texts(css(".preview")) == [too_long]
+  })
+}
+
 test "a request is made once, whatever the network does" {
   play(() => {
     _ = published_font(signed_in("admin"), "Tern")
