@@ -1,6 +1,7 @@
 // A customer's text, marked up like a printer's proof.
 import unicode
 import ../../share/characters
+import ../../src/request { SampleText }
 
 data Run { text: Text, is_missing: Bool }
 
@@ -17,7 +18,8 @@ fn runs(text: Str, missing: [Char]) -> List<Run> {
   found
 }
 
-pub view Galley(text: Str, missing: [Char], ...p) {
+// Laying out the marks in a book would freeze the tab, so this takes no more than a request can have.
+pub view Galley(text: SampleText, missing: [Char], ...p) {
   <p class="galley" dir="auto" ...>
     for i, run in runs(text, missing) key i {
       if run.is_missing { <mark>{run.text}</mark> } else { {run.text} }
