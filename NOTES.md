@@ -120,6 +120,9 @@ previews and marked text, the ranking, repeats and designers' lists.
 - A request has up to 5,000 characters, and not just white space. A customer can keep 100, and can't ask
   twice for the same words in the same font, however their accents were typed. One that the font can
   already set is fulfilled at once.
+- The forms for making and editing a request give the limit of 5,000 from the start. For a longer text,
+  up to 1,000,000 characters, they say within two seconds that it's too long, in place of the preview.
+  The text is never cut, and sending it is refused. Past 50,000 bytes, the field doesn't wrap its lines.
 - A request's title and text can be edited, but not its font. Its progress counts the releases since
   it was first made.
 - When a release fulfills a customer's requests, they get one mail, which has none of their text.

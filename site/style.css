@@ -86,6 +86,8 @@ h1, h2 { overflow-wrap: anywhere }
 textarea.specimen { font: 1.15rem/1.6 var(--font-specimen) }
 
 textarea.tall { min-height: 13rem; max-height: 60vh }
+/* The system's font has the most scripts, and switching fonts at every word is slow too. */
+textarea.unwrapped { white-space: pre; font-family: system-ui }
 
 /* Requests */
 .tiles.named { --tile: 3.4rem; display: grid; grid-template-columns: repeat(auto-fill, minmax(10.5rem, 1fr)); gap: 0.75rem }

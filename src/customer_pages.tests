@@ -172,6 +172,20 @@ test "a book gets a message in place of the preview, and is neither cut nor save
   })
 }
 
+test "the limit counts characters, and a text within it keeps its direction" {
+  play(() => {
+    _ = published_font(signed_in("admin"), "Tern")
+    tab = joined("ann").open_tab("/requests/new")
+    tab.paste("Your text", "א" + "😀".repeat(4_999))
+    expect tab.is_visible("Tern is missing 2 characters")
+    expect tab.attribute("Your text", "dir") == "auto"
+
+    tab.type("Your text", "")
+    tab.paste("Your text", " ".repeat(5_001))
+    expect tab.texts(css(".preview")) == [too_long]
+  })
+}
+
 test "a request is made once, whatever the network does" {
   play(() => {
     _ = published_font(signed_in("admin"), "Tern")

@@ -18,7 +18,8 @@ fn runs(text: Str, missing: [Char]) -> List<Run> {
   found
 }
 
-// Laying out the marks in a book would freeze the tab, so this takes no more than a request can have.
+// Laying out the marks in a book would freeze the tab, so this takes no more than a request can
+// have.
 pub view Galley(text: SampleText, missing: [Char], ...p) {
   <p class="galley" dir="auto" ...>
     for i, run in runs(text, missing) key i {

@@ -40,7 +40,13 @@ pub view PlanSection(
     </label>
   </div>
   if @allowed is some(number) {
-    <LivePlan font_id={font_id} release={release} watcher={watcher} budget={number} both_cases={@both_cases}/>
+    <LivePlan
+      font_id={font_id}
+      release={release}
+      watcher={watcher}
+      budget={number}
+      both_cases={@both_cases}
+    />
   } else {
     <p class="alert danger" role="alert">"Enter a whole number from 1 to 500."</p>
   }
@@ -49,7 +55,13 @@ pub view PlanSection(
 fn read_budget(typed: Str) -> Budget? { Budget.of(try typed.trim().parse_digits(10)) }
 
 // The query is here and not in the screen, so the other sections never wait for it.
-view LivePlan(font_id: Text, release: watching_release, watcher: watching_plan, budget: Budget, both_cases: Bool) {
+view LivePlan(
+  font_id: Text,
+  release: watching_release,
+  watcher: watching_plan,
+  budget: Budget,
+  both_cases: Bool,
+) {
   var times_gathered = 0
   live latest = Server.plans.for_font(font_id, budget, both_cases)
   live shown = calls.keep_previous(@latest)
@@ -64,7 +76,9 @@ view LivePlan(font_id: Text, release: watching_release, watcher: watching_plan, 
   fn gather(plan: Plan, count: Size) {
     steps = plan.steps.first_items(count).list()
     if watcher.needs_warning(steps) {
-      fail calls.invalid("That wasn’t added, because this has changed since you opened it. Look over the plan, and press again.")
+      fail calls.invalid(
+        "That wasn’t added, because this has changed since you opened it. Look over the plan, and press again."
+      )
     }
 
     await release.gather(plan, steps) catch error {
@@ -138,9 +152,7 @@ view StepTable(plan: Plan, on.gather: Size) {
   live table = data_table.table(@rows, row => "{row.number}", @columns)
 
   <div class="row">
-    <GatherButton on.gather={await on.gather(plan.steps.size)}>
-      "Add the whole plan"
-    </GatherButton>
+    <GatherButton on.gather={await on.gather(plan.steps.size)}>"Add the whole plan"</GatherButton>
     <CopyButton
       label="Copy the plan"
       characters={plan.steps.flat_map(step => copy step.characters)}

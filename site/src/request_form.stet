@@ -3,6 +3,7 @@ import editing { Draft }
 import router
 import ../../share/characters
 import ../../src/catalog { CatalogEntry, ShownFont }
+import ../../src/request { SampleText }
 import ../../src/requests { RequestDetails }
 import ./galley { Galley }
 import ./layout { Field, Shell }
@@ -77,7 +78,20 @@ view EditRequestScreen(id: Text) at "/requests/{id}/edit" in Shell {
   </div>
 }
 
+// A browser can take minutes to wrap a book and find each line's direction. So the field does
+// neither for a text of more bytes than this.
+const max_wrapped_size = 50_000
+
 view RequestFields(edit details: Draft<RequestDetails>) {
+  // The browser lays out what's pasted, or what Undo brings back, before it says `input`.
+  var expects_book = false
+  live text = @details.text.text()
+  live has_book = @expects_book or @text.size > max_wrapped_size
+
+  // A reload puts a book back with no warning, so this is off unless it may be needed. Hebrew is the
+  // first script that runs from right to left.
+  live finds_direction = not @has_book and @text.chars.any(character => character >= '\u{590}')
+
   <Field
     label="What it’s for"
     name="title"
@@ -93,12 +107,20 @@ view RequestFields(edit details: Draft<RequestDetails>) {
         name="text"
         class="specimen tall"
         aria-label="Your text"
-        dir="auto"
+        class.unwrapped={@has_book}
+        dir={if @finds_direction { "auto" }}
         spellcheck="false"
         value={edit @details.text}
+        on.beforeinput={
+          @expects_book =
+            event.text.size > max_wrapped_size or event.input_type.starts_with("history")
+        }
+        on.input={@expects_book = false}
         required
       ></textarea>
-      <small>"Only you and our designers can read it. If you need capitals, include them."</small>
+      <small>
+        "Up to 5,000 characters. Only you and our designers can read it. If you need capitals, include them."
+      </small>
     </label>
   </div>
 }
@@ -106,17 +128,22 @@ view RequestFields(edit details: Draft<RequestDetails>) {
 // This works in the browser, so nothing that's typed is sent until the request is.
 view Preview(font_id: Text, text: Text) {
   live font = Server.catalog.one(font_id)
+  live sample = SampleText.of(text)
 
   <aside class="card stack preview">
-    if text.is_blank() {
+    if @sample is some(sample) {
+      if @font is some(font) { <Findings font={font} text={sample}/> }
+    } else if text.char_count() > 5_000 {
+      <p class="alert danger" role="alert">
+        "This text is too long. A request can have up to 5,000 characters."
+      </p>
+    } else {
       <p class="empty">"The missing characters will show here as you type."</p>
-    } else if @font is some(font) {
-      <Findings font={font} text={text}/>
     }
   </aside>
 }
 
-view Findings(font: ShownFont, text: Text) {
+view Findings(font: ShownFont, text: SampleText) {
   live released = Set.of(specimen.released_characters(font))
   live missing = missing_for(text, @released)
 

@@ -29,7 +29,8 @@ pub helper watching_release(font: ShownFont, next: NextRelease) {
     @seen.add_all(typed.difference(theirs).difference(released_in(font)))
   }
 
-  // This sends the budget and the switch that the steps came with, since the fields may have moved on.
+  // This sends the budget and the switch that the steps came with, since the fields may have moved
+  // on.
   pub fn gather(plan: Plan, steps: List<Step>) {
     // allow(unchecked-edit): `watching_plan` has stopped a press after someone else's change.
     await Server.plans.gather(font.id, plan.budget, plan.both_cases, Seen.of(steps))

@@ -10,9 +10,9 @@ import { createInterface } from "node:readline";
 import { setTimeout as sleep } from "node:timers/promises";
 
 const { PROGRAM, PORT } = process.env;
-const [site, password] = [`http://127.0.0.1:${PORT}`, randomUUID()];
+export const [site, password] = [`http://127.0.0.1:${PORT}`, randomUUID()];
 
-async function waitFor(what, isDone) {
+export async function waitFor(what, isDone) {
   for (let tries = 0; tries < 1500; tries++) {
     if (await isDone()) return;
     await sleep(20);
