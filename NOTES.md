@@ -56,6 +56,8 @@ previews and marked text, the ranking, repeats and designers' lists.
 14. When a character that my request needs is declined, I get one mail for that decline, with its
     reason, unless my account is disabled.
 15. A decline that's refused mails nobody.
+16. My request is saved for the font that I was writing it for. A half-written one comes back with the
+    font that it had, whether I picked that or it was offered.
 
 ## Other rules
 - é is one character however it was typed, so a font that has e and a loose accent still lacks it.

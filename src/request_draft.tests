@@ -40,7 +40,11 @@ fn leave_and_return(
 ) {
   address = tab.address()
   if way is :back | :link { tab.click("Fonts") }
-  if way is :new_tab { tab.close() }
+  if way is :new_tab {
+    wait(5s)  // The page stores typing on the device a little after it stops.
+    tab.close()
+  }
+
   meanwhile()
   wait(2s)
   match way {

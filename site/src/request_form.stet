@@ -1,5 +1,6 @@
 // The screens that make a request and edit one. Both show what's missing as the text is typed.
 import editing { Draft }
+import form_state
 import router
 import ../../share/characters
 import ../../src/catalog { CatalogEntry, ShownFont }
@@ -27,12 +28,25 @@ view NewRequestScreen(font: Text = "") at "/requests/new" in Shell {
   }
 }
 
+// After Back or a reload, the page brings back only what was entered, and only into a field that
+// starts as it did before. So the select always starts blank, which stands for the font that's
+// offered, and that font is entered once the customer begins to write.
 view NewRequestForm(fonts: List<CatalogEntry>, suggested_id: Text) {
-  var font_id = copy suggested_id
+  var offered_id = copy suggested_id
+  var entered_id = ""
   var draft = Draft<RequestDetails>.blank()
+  live font_id = if @entered_id.is_empty() { copy @offered_id } else { copy @entered_id }
+  live has_begun = not @draft.title.text().is_empty() or not @draft.text.text().is_empty()
+
+  task enter_offered_font {
+    run while @has_begun and @entered_id.is_empty()
+
+    await form_state.enter("new-request", "font", @offered_id)
+  }
 
   <div class="halves">
     <form
+      id="new-request"
       edits={edit @draft}
       key={1}
       on.submit={
@@ -42,8 +56,11 @@ view NewRequestForm(fonts: List<CatalogEntry>, suggested_id: Text) {
     >
       <label>
         "Font"
-        <select value={edit @font_id}>
+        <select name="font" value={edit @entered_id}>
           for font in fonts { <option value={font.id}>{font.details.name}</option> }
+          if @entered_id.is_empty() and fonts.first_where(it => it.id == @offered_id) is some(offered) {
+            <option value="" hidden>{offered.details.name}</option>
+          }
         </select>
       </label>
       <RequestFields details={edit @draft}/>
