@@ -134,6 +134,21 @@ test "a character that's hard to see or tell apart goes by its code, and the rea
   })
 }
 
+test "a character with no ink has a label in its request, and just its code in the mail"
+    with test_tabs {
+  play(() => {
+    (admin, ann) = (signed_in("admin"), joined("ann"))
+    (tern, _) = tern_and_plover(admin)
+    tab = ann.open_tab("/requests/{ask(ann, tern, "a\u{2800}")}")
+
+    since = checkpoint()
+    admin.send(Server.declines.add(tern, "U+2800", "No braille."))
+    wait(1m)
+    expect mails_to("ann", since) == [tern_mail(["U+2800"], ["No braille."], 1)]
+    expect tab.texts(css(".missing-list .labeled")) == ["2800"]
+  })
+}
+
 test "a mail has only the characters that its customer needs in that font, after composing" {
   play(() => {
     (admin, ann, bo) = (signed_in("admin"), joined("ann"), joined("bo"))

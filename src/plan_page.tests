@@ -348,6 +348,19 @@ test "the next release's list is copied, and gives another font just those chara
   })
 }
 
+test "a character with no ink has a label in the next release, and is copied as its code" {
+  play(() => {
+    admin = signed_in("admin")
+    tern = published_font(admin, "Tern", "A-Z a-z")
+    admin.send(Server.releases.add(tern, "U+00AD U+2800 U+2801 U+1D159"))
+    tab = admin.open_tab("/desk/{tern}")
+    expect tab.texts(css(".gathered .tile")) == ["SHY", "2800", "⠁", "1D159"]
+    expect tab.texts(css(".gathered .labeled")) == ["SHY", "2800", "1D159"]
+    tab.click("Copy the list")
+    expect tab.copied() == "U+00AD U+2800 ⠁ U+1D159"
+  })
+}
+
 // ## Any changes, in any order
 
 table Letter | text: SampleText {
