@@ -58,13 +58,16 @@ previews and marked text, the ranking, repeats and designers' lists.
 15. A decline that's refused mails nobody.
 16. My request is saved for the font that I was writing it for. A half-written one comes back with the
     font that it had, whether I picked that or it was offered.
+17. No list of characters gives an invisible one as a blank.
 
 ## Other rules
 - é is one character however it was typed, so a font that has e and a loose accent still lacks it.
   Yoruba's ẹ́ has no composed form, so it needs ẹ and the accent.
 - Requests are measured afresh each time they're read. Only publishing and declining send mail about
   them, so reconsidering sends none, and nor does making or editing a request after a decline.
-- An invisible character is shown by a label, and can be released or declined like any other.
+- An invisible character is shown by a label, is copied and mailed as just its code, and can be released
+  or declined like any other. Besides joiners, controls and the like, those are U+2800, U+FFFC, U+13441,
+  U+13442 and U+1D159, which have no ink.
 - "Helps" includes the requests that a character completes. Ties go in Unicode's order. The ranking
   shows its first 1,000 characters.
 - A character stays in the ranking until it's published, even if it's in the next release. "Look past

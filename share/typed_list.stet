@@ -148,7 +148,7 @@ pub fn write(listed: [Char]) -> Text {
 
 pub fn stands_alone(character: Char) -> Bool {
   unicode.is_printable(character)
-    and not unicode.is_default_ignorable(character)
+    and not characters.is_invisible(character)
     and unicode.mark_category(character) is none
     and not characters.is_twin(character)
 }

@@ -1,10 +1,7 @@
 // How a character is drawn and described. Many look alike, such as a Latin a and a Cyrillic а, and
 // some can't be seen at all.
 import unicode
-
-pub fn is_invisible(character: Char) -> Bool {
-  unicode.is_default_ignorable(character) or unicode.category(character) is :control | :format
-}
+import ../../share/characters { is_invisible }
 
 // An accent is drawn on a dotted circle, and an invisible character as a label.
 pub fn face(character: Char) -> Text {

@@ -1,4 +1,3 @@
-import ../../share/characters
 import ../../share/typed_list
 
 expect ['ŋ', '\u{301}', '\u{200c}', '\u{7}'].map(face) == ["ŋ", "◌\u{301}", "ZWNJ", "0007"]

@@ -58,7 +58,8 @@ view NewRequestForm(fonts: List<CatalogEntry>, suggested_id: Text) {
         "Font"
         <select name="font" value={edit @entered_id}>
           for font in fonts { <option value={font.id}>{font.details.name}</option> }
-          if @entered_id.is_empty() and fonts.first_where(it => it.id == @offered_id) is some(offered) {
+          if @entered_id.is_empty()
+              and fonts.first_where(it => it.id == @offered_id) is some(offered) {
             <option value="" hidden>{offered.details.name}</option>
           }
         </select>
@@ -105,8 +106,8 @@ view RequestFields(edit details: Draft<RequestDetails>) {
   live text = @details.text.text()
   live has_book = @expects_book or @text.size > max_wrapped_size
 
-  // A reload puts a book back with no warning, so this is off unless it may be needed. Hebrew is the
-  // first script that runs from right to left.
+  // A reload puts a book back with no warning, so this is off unless it may be needed. Hebrew is
+  // the first script that runs from right to left.
   live finds_direction = not @has_book and @text.chars.any(character => character >= '\u{590}')
 
   <Field

@@ -1,6 +1,6 @@
 // Characters, drawn like pieces of type.
 import widgets/list_keys
-import ../../share/characters { code_of }
+import ../../share/characters { code_of, is_invisible }
 import ./naming
 
 pub type Tone = plain | missing | declined | unreleased | released
@@ -8,7 +8,7 @@ pub type Tone = plain | missing | declined | unreleased | released
 pub view Tile(character: Char, tone: Tone = :plain, ...span) {
   <span
     class="tile tile-{tone.name}"
-    class.labeled={naming.is_invisible(character)}
+    class.labeled={is_invisible(character)}
     data-tip={tip_for(character)}
     ...
   >
