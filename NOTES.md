@@ -5,9 +5,6 @@
   changed it, so the first plan that's shown after their own save is taken as their own work. That
   hides someone else's change if it reaches the page only with that plan, which is a gap in rule 11.
   Stopping a press after their own changes too would close it.
-- **Should the mail for a decline list the characters that its customer doesn't need?** It lists just
-  those that their requests need. A customer sees a reason only for their own characters, and the rest
-  of a decline could show what someone else has asked for (rule 3).
 
 ## Rules that must always hold
 There are three kinds of people. Anyone can join as a **customer**, with no invitation. The **admin**
@@ -54,7 +51,7 @@ previews and marked text, the ranking, repeats and designers' lists.
     release or declined.
 13. Nothing that a customer sees depends on a plan, until its characters are published.
 14. When a character that my request needs is declined, I get one mail for that decline, with its
-    reason, unless my account is disabled.
+    reason, unless my account is disabled or the relay rejects it for good.
 15. A decline that's refused mails nobody.
 16. My request is saved for the font that I was writing it for. A half-written one comes back with the
     font that it had, whether I picked that or it was offered.
@@ -123,8 +120,8 @@ previews and marked text, the ranking, repeats and designers' lists.
   a version, whatever their case, the kind or amount of space between words, or invisible characters.
   Only a font with no release can be deleted.
 - A request has up to 5,000 characters, and not just white space. A customer can keep 100, and can't ask
-  twice for the same words in the same font, however their accents were typed. One that the font can
-  already set is fulfilled at once.
+  twice for the same words in the same font, however their accents were typed. A byte order mark acts as
+  a space when looking for such a repeat. A request that the font can already set is fulfilled at once.
 - The forms for making and editing a request give the limit of 5,000 from the start. For a longer text,
   up to 1,000,000 characters, they say within two seconds that it's too long, in place of the preview.
   The text is never cut, and sending it is refused. Past 50,000 bytes, the field doesn't wrap its lines.
@@ -136,11 +133,14 @@ previews and marked text, the ranking, repeats and designers' lists.
   - Its subject is "We've declined some characters". It gives the font's name, the newly declined
     characters that their requests need, the whole reason, how many of their requests need any of
     those characters, and a link to their requests. It has no request's title or text.
+  - It lists only its customer's own characters, since the rest could show what someone else asked for.
   - The characters are in Unicode's order, each with its code, as in `ŋ U+014B`. One that a copied list
     would give by its code has just the code. After 20, it says how many more there are.
-  - It says how things stood at the decline, and is still sent if that has since been reconsidered.
+  - It says how things stood at the decline, and is still sent if that has since been reconsidered, or
+    its characters have been published. So mails can arrive out of order.
 - Both mails wait out a restart, or up to three days without the relay. Neither goes to an account that
   was disabled at the time, or is when the mail's turn comes.
+- A mail that the relay rejects for good is logged, and isn't tried again.
 - A font's screen at the Desk shows the names of all six sections without sideways scrolling, even on
   a phone.
 - While an account is disabled, its requests are left out of designers' lists and counts, apart from

@@ -11,7 +11,7 @@ Sign in as the admin, add a font at the Desk, and publish its characters. Invite
 ## Planning a release
 A language needs several characters at once, so the ranking is a poor guide to a whole release. Open **Plan** on a published font's screen at the Desk, and give a budget of 1 to 500 characters. Each step takes the set that completes the most requests for each character in it. "Both cases" brings É with é. That gives a good plan, and not always the best possible, since a step doesn't look ahead, and tries only the 200 smallest sets that requests lack.
 
-Add the plan to the next release, whole or up to any step. "Copy the plan", and "Copy the list" under the next release, give all their characters as a list that any list field here reads back exactly. One that's hard to see or to tell apart goes by its code, such as U+0301.
+Add the plan to the next release, whole or up to any step. If someone else has changed any of those steps since you saw them, your press is stopped once. "Copy the plan", and "Copy the list" under the next release, give all their characters as a list that any list field here reads back exactly. One that's hard to see or to tell apart goes by its code, such as U+0301.
 
 ## Publishing
 If someone else has changed the next release since you opened the font's screen, your next "Publish" is stopped once, and you're told which characters were added and which were taken out. The list as it stood when you opened the screen counts as seen, even the part behind "8 more". So you aren't warned of a change from before that, and reloading or coming back to the screen opens it anew.
@@ -25,7 +25,7 @@ Designers type a list to gather, take out, decline or strike characters. It has 
 | A code, or a range of codes | `U+0301` `U+0400-045F` | Those characters, apart from white space. A range takes a hyphen, and leaves out control and unassigned codes. |
 | Anything else | `ŋŊ!?` `+-=` | Each character, just as it was typed. |
 
-A comma straight after a run or a code acts as a space, so `A-Z,a-z, 0-9` is 62 characters. Every other comma is a character. So `ŋ,Ŋ` is three characters, and `ŋ,a-z` is five, with no run. A byte order mark acts as a space too, so list that by its code, `U+FEFF`.
+A comma straight after a run or a code acts as a space, so `A-Z,a-z, 0-9` is 62 characters. Every other comma is a character. So `ŋ,Ŋ` is three characters, and `ŋ,a-z` is five, with no run. A run has to stand apart, so `A-Za-z` is five plain characters too. A byte order mark acts as a space too, so list that by its code, `U+FEFF`.
 
 A list is refused, and changes nothing, if it has:
 - Characters that composing would join, such as z followed straight by the accent U+0301. Put a space between them, or type ź. Loose accents that join to nothing are fine.
@@ -35,7 +35,7 @@ A list is refused, and changes nothing, if it has:
 
 ## What's proved
 The proofs are about the server's replies and what it saves. These gaps apply to several of the rules below.
-- **The page is only tested.** So where a rule speaks of what a designer saw, the proof is about the list that their page sent. REVIEWS.md has two cases where that list includes someone else's change, with no warning.
+- **The page is only tested.** So where a rule speaks of what a designer saw, the proof is about the list that their page sent. That the page warns them of someone else's change before it sends that is only tested.
 - **That a fair change is accepted is only tested,** unless its rule says otherwise. The proofs say what it does if it is.
 - **Which characters a designer's list gives is mostly only tested.** The rules for declining and striking start from those characters, and the rule for lists says what's proved of them.
 - **Disabling an account is only tested.** The rules start from the saved record of who is disabled.
@@ -77,6 +77,9 @@ Everything else, such as what gathering a list and reconsidering do, that a copi
 - src/model.tests takes random steps on the server and on a plain model of NOTES.md, and compares what customers and designers then read, and the mail about declines.
 - src/planning.tests compares plans with a plain model of the steps, and share/typed_list.tests writes and reads back every character.
 - Scenes run the real page and server with several people, stale screens, lost replies and crashes. Most of those in src/privacy.tests run twice, with a secret and without it, and compare what each route sends an outsider.
+- src/publish_page.tests and src/plan_page.tests have several people make random changes under an open screen, and compare which presses are stopped with a model. src/request_draft.tests tries each way of leaving a half-written request and coming back.
+- site/src/naming.tests checks that every invisible character has a label and a code. Which ones are invisible comes from Unicode's tables, and a list of five more.
+- slow/pasted_book.mjs, which is run by hand, pastes 1,000,000 characters into a request in Chromium, and gets the message within two seconds. The browser still takes up to about ten over one unbroken paragraph of that length in a script that the system's font lacks, such as emoji.
 - src/decline_notices.tests reads whole mails, and sends them through outages and crashes. A scene in src/desk.tests measures the sections at a phone's width, and needs Chromium.
 - test/largest.mjs runs the built server with the largest font, and a hundred of the longest requests.
 - test/large_plans.mjs gets a plan for 500 from 2,000 requests within two seconds, and another from requests that are made to be slow.
@@ -88,7 +91,7 @@ If a browser won't copy a list, a dialog shows it to copy by hand. No test cover
 - share/characters.stet says what a character is, and share/typed_list.stet reads designers' lists. Both the server and the page use them.
 - src/state.stet has the tables and their rules, and src/access.stet says who may see what. src/privacy.stet proves that customers see no more.
 - src/progress.stet, src/ranking.stet, src/bundles.stet and src/planning.stet work out the answers, and src/notices.stet and src/decline_notices.stet mail customers. src/routes.stet lists the files that the page calls.
-- site/ is the page, which starts in site/src/app.stet.
+- site/ is the page, which starts in site/src/app.stet. site/src/seen_release.stet and site/src/seen_plan.stet keep track of what a designer has seen.
 
 The page uses Stet's look, data tables, dialogs, tabs, toasts, tooltips and icons. It leaves out the combobox, since a foundry's fonts fit in a plain select, and its MultiSelect, since designers paste characters by the hundred and don't pick them. It has no menus, since nothing has more than a few buttons.
 
@@ -102,4 +105,4 @@ For a hosting service, run `stet release --verify --target x86_64-linux-gnu` and
 - ADMIN_EMAIL and ADMIN_PASSWORD add an admin. Use an address that's yours, since its mail can reset the password. If no admin can sign in, a new address adds another.
 - SMTP is the mail relay's HOST:PORT, and SMTP_LOGIN is user:password@HOST if it needs a login. MAIL_FROM is the sender's address, and SITE_URL is where a mail's links lead. If the server or the connection stops just as the relay takes a mail about a release or a decline, it's sent again with the same Message-ID, by which many mailboxes hide the repeat.
 
-Designers' screens read all of a font's requests, and a call may use 256 MiB. So somewhere past 3,000 of the longest requests for one font, the Desk and that font's screen stop opening. People still opens, and shows how many requests each account has. Sort it by Requests, and disable the accounts that made them to bring the screens back. Declining reads all of a font's requests too, but a customer at a time. With 15,000 of the longest it takes about four seconds, while other saves wait, and it's refused if it would take ten.
+Designers' screens read all of a font's requests, and a call may use 256 MiB. So somewhere past 3,000 of the longest requests for one font, the Desk and that font's screen stop opening. With hundreds of declines, a flood slows the Desk well before 3,000 requests. People still opens, and shows how many requests each account has. Sort it by Requests, and disable the accounts that made them to bring the screens back. Declining reads all of a font's requests too, but a customer at a time. With 15,000 of the longest it takes about four seconds, while other saves wait, and it's refused if it would take ten.

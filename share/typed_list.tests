@@ -32,6 +32,7 @@ test "a word that only looks like a run is refused" {
 }
 
 expect typed("A - z") == "-Az"
+expect typed("A-Za-z") == "-AZaz"
 
 test "codes and their ranges" {
   expect typed("U+014B u+301") == "ŋ\u{301}"

@@ -134,11 +134,11 @@ test "a request can't be edited into a repeat of another, but can keep its own t
   })
 }
 
-test "the same words are a repeat, however their accents were typed" {
+test "the same words are a repeat, however their accents were typed, or with a byte order mark" {
   play(() => {
     (ann, tern) = (joined("ann"), published_font(signed_in("admin"), "Tern"))
     _ = ask(ann, tern, "caf\u{e9}")
-    expect ask(ann, tern, "cafe\u{301}") fails e
+    expect ask(ann, tern, each("cafe\u{301}", "\u{feff}caf\u{e9}")) fails e
       and e.message == "You’ve already asked for this text, in “Signs”."
   })
 }

@@ -45,7 +45,7 @@ pub helper watching_plan() {
     @unseen.clear()
   }
 
-  // Returns whether the designer has to be warned about these steps, which they then count as.
+  // Returns whether the designer has to be warned about these steps. It only says so once.
   pub fn needs_warning(steps: [Step]) -> Bool {
     wanted = Set.of(steps.flat_map(step => copy step.characters))
     is_needed = @unseen.has_any(wanted)
