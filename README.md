@@ -79,7 +79,7 @@ Everything else, such as what gathering a list and reconsidering do, that a copi
 - Scenes run the real page and server with several people, stale screens, lost replies and crashes. Most of those in src/privacy.tests run twice, with a secret and without it, and compare what each route sends an outsider.
 - src/publish_page.tests and src/plan_page.tests have several people make random changes under an open screen, and compare which presses are stopped with a model. src/request_draft.tests tries each way of leaving a half-written request and coming back.
 - site/src/naming.tests checks that every invisible character has a label and a code. Which ones are invisible comes from Unicode's tables, and a list of five more.
-- slow/pasted_book.mjs, which is run by hand, pastes 1,000,000 characters into a request in Chromium, and gets the message within two seconds. The browser still takes up to about ten over one unbroken paragraph of that length in a script that the system's font lacks, such as emoji.
+- slow/pasted_book.mjs, which is run by hand, pastes 1,000,000 characters into a request in Chromium, and gets the message within two seconds. The browser itself is slower if that's one unbroken paragraph in a script that the system's font lacks: 3 seconds for Japanese, and 11 for Hindi, against under 2 with paragraphs.
 - src/decline_notices.tests reads whole mails, and sends them through outages and crashes. A scene in src/desk.tests measures the sections at a phone's width, and needs Chromium.
 - test/largest.mjs runs the built server with the largest font, and a hundred of the longest requests.
 - test/large_plans.mjs gets a plan for 500 from 2,000 requests within two seconds, and another from requests that are made to be slow.
