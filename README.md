@@ -1,6 +1,6 @@
 # The Letters We're Missing
 
-A type foundry's request desk. A customer picks a font and pastes the text that they need to set, sees which characters it lacks, and watches that list shrink. Designers see the missing characters ranked by the requests they'd complete and then by those they'd help. They plan the next release for the time that they have, gather its characters in private and publish it, or decline a character with a reason. Customers get a mail when a release fulfills a request, and when a character that one needs is declined. NOTES.md has the rules, and an open question.
+A type foundry's request desk. A customer picks a font and pastes the text that they need to set, sees which characters it lacks, and watches that list shrink. Designers see the missing characters ranked by the requests they'd complete and then by those they'd help. They plan the next release for the time that they have, gather its characters in private and publish it, or decline a character with a reason. Customers get a mail when a release fulfills a request, and when a character that one needs is declined. NOTES.md has the rules.
 
     ADMIN_EMAIL=you@example.com ADMIN_PASSWORD=… stet run --watch    # serves it at http://127.0.0.1:8081
     stet test                                                        # needs Node 22.15 or later
@@ -86,6 +86,10 @@ Everything else, such as what gathering a list and reconsidering do, that a copi
 - test/flood.mjs works at the desk while 25 accounts each have a hundred of those, and declines something that each of them needs. slow/disabled_flood.mjs, which is run by hand, declines and reads the counts under People while there are 150 such accounts, and works at the desk after disabling them.
 
 If a browser won't copy a list, a dialog shows it to copy by hand. No test covers that.
+
+## Known limits
+- **A plan's warning has a gap.** Your own change to a plan never stops you, and a plan doesn't say who changed it. So the first plan that you're shown after your own save is taken as your own work. If someone else's change reaches your page only with that plan, you aren't warned of it. That's a gap in rule 11 of NOTES.md. Publishing has no such gap.
+- **Three invisible characters count as seen.** U+FFFC, U+13441 and U+13442 get a label in a list, but still count as seen in a title, a reason, a version or a name. So one of those can look blank.
 
 ## Finding your way
 - share/characters.stet says what a character is, and share/typed_list.stet reads designers' lists. Both the server and the page use them.
