@@ -186,6 +186,40 @@ test "the limit counts characters, and a text within it keeps its direction" {
   })
 }
 
+test "the limit counts a letter and its accent as they were typed, before they're composed" {
+  play(() => {
+    _ = published_font(signed_in("admin"), "Tern", "A-Z a-z")
+    ann = joined("ann")
+    tab = ann.open_tab("/requests/new")
+    tab.type("What it’s for", "Signs")
+    tab.paste("Your text", "e\u{301}".repeat(2_501))
+    expect tab.texts(css(".preview")) == [too_long]
+    tab.click("Send request")
+    wait(1s)
+    expect ann.send(Server.requests.mine()).is_empty()
+
+    tab.type("Your text", "")
+    tab.paste("Your text", "e\u{301}".repeat(2_500))
+    expect tab.is_visible("Tern is missing 1 character")
+    tab.click("Send request")
+    expect ann.send(Server.requests.mine()).map(it => it.progress.missing) == [['é']]
+  })
+}
+
+test "a title can't be just a blank braille cell or an accent, but can be just U+FFFC" {
+  play(() => {
+    _ = published_font(signed_in("admin"), "Tern", "A-Z a-z")
+    ann = joined("ann")
+    tab = ann.open_tab("/requests/new")
+    (title, is_accepted) = each(("\u{2800}", false), ("\u{301}", false), ("\u{fffc}", true))
+    tab.type("What it’s for", title)
+    tab.type("Your text", "ŋ")
+    tab.click("Send request")
+    expect tab.is_visible("Say what it’s for, in up to 80 characters.") == not is_accepted
+    expect ann.send(Server.requests.mine()).any(it => it.details.title == title) == is_accepted
+  })
+}
+
 test "a half-written request comes back with the font that was offered" {
   play(() => {
     (admin, ann) = (signed_in("admin"), joined("ann"))

@@ -2,12 +2,13 @@ import calls { Edit, Seen }
 import tasks
 import test_tabs { css }
 import server/scenarios {
-  Checkpoint, TestClient, checkpoint, kill, power_loss, set_disk_fault, set_peer, start, wait,
+  Checkpoint, TestClient, checkpoint, kill, power_loss, set_disk_fault, set_peer, send_sigterm,
+  start, start_build, wait,
 }
 import ./account { joined, signed_in }
 import ./decline { Reason }
 import ./declines
-import ./helpers { ask, published_font }
+import ./helpers { ask, published_font, release }
 import ./main { play }
 import ./people { invited }
 import ./request { RequestDetails }
@@ -149,6 +150,31 @@ test "a character with no ink has a label in its request, and just its code in t
   })
 }
 
+test "only a character with no ink has a label, but more go by their code in a list and a mail"
+    with test_tabs {
+  play(() => {
+    (admin, ann) = (signed_in("admin"), joined("ann"))
+    tern = published_font(admin, "Tern", "A-Z a-z")
+    text = "ŋ \u{301} \u{2126} \u{e000} \u{fffc} \u{13442}"
+    _ = ask(ann, tern, text)
+    admin.send(Server.releases.add(tern, text))
+    tab = admin.open_tab("/desk/{tern}")
+    expect tab.texts(css(".gathered .tile"))
+      == ["ŋ", "◌\u{301}", "\u{2126}", "\u{e000}", "FFFC", "13442"]
+    expect tab.texts(css(".gathered .labeled")) == ["FFFC", "13442"]
+    tab.click("Copy the list")
+    expect tab.copied() == "ŋ U+0301 U+2126 U+E000 U+FFFC U+13442"
+
+    tab.click("take them all out")
+    tab.click("Take out")
+    since = checkpoint()
+    admin.send(Server.declines.add(tern, text, "No room."))
+    wait(1m)
+    listed: List<Text> = ["ŋ U+014B", "U+0301", "U+2126", "U+E000", "U+FFFC", "U+13442"]
+    expect mails_to("ann", since) == [tern_mail(listed, ["No room."], 1)]
+  })
+}
+
 test "a mail has only the characters that its customer needs in that font, after composing" {
   play(() => {
     (admin, ann, bo) = (signed_in("admin"), joined("ann"), joined("bo"))
@@ -205,6 +231,30 @@ test "a decline is accepted at once while the relay is down, and its mail outlas
     set_peer("smtp", :ok)
     wait(30m)
     expect mails_to("ann", since) == [tern_mail(["ŋ U+014B"], ["No room."], 1)]
+  })
+}
+
+test "both kinds of mail wait while the relay is down, and are sent once after a restart" {
+  play(() => {
+    (admin, ann, bo) = (signed_in("admin"), joined("ann"), joined("bo"))
+    tern = published_font(admin, "Tern", "A-Z a-z")
+    _ = (ask(ann, tern, "ŋ"), ask(bo, tern, "é"))
+    set_peer("smtp", :down)
+
+    since = checkpoint()
+    release(admin, tern, "é")
+    admin.send(Server.declines.add(tern, "ŋ", "No room."))
+    wait(1m)
+    send_sigterm()
+    wait(1m)
+    set_peer("smtp", :ok)
+    start_build(1, [])
+    wait(30m)
+    expect mails_to("ann", since) == [tern_mail(["ŋ U+014B"], ["No room."], 1)]
+    expect mails_to("bo", since)
+      == [["Tern 1.1 is out, and fulfills 1 of your requests.", "", "https://app.example/requests"]]
+    expect since.outgoing_calls("MAIL bo@example.com")[0].header("subject")
+      == "Your characters are ready"
   })
 }
 

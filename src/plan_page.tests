@@ -200,6 +200,30 @@ test "a button that someone else's change has brought is stopped once, if it wou
   })
 }
 
+test "a change made while the designer was in another section stops them, until they set a budget" {
+  play(() => {
+    admin = signed_in("admin")
+    tern = font_with(admin, joined("ann"), ["ŋ"])
+    tab = admin.open_tab("/desk/{tern}?tab=plan&both_cases=false")
+    tab.click("Releases")
+    _ = ask(joined("bo"), tern, "é")
+    wait(2s)
+    tab.click("Plan")
+    if each(true, false) {
+      tab.click("Add the whole plan")
+      expect next_release(admin, tern) == ""
+    } else {
+      tab.type("Budget", " 7 ")
+      expect summary_on(tab)
+        == "2 characters would complete 2 of 2 requests. That leaves 5 of the budget unused."
+    }
+
+    wait(1s)
+    tab.click("Add the whole plan")
+    expect next_release(admin, tern) == "éŋ"
+  })
+}
+
 test "a change to the first step stops a button on the next page" {
   play(() => {
     admin = signed_in("admin")

@@ -74,6 +74,31 @@ test "a colleague's change past the end of what's shown stops one press, and is 
   })
 }
 
+test "characters that a colleague has published are named, beside what they've added since" {
+  play(() => {
+    desk = open_desk("é ŋ")
+    desk.eli.send(Server.releases.publish(desk.tern, Seen.of(['é', 'ŋ']), "1.1", ""))
+    wait(2s)
+    desk.eli_adds("ñ")
+    desk.tab.click("Publish 1 character")
+    expect desk.press_publish() == ["Added ñ", "Already published é ŋ"]
+    expect desk.releases() == ["éŋ"]
+
+    expect desk.press_publish().is_empty() and desk.releases() == ["éŋ", "ñ"]
+    expect desk.eli.send(Server.catalog.one(desk.tern)).releases[0].version == "1.2"
+  })
+}
+
+test "a change that has been undone stops nothing" {
+  play(() => {
+    desk = open_desk("ŋ")
+    desk.eli_adds("₹")
+    desk.eli_takes_out("₹")
+    desk.open_dialog()
+    expect desk.press_publish().is_empty() and desk.releases() == ["ŋ"]
+  })
+}
+
 test "a designer's own changes never stop them, and don't excuse a colleague's" {
   play(() => {
     desk = open_desk("")

@@ -81,3 +81,24 @@ test "a request is saved for the font that it was begun for" {
     expect ann.send(Server.requests.mine()).map(it => it.font_name) == [start.font]
   })
 }
+
+test "an empty form keeps the font that it offered, until it's reloaded" {
+  play(() => {
+    (admin, ann) = (signed_in("admin"), joined("ann"))
+    _ = published_font(admin, "Tern", "A-Z a-z")
+    tab = ann.open_tab("/requests")
+    tab.click("New request")
+    _ = published_font(admin, "Plover", "A-Z a-z ŋ")
+    wait(2s)
+    (reloads, font, finding) = each(
+      (false, "Tern", "Tern is missing 1 character"),
+      (true, "Plover", "Plover can already set all of this"),
+    )
+    if reloads { tab.reload() }
+    tab.type("What it’s for", "Signs")
+    tab.type("Your text", "ŋa")
+    expect tab.texts(css(".preview h2")) == [finding]
+    tab.click("Send request")
+    expect ann.send(Server.requests.mine()).map(it => it.font_name) == [font]
+  })
+}
