@@ -62,7 +62,8 @@ export mutation take_out(designer: Staff, edit db: State, font_id: Text, list: T
   db.set_unreleased(font_id, gathered.difference(unwanted))
 }
 
-// `seen` is what was on the designer's screen, so a colleague's addition can't go out unread.
+// `seen` is the list as the designer knows it, which leaves out any change by a colleague that they
+// haven't been warned of, even one that's on their screen. So no such change can go out unread.
 export mutation publish(
   designer: Staff,
   edit db: State,

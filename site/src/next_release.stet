@@ -9,7 +9,7 @@ import ./copy_button { CopyButton }
 import ./layout { Field }
 import ./list_field { ListField }
 import ./naming
-import ./seen_release { Changes, watching_release }
+import ./next_release_editor { Changes, next_release_editor }
 import ./specimen
 import ./tiles { StaticTiles, Tile, Tiles, Tone, counted, tip_for }
 
@@ -18,7 +18,7 @@ pub view NextReleasePanel(
   font: ShownFont,
   next: NextRelease,
   totals: Totals,
-  release: watching_release,
+  editor: next_release_editor,
   children: view(),
 ) {
   var is_publishing = false
@@ -33,7 +33,7 @@ pub view NextReleasePanel(
       </p>
     </hgroup>
     if not next.characters.is_empty() {
-      <Gathered release={release} characters={next.characters}/>
+      <Gathered editor={editor} characters={next.characters}/>
       if not font.releases.is_empty() {
         completed = totals.completed_by_next_release.with_noun("request", "requests")
         <p>"It would complete " <strong>{completed}</strong> "."</p>
@@ -44,21 +44,21 @@ pub view NextReleasePanel(
         "Publish {counted(next.characters.size)}"
       </button>
     }
-    <AddForm font={font} next={next} release={release}/>
+    <AddForm font={font} next={next} editor={editor}/>
   </aside>
   if @is_publishing {
-    <PublishDialog font={font} next={next} release={release} on.close={@is_publishing = false}/>
+    <PublishDialog font={font} next={next} editor={editor} on.close={@is_publishing = false}/>
   }
 }
 
-view Gathered(release: watching_release, characters: [Char]) {
+view Gathered(editor: next_release_editor, characters: [Char]) {
   <StaticTiles class="gathered" characters={characters} limit={120}>
     view tile(character) {
       <button
         class="plain removable"
         aria-label="Take out {naming.face(character)}"
         data-tip={tip_for(character)}
-        on.click={await release.take_out([character])}
+        on.click={await editor.take_out([character])}
       >
         <Tile character={character} tone={:unreleased}/>
       </button>
@@ -66,27 +66,27 @@ view Gathered(release: watching_release, characters: [Char]) {
   </StaticTiles>
   <small class="muted">
     "Click one to take it out, or "
-    <button class="link" on.click={take_all_out(release, characters)}>"take them all out"</button>
+    <button class="link" on.click={take_all_out(editor, characters)}>"take them all out"</button>
     "."
   </small>
 }
 
-action take_all_out(release: watching_release, listed: List<Char>) {
+action take_all_out(editor: next_release_editor, listed: List<Char>) {
   skip if running
 
   question = "Take {counted(listed.size)} out of the next release?"
   if await dialog.confirm(question, accept: "Take out", is_destructive: true) {
-    await release.take_out(listed)
+    await editor.take_out(listed)
   }
 }
 
-view AddForm(font: ShownFont, next: NextRelease, release: watching_release) {
+view AddForm(font: ShownFont, next: NextRelease, editor: next_release_editor) {
   var list = ""
   live known = specimen.released_characters(font) + next.characters
 
   <form
     on.submit={
-      await release.add(@list)
+      await editor.add(@list)
       @list = ""
     }
   >
@@ -100,7 +100,7 @@ view AddForm(font: ShownFont, next: NextRelease, release: watching_release) {
   </form>
 }
 
-view PublishDialog(font: ShownFont, next: NextRelease, release: watching_release, on.close) {
+view PublishDialog(font: ShownFont, next: NextRelease, editor: next_release_editor, on.close) {
   var stopped_by: Changes? = none
 
   <dialog.Dialog aria-label="Publish a release" on.close={on.close()}>
@@ -108,7 +108,7 @@ view PublishDialog(font: ShownFont, next: NextRelease, release: watching_release
       on.submit={
         @stopped_by = none
         // allow(unchecked-edit): The version is only a suggestion, and replaces nothing.
-        @stopped_by = await release.publish(form)
+        @stopped_by = await editor.publish(form)
         if @stopped_by is not none { return }
         toasts.show("Published. We’ll email everyone whose request it fulfills.", kind: :success)
         on.close()
@@ -118,7 +118,7 @@ view PublishDialog(font: ShownFont, next: NextRelease, release: watching_release
       <Tiles class="compact" characters={next.characters} tone={:unreleased} limit={120}/>
       <Field label="Version" name="version" value={next.suggested_version} required autofocus/>
       <div><label>"Notes for customers" <textarea name="notes"></textarea></label></div>
-      if @stopped_by is some(changes) { <ChangeWarning release={release} changes={changes}/> }
+      if @stopped_by is some(changes) { <ChangeWarning editor={editor} changes={changes}/> }
       <footer>
         <button type="button" on.click={on.close()}>"Cancel"</button>
         <button class="primary">"Publish"</button>
@@ -128,12 +128,12 @@ view PublishDialog(font: ShownFont, next: NextRelease, release: watching_release
 }
 
 // This takes the focus, since under a long list it may be out of sight.
-view ChangeWarning(release: watching_release, changes: Changes) {
+view ChangeWarning(editor: next_release_editor, changes: Changes) {
   // If the dialog was closed before this could be drawn, the next press is stopped instead.
   task note_as_told {
     restart on changes
 
-    release.note_as_told(changes)
+    editor.note_as_told(changes)
   }
 
   <div class="alert warning changes" role="alert" tabindex="-1" autofocus>

@@ -6,14 +6,14 @@ import extra/data_table
 import ../../src/planning { Budget, Step }
 import ../../src/plans { Plan }
 import ./copy_button { CopyButton }
+import ./next_release_editor { next_release_editor }
 import ./seen_plan { watching_plan }
-import ./seen_release { watching_release }
 import ./tiles { Tiles, counted }
 
 // `budget` is as it was typed.
 pub view PlanSection(
   font_id: Text,
-  release: watching_release,
+  editor: next_release_editor,
   watcher: watching_plan,
   edit budget: Text,
   edit both_cases: Bool,
@@ -42,7 +42,7 @@ pub view PlanSection(
   if @allowed is some(number) {
     <LivePlan
       font_id={font_id}
-      release={release}
+      editor={editor}
       watcher={watcher}
       budget={number}
       both_cases={@both_cases}
@@ -57,7 +57,7 @@ fn read_budget(typed: Str) -> Budget? { Budget.of(try typed.trim().parse_digits(
 // The query is here and not in the screen, so the other sections never wait for it.
 view LivePlan(
   font_id: Text,
-  release: watching_release,
+  editor: next_release_editor,
   watcher: watching_plan,
   budget: Budget,
   both_cases: Bool,
@@ -67,7 +67,7 @@ view LivePlan(
   live shown = calls.keep_previous(@latest)
 
   task note_shown {
-    run while not seen_plan.is_saving
+    run while not seen_plan.is_changing_plan
     restart on @latest
 
     if @latest is some(plan) { watcher.note_shown(plan) }
@@ -81,7 +81,7 @@ view LivePlan(
       )
     }
 
-    await release.gather(plan, steps) catch error {
+    await editor.gather(plan, steps) catch error {
       // If the server has told them to look at the plan again, the next press isn't stopped too.
       if error.code == "changed_elsewhere" { watcher.start_afresh(@latest) }
       fail error

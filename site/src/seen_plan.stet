@@ -3,11 +3,11 @@ import ../../src/declines
 import ../../src/planning { Step }
 import ../../src/plans { Plan }
 import ../../src/releases
-import ./seen_release
+import ./next_release_editor
 
 // Whether the designer is saving something that can change the plan. Publishing can't, since a plan
 // starts from the next release.
-pub live is_saving = seen_release.is_saving
+pub live is_changing_plan = next_release_editor.is_changing_list
   or not Server.releases.strike.pending.is_empty()
   or not Server.declines.add.pending.is_empty()
   or not Server.declines.reconsider.pending.is_empty()
@@ -21,7 +21,7 @@ pub helper watching_plan() {
   var unseen = Set<Char>()
 
   task note_own_change {
-    run while @is_saving
+    run while @is_changing_plan
 
     @has_saved_since = true
   }

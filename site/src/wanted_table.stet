@@ -5,12 +5,12 @@ import ../../share/characters { code_of }
 import ../../src/desk { Ranking, Wanted }
 import ./decline_views { DeclineDialog }
 import ./naming
-import ./seen_release { watching_release }
+import ./next_release_editor { next_release_editor }
 import ./tiles { NamedTile }
 
 pub view WantedTable(
   font_id: Text,
-  release: watching_release,
+  editor: next_release_editor,
   ranking: Ranking,
   edit looks_ahead: Bool,
 ) {
@@ -42,7 +42,7 @@ pub view WantedTable(
     view cell(row, field) {
       <WantedCell
         font_id={font_id}
-        release={release}
+        editor={editor}
         row={row}
         field={field}
         on.decline={@declining = row.character}
@@ -60,7 +60,7 @@ pub view WantedTable(
   }
 }
 
-view WantedCell(font_id: Text, release: watching_release, row: Wanted, field: Text, on.decline) {
+view WantedCell(font_id: Text, editor: next_release_editor, row: Wanted, field: Text, on.decline) {
   match field {
     "character" => <div class="placed">
       <span class="muted number">"{row.place}"</span>
@@ -79,11 +79,11 @@ view WantedCell(font_id: Text, release: watching_release, row: Wanted, field: Te
       "{row.helps}"
     </a>
     "customers" => "{row.customers}"
-    else => <WantedButtons release={release} row={row} on.decline={on.decline()}/>
+    else => <WantedButtons editor={editor} row={row} on.decline={on.decline()}/>
   }
 }
 
-view WantedButtons(release: watching_release, row: Wanted, on.decline) {
+view WantedButtons(editor: next_release_editor, row: Wanted, on.decline) {
   if row.is_in_next_release {
     <span class="badge warning">"In next release"</span>
   } else {
@@ -97,7 +97,7 @@ view WantedButtons(release: watching_release, row: Wanted, on.decline) {
     <button
       class="small"
       aria-label="Add {naming.face(row.character)}"
-      on.click={await release.add(code_of(row.character))}
+      on.click={await editor.add(code_of(row.character))}
     >
       <Icon name={icons.plus}/>
       "Add"

@@ -10,9 +10,9 @@ import ./font_forms { FontButtons }
 import ./inbox_table { InboxTable }
 import ./layout { Shell }
 import ./next_release { NextReleasePanel }
+import ./next_release_editor { next_release_editor }
 import ./plan_section { PlanSection }
 import ./seen_plan { watching_plan }
-import ./seen_release { watching_release }
 import ./specimen { CharacterMap, ReleaseHistory }
 import ./wanted_table { WantedTable }
 
@@ -38,7 +38,7 @@ view WorkbenchScreen(
   live totals = await Server.desk.totals(id)
   live declines = await Server.declines.list(id)
   live ranking = await Server.desk.wanted(id, @ahead)
-  live release = watching_release(@font, @next)
+  live editor = next_release_editor(@font, @next)
   live plan_watcher = watching_plan()
 
   <title>{@font.details.name}</title>
@@ -55,13 +55,13 @@ view WorkbenchScreen(
           match @tab {
             :wanted => <WantedTable
               font_id={id}
-              release={@release}
+              editor={@editor}
               ranking={@ranking}
               looks_ahead={edit @ahead}
             />
             :plan => <PlanSection
               font_id={id}
-              release={@release}
+              editor={@editor}
               watcher={@plan_watcher}
               budget={edit @budget}
               both_cases={edit @both_cases}
@@ -75,11 +75,11 @@ view WorkbenchScreen(
       </div>
     }
     <div class="stack">
-      <NextReleasePanel font={@font} next={@next} totals={@totals} release={@release}>
+      <NextReleasePanel font={@font} next={@next} totals={@totals} editor={@editor}>
         <Overruled characters={@next.characters} declines={@declines}/>
       </NextReleasePanel>
       if not @ranking.bundles.is_empty() {
-        <BundleList release={@release} bundles={@ranking.bundles}/>
+        <BundleList editor={@editor} bundles={@ranking.bundles}/>
       }
     </div>
   </div>

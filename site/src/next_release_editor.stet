@@ -1,5 +1,4 @@
-// What a designer knows of a font's next release. That's the list as it stood when they opened the
-// font's screen or were last warned, with their own changes since. It's all that they can publish.
+// How a font's screen changes its next release and publishes it, and when Publish is stopped.
 import calls { Seen }
 import ../../share/characters
 import ../../share/typed_list
@@ -13,12 +12,15 @@ import ./specimen
 // What other people have done to the list.
 pub data Changes { added: List<Char>, taken_out: List<Char>, published: List<Char> }
 
-pub live is_saving = not Server.releases.add.pending.is_empty()
+pub live is_changing_list = not Server.releases.add.pending.is_empty()
   or not Server.releases.take_out.pending.is_empty()
   or not Server.plans.gather.pending.is_empty()
 
-// Every change that the font's screen makes to the list has to go through this.
-pub helper watching_release(font: ShownFont, next: NextRelease) {
+// Every change that the font's screen makes to the list has to go through this. Any other is taken
+// for a colleague's.
+pub helper next_release_editor(font: ShownFont, next: NextRelease) {
+  // The list as it stood when the designer opened the screen or was last warned, with their own
+  // changes since. It's all that they can publish.
   var seen = Set.of(next.characters)
 
   pub fn add(list: Text) {
@@ -42,9 +44,10 @@ pub helper watching_release(font: ShownFont, next: NextRelease) {
     @seen.remove_all(Set.of(unwanted))
   }
 
-  // The server refuses a list that differs from what they know, and this then returns how.
+  // The press is stopped if the list differs from `seen`. The server refuses it, and this then
+  // returns how they differ.
   pub fn publish(version: Version, notes: ReleaseNotes) -> Changes? {
-    await until not @is_saving
+    await until not @is_changing_list
 
     // allow(unchecked-edit): `seen` doesn't follow the query, so no refresh changes it.
     known = Seen.of(characters.in_order(@seen))
@@ -62,6 +65,7 @@ pub helper watching_release(font: ShownFont, next: NextRelease) {
     none
   }
 
+  // Call this once the changes are on the screen, so that they don't stop the next press too.
   pub fn note_as_told(told: Changes) {
     @seen.extend(told.added)
     @seen.remove_all(Set.of(told.taken_out + told.published))
