@@ -34,7 +34,7 @@ pub helper next_release_editor(font: ShownFont, next: NextRelease) {
   // This sends the budget and the switch that the steps came with, since the fields may have moved
   // on.
   pub fn gather(plan: Plan, steps: List<Step>) {
-    // allow(unchecked-edit): `watching_plan` has stopped a press after someone else's change.
+    // allow(unchecked-edit): `plan_gatherer` has stopped a press after someone else's change.
     await Server.plans.gather(font.id, plan.budget, plan.both_cases, Seen.of(steps))
     for step in steps { @seen.extend(step.characters) }
   }

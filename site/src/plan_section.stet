@@ -6,15 +6,13 @@ import extra/data_table
 import ../../src/planning { Budget, Step }
 import ../../src/plans { Plan }
 import ./copy_button { CopyButton }
-import ./next_release_editor { next_release_editor }
-import ./seen_plan { watching_plan }
+import ./plan_gatherer { NoteAsShown, plan_gatherer }
 import ./tiles { Tiles, counted }
 
 // `budget` is as it was typed.
 pub view PlanSection(
   font_id: Text,
-  editor: next_release_editor,
-  watcher: watching_plan,
+  gatherer: plan_gatherer,
   edit budget: Text,
   edit both_cases: Bool,
 ) {
@@ -40,13 +38,7 @@ pub view PlanSection(
     </label>
   </div>
   if @allowed is some(number) {
-    <LivePlan
-      font_id={font_id}
-      editor={editor}
-      watcher={watcher}
-      budget={number}
-      both_cases={@both_cases}
-    />
+    <LivePlan font_id={font_id} gatherer={gatherer} budget={number} both_cases={@both_cases}/>
   } else {
     <p class="alert danger" role="alert">"Enter a whole number from 1 to 500."</p>
   }
@@ -55,42 +47,11 @@ pub view PlanSection(
 fn read_budget(typed: Str) -> Budget? { Budget.of(try typed.trim().parse_digits(10)) }
 
 // The query is here and not in the screen, so the other sections never wait for it.
-view LivePlan(
-  font_id: Text,
-  editor: next_release_editor,
-  watcher: watching_plan,
-  budget: Budget,
-  both_cases: Bool,
-) {
-  var times_gathered = 0
+view LivePlan(font_id: Text, gatherer: plan_gatherer, budget: Budget, both_cases: Bool) {
   live latest = Server.plans.for_font(font_id, budget, both_cases)
   live shown = calls.keep_previous(@latest)
 
-  task note_shown {
-    run while not seen_plan.is_changing_plan
-    restart on @latest
-
-    if @latest is some(plan) { watcher.note_shown(plan) }
-  }
-
-  fn gather(plan: Plan, count: Size) {
-    steps = plan.steps.first_items(count).list()
-    if watcher.needs_warning(steps) {
-      fail calls.invalid(
-        "That wasn’t added, because this has changed since you opened it. Look over the plan, and press again."
-      )
-    }
-
-    await editor.gather(plan, steps) catch error {
-      // If the server has told them to look at the plan again, the next press isn't stopped too.
-      if error.code == "changed_elsewhere" { watcher.start_afresh(@latest) }
-      fail error
-    }
-
-    watcher.start_afresh(@latest)
-    @times_gathered += 1
-  }
-
+  if @latest is some(plan) { <NoteAsShown gatherer={gatherer} plan={plan}/> }
   if @latest.failure is some(error) {
     <p class="alert danger" role="alert">{error.message}</p>
   } else if @shown.value is some(plan) {
@@ -99,9 +60,9 @@ view LivePlan(
       if not plan.steps.is_empty() {
         // A new plan starts on its first page.
         <StepTable
+          gatherer={gatherer}
           plan={plan}
-          key="{plan.budget} {plan.both_cases} {@times_gathered}"
-          on.gather={await gather(plan, value)}
+          key="{plan.budget} {plan.both_cases} {gatherer.times_gathered}"
         />
       }
     </div>
@@ -130,8 +91,7 @@ data StepRow {
 
 StepRow is fields.Fields
 
-// `on.gather` is given how many of the first steps to add to the next release.
-view StepTable(plan: Plan, on.gather: Size) {
+view StepTable(gatherer: plan_gatherer, plan: Plan) {
   live columns = [
     data_table.column("characters", "Step", sortable: false, cell_class: "wrap"),
     data_table.column("completes", "Completes", sortable: false, cell_class: "figure"),
@@ -152,7 +112,9 @@ view StepTable(plan: Plan, on.gather: Size) {
   live table = data_table.table(@rows, row => "{row.number}", @columns)
 
   <div class="row">
-    <GatherButton on.gather={await on.gather(plan.steps.size)}>"Add the whole plan"</GatherButton>
+    <GatherButton gatherer={gatherer} plan={plan} step_count={plan.steps.size}>
+      "Add the whole plan"
+    </GatherButton>
     <CopyButton
       label="Copy the plan"
       characters={plan.steps.flat_map(step => copy step.characters)}
@@ -172,7 +134,9 @@ view StepTable(plan: Plan, on.gather: Size) {
         </div>
         "completes" | "total_characters" | "total_requests" => "{@table.cell_text(row, field)}"
         else => <GatherButton
-          on.gather={await on.gather(row.number)}
+          gatherer={gatherer}
+          plan={plan}
+          step_count={row.number}
           class="small"
           aria-label="Add up to here, step {row.number}"
         >
@@ -184,21 +148,14 @@ view StepTable(plan: Plan, on.gather: Size) {
   if @table.page_count > 1 { <data_table.Footer table={@table}/> }
 }
 
-view GatherButton(on.gather, children: view(), ...button) {
-  var last_refusal: calls.CallError? = none
-
-  <button
-    on.click={
-      // The second half of a double click mustn't get past a warning, or clear it.
-      if event.click_count > 1 and @last_refusal is some(refusal) { fail refusal }
-      @last_refusal = none
-      await on.gather() catch refusal {
-        @last_refusal = refusal
-        fail refusal
-      }
-    }
-    ...
-  >
+view GatherButton(
+  gatherer: plan_gatherer,
+  plan: Plan,
+  step_count: Size,
+  children: view(),
+  ...button,
+) {
+  <button on.click={await gatherer.gather(plan, step_count, event.click_count)} ...>
     <Icon name={icons.plus}/>
     children()
   </button>

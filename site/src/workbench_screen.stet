@@ -11,8 +11,8 @@ import ./inbox_table { InboxTable }
 import ./layout { Shell }
 import ./next_release { NextReleasePanel }
 import ./next_release_editor { next_release_editor }
+import ./plan_gatherer { plan_gatherer }
 import ./plan_section { PlanSection }
-import ./seen_plan { watching_plan }
 import ./specimen { CharacterMap, ReleaseHistory }
 import ./wanted_table { WantedTable }
 
@@ -39,7 +39,7 @@ view WorkbenchScreen(
   live declines = await Server.declines.list(id)
   live ranking = await Server.desk.wanted(id, @ahead)
   live editor = next_release_editor(@font, @next)
-  live plan_watcher = watching_plan()
+  live gatherer = plan_gatherer(@editor)
 
   <title>{@font.details.name}</title>
   <header>
@@ -61,8 +61,7 @@ view WorkbenchScreen(
             />
             :plan => <PlanSection
               font_id={id}
-              editor={@editor}
-              watcher={@plan_watcher}
+              gatherer={@gatherer}
               budget={edit @budget}
               both_cases={edit @both_cases}
             />
