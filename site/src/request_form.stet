@@ -1,11 +1,11 @@
 // The screens that make a request and edit one. Both show what's missing as the text is typed.
 import editing { Draft }
-import form_state
 import router
 import ../../share/characters
 import ../../src/catalog { CatalogEntry, ShownFont }
 import ../../src/request { SampleText }
 import ../../src/requests { RequestDetails }
+import ./font_field { FontChoice, FontField }
 import ./galley { Galley }
 import ./layout { Field, Shell }
 import ./specimen
@@ -28,21 +28,10 @@ view NewRequestScreen(font: Text = "") at "/requests/new" in Shell {
   }
 }
 
-// After Back or a reload, the page brings back only what was entered, and only into a field that
-// starts as it did before. So the select always starts blank, which stands for the font that's
-// offered, and that font is entered once the customer begins to write.
 view NewRequestForm(fonts: List<CatalogEntry>, suggested_id: Text) {
-  var offered_id = copy suggested_id
-  var entered_id = ""
+  var choice = FontChoice(suggested_id)
   var draft = Draft<RequestDetails>.blank()
-  live font_id = if @entered_id.is_empty() { copy @offered_id } else { copy @entered_id }
   live has_begun = not @draft.title.text().is_empty() or not @draft.text.text().is_empty()
-
-  task enter_offered_font {
-    run while @has_begun and @entered_id.is_empty()
-
-    await form_state.enter("new-request", "font", @offered_id)
-  }
 
   <div class="halves">
     <form
@@ -50,24 +39,15 @@ view NewRequestForm(fonts: List<CatalogEntry>, suggested_id: Text) {
       edits={edit @draft}
       key={1}
       on.submit={
-        id = await Server.requests.ask(@font_id, form)
+        id = await Server.requests.ask(@choice.font_id(), form)
         router.push("/requests/{id}")
       }
     >
-      <label>
-        "Font"
-        <select name="font" value={edit @entered_id}>
-          for font in fonts { <option value={font.id}>{font.details.name}</option> }
-          if @entered_id.is_empty()
-              and fonts.first_where(it => it.id == @offered_id) is some(offered) {
-            <option value="" hidden>{offered.details.name}</option>
-          }
-        </select>
-      </label>
+      <FontField form_id="new-request" fonts={fonts} choice={edit @choice} has_begun={@has_begun}/>
       <RequestFields details={edit @draft}/>
       <footer><button class="primary">"Send request"</button></footer>
     </form>
-    <Preview font_id={@font_id} text={@draft.text.text()}/>
+    <Preview font_id={@choice.font_id()} text={@draft.text.text()}/>
   </div>
 }
 
