@@ -8,6 +8,7 @@ import ../../src/requests { RequestDetails }
 import ./font_field { FontChoice, FontField }
 import ./galley { Galley }
 import ./layout { Field, Shell }
+import ./long_text_area { LongTextArea }
 import ./specimen
 import ./tiles { Tiles, counted }
 
@@ -76,20 +77,7 @@ view EditRequestScreen(id: Text) at "/requests/{id}/edit" in Shell {
   </div>
 }
 
-// A browser can take minutes to wrap a book and find each line's direction. So the field does
-// neither for a text of more bytes than this.
-const max_wrapped_size = 50_000
-
 view RequestFields(edit details: Draft<RequestDetails>) {
-  // The browser lays out what's pasted, or what Undo brings back, before it says `input`.
-  var expects_book = false
-  live text = @details.text.text()
-  live has_book = @expects_book or @text.size > max_wrapped_size
-
-  // A reload puts a book back with no warning, so this is off unless it may be needed. Hebrew is
-  // the first script that runs from right to left.
-  live finds_direction = not @has_book and @text.chars.any(character => character >= '\u{590}')
-
   <Field
     label="What it’s for"
     name="title"
@@ -101,21 +89,14 @@ view RequestFields(edit details: Draft<RequestDetails>) {
   <div>
     <label>
       "Your text"
-      <textarea
+      <LongTextArea
         name="text"
         class="specimen tall"
         aria-label="Your text"
-        class.unwrapped={@has_book}
-        dir={if @finds_direction { "auto" }}
         spellcheck="false"
-        value={edit @details.text}
-        on.beforeinput={
-          @expects_book =
-            event.text.size > max_wrapped_size or event.input_type.starts_with("history")
-        }
-        on.input={@expects_book = false}
+        draft={edit @details.text}
         required
-      ></textarea>
+      />
       <small>
         "Up to 5,000 characters. Only you and our designers can read it. If you need capitals, include them."
       </small>
