@@ -1,10 +1,11 @@
 // Steps that many scenes take.
 import calls { Seen }
 import server/scenarios { TestClient }
+import ../share/sample_text { SampleText }
 import ./font { FontDetails, FontName, Version }
 import ./fonts
 import ./releases
-import ./request { RequestDetails, SampleText, Title }
+import ./request { RequestDetails, Title }
 import ./requests
 
 // Adds a font that has no release yet, and returns its id.

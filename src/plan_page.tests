@@ -1,6 +1,7 @@
 // The Plan section, read back against answers that were worked out by hand.
 import test_tabs { BrowserTab, css, role }
 import server/scenarios { TestClient, becomes_true, wait }
+import ../share/sample_text { SampleText }
 import ./account { joined, signed_in }
 import ./declines
 import ./helpers { ask, new_font, published_font, release, spelled }
@@ -8,7 +9,6 @@ import ./main { play }
 import ./people { invited }
 import ./plans { font_with, look_again, next_release, withdraw }
 import ./releases
-import ./request { SampleText }
 
 with scenarios, test_tabs
 

@@ -1,15 +1,15 @@
 import calls { Seen }
 import tasks
 import server/scenarios { TestClient, checkpoint, wait }
+import ../share/sample_text { SampleText }
 import ./account { joined, signed_in }
 import ./declines
+import ./desk
 import ./helpers { ask, published_font, release, spelled }
 import ./main { play }
 import ./people { invited }
 import ./planning { anns_texts, written }
-import ./desk
 import ./releases
-import ./request { SampleText }
 import ./requests
 
 with scenarios
@@ -202,6 +202,7 @@ test "gathering can't take a font past its limit" {
     admin = signed_in("admin")
     tern = published_font(admin, "Tern", "U+F0000-FFFFC")  // 65,533 characters
     for text in ["a", "b", "c"] { _ = ask(admin, tern, SampleText.of(text) else never) }
+
     steps = steps_for(admin, tern, 3)
     expect gather_steps(admin, tern, 3, steps) fails e
       and e.message == "A font can have up to 65,535 characters."

@@ -3,14 +3,11 @@
 import server/private_rows { Private }
 import server/store
 import ../share/characters { is_legible }
+import ../share/sample_text { SampleText }
 
 pub type Title = Text
   where it.chars.any(is_legible) and it.char_count() <= 80,
     "Say what it’s for, in up to 80 characters."
-
-pub type SampleText = Text
-  where it.char_count() <= 5_000 and it.chars.any(character => not character.is_space()),
-    "Paste the text that you need to set, up to 5,000 characters."
 
 pub data RequestDetails { title: Title, text: SampleText }
 

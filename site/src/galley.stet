@@ -1,7 +1,7 @@
 // A customer's text, marked up like a printer's proof.
 import unicode
 import ../../share/characters
-import ../../src/request { SampleText }
+import ../../share/sample_text { SampleText }
 
 data Run { text: Text, is_missing: Bool }
 

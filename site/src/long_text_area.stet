@@ -3,7 +3,7 @@
 // A browser can take minutes to wrap a book's lines, and to find each one's direction. So this does
 // neither while it holds a book, or may be about to.
 import editing { Draft }
-import ../../src/request { SampleText }
+import ../../share/sample_text { SampleText }
 
 // A text of more bytes than this is treated as a book.
 const max_wrapped_size = 50_000

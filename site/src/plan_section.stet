@@ -2,12 +2,21 @@
 import calls
 import fields
 import icons { Icon }
+import json
 import extra/data_table
 import ../../src/planning { Budget, Step }
 import ../../src/plans { Plan }
 import ./copy_button { CopyButton }
 import ./plan_gatherer { NoteAsShown, plan_gatherer }
 import ./tiles { Tiles, counted }
+
+// Code can't name a type's message, so this gets Budget's by having it refuse 0, at build time.
+const budget_message = refusal_of("0")
+
+fn refusal_of(budget: Str) -> Text {
+  _ = json.decode<Budget>(budget) catch refusal { return "{refusal.reason}" }
+  panic("it was accepted")
+}
 
 // `budget` is as it was typed.
 pub view PlanSection(
@@ -40,7 +49,7 @@ pub view PlanSection(
   if @allowed is some(number) {
     <LivePlan font_id={font_id} gatherer={gatherer} budget={number} both_cases={@both_cases}/>
   } else {
-    <p class="alert danger" role="alert">"Enter a whole number from 1 to 500."</p>
+    <p class="alert danger" role="alert">{budget_message}</p>
   }
 }
 

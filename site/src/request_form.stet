@@ -2,8 +2,8 @@
 import editing { Draft }
 import router
 import ../../share/characters
+import ../../share/sample_text { SampleText, max_length }
 import ../../src/catalog { CatalogEntry, ShownFont }
-import ../../src/request { SampleText }
 import ../../src/requests { RequestDetails }
 import ./font_field { FontChoice, FontField }
 import ./galley { Galley }
@@ -98,7 +98,7 @@ view RequestFields(edit details: Draft<RequestDetails>) {
         required
       />
       <small>
-        "Up to 5,000 characters. Only you and our designers can read it. If you need capitals, include them."
+        "Up to {max_length.with_commas()} characters. Only you and our designers can read it. If you need capitals, include them."
       </small>
     </label>
   </div>
@@ -112,9 +112,9 @@ view Preview(font_id: Text, text: Text) {
   <aside class="card stack preview">
     if @sample is some(sample) {
       if @font is some(font) { <Findings font={font} text={sample}/> }
-    } else if text.char_count() > 5_000 {
+    } else if text.char_count() > max_length {
       <p class="alert danger" role="alert">
-        "This text is too long. A request can have up to 5,000 characters."
+        "This text is too long. A request can have up to {max_length.with_commas()} characters."
       </p>
     } else {
       <p class="empty">"The missing characters will show here as you type."</p>
