@@ -1,5 +1,5 @@
 // Returns a font whose releases, 1.0, 1.1 and so on, added the characters in each of `lists`.
-pub fn font_with(lists: [Str]) -> Font {
+pub fn font_with_releases(lists: [Str]) -> Font {
   releases = List.filled_by(lists.size, i => Release {
     version: "1.{i}",
     published_at: Moment.epoch(),
@@ -10,12 +10,12 @@ pub fn font_with(lists: [Str]) -> Font {
 }
 
 fn version_after(latest: Version) -> Text {
-  var tern = font_with(["a"])
+  var tern = font_with_releases(["a"])
   tern.releases[0].version = latest
   tern.suggested_version()
 }
 
-expect font_with([]).suggested_version() == "1.0"
+expect font_with_releases([]).suggested_version() == "1.0"
 expect version_after("1.9") == "1.10"
 expect version_after("2.009") == "2.010"
 expect version_after(each("Spring", "1.0b")) == ""

@@ -7,7 +7,7 @@ import ./account { joined, signed_in }
 import ./decline_notices { mails_to, tern_mail }
 import ./declines { Decision }
 import ./desk { Totals }
-import ./helpers { published_font, spelled }
+import ./helpers { ask, published_font, spelled }
 import ./inbox
 import ./main { play }
 import ./people { invited }
@@ -173,7 +173,13 @@ fn Model.plan(self, budget: Int, both_cases: Bool) -> List<planning.Step> {
 
 data Scene { font_id: Text, admin: TestClient, customers: List<TestClient>, cy_id: Text }
 
-fn ask(edit model: Model, font_id: Str, name: Str, client: TestClient, details: RequestDetails) {
+fn add_request(
+  edit model: Model,
+  font_id: Str,
+  name: Str,
+  client: TestClient,
+  details: RequestDetails,
+) {
   id = client.send(Server.requests.ask(font_id, details))
   model.requests.push(Asked { id, customer: name, details, first_release: model.releases.size })
 }
@@ -187,7 +193,7 @@ fn take_step(scene: Scene, edit model: Model, step: Step, number: Int) {
   Scene { font_id, admin, customers, cy_id } = scene
   match step {
     :ask(who, letters) =>
-      ask(edit model, font_id, who.name, customers[Int(who)], details_for(letters, number))
+      add_request(edit model, font_id, who.name, customers[Int(who)], details_for(letters, number))
     :rewrite(who, letters) => {
       edit asked =
         model.requests[model.requests.find_where(it => it.customer == who.name) else return]
@@ -202,14 +208,15 @@ fn take_step(scene: Scene, edit model: Model, step: Step, number: Int) {
     }
     :gather(letters) => {
       added = less(letters_in(letters.text), model.published())
-      expect accepted(admin.post_call(Server.releases.add(font_id, letters.text)))
+      expect was_accepted(admin.post_call(Server.releases.add(font_id, letters.text)))
         == not added.is_empty()
       model.gathered = shared(alphabet, model.gathered + added)
     }
     :gather_plan(both_cases, is_whole) => {
       seen = model.plan(4, both_cases).first_items(if is_whole { 4 } else { 1 }).list()
-      expect accepted(admin.post_call(Server.plans.gather(font_id, 4, both_cases, Seen.of(seen))))
-        == not seen.is_empty()
+      expect was_accepted(
+        admin.post_call(Server.plans.gather(font_id, 4, both_cases, Seen.of(seen)))
+      ) == not seen.is_empty()
       completed = model.completed_by(model.gathered)
       model.gathered = shared(alphabet, model.gathered + seen.flat_map(it => copy it.characters))
       expect model.completed_by(model.gathered) == completed + seen.sum(it => it.completes)
@@ -218,14 +225,14 @@ fn take_step(scene: Scene, edit model: Model, step: Step, number: Int) {
       listed = letters_in(letters.text)
       is_too_late = shared(listed, model.gathered).is_empty()
         and not shared(listed, model.published()).is_empty()
-      expect accepted(admin.post_call(Server.releases.take_out(font_id, letters.text)))
+      expect was_accepted(admin.post_call(Server.releases.take_out(font_id, letters.text)))
         == not is_too_late
       model.gathered = less(model.gathered, listed)
     }
     :publish => {
       publishing =
         Server.releases.publish(font_id, Seen.of(model.gathered), "1.{model.releases.size}", "")
-      expect accepted(admin.post_call(publishing)) == not model.gathered.is_empty()
+      expect was_accepted(admin.post_call(publishing)) == not model.gathered.is_empty()
       if model.gathered.is_empty() { return }
       for edit it in model.declines { it.characters = less(it.characters, model.gathered) }
       model.declines.retain(it => not it.characters.is_empty())
@@ -237,15 +244,16 @@ fn take_step(scene: Scene, edit model: Model, step: Step, number: Int) {
     }
     :strike(letters) => {
       struck = shared(letters_in(letters.text), model.published())
-      expect accepted(admin.post_call(Server.releases.strike(font_id, letters.text)))
+      expect was_accepted(admin.post_call(Server.releases.strike(font_id, letters.text)))
         == not struck.is_empty()
       model.releases = model.releases.map(it => less(it, struck))
     }
     :decline(letters) => {
       refused = less(letters_in(letters.text), model.published() + model.declined())
       is_fair = not refused.is_empty() and shared(refused, model.gathered).is_empty()
-      expect accepted(admin.post_call(Server.declines.add(font_id, letters.text, "No {number}")))
-        == is_fair
+      expect was_accepted(
+        admin.post_call(Server.declines.add(font_id, letters.text, "No {number}"))
+      ) == is_fair
       if is_fair { model.decline(refused, "No {number}") }
     }
     :reconsider => if not model.declines.is_empty() {
@@ -348,7 +356,7 @@ fn compare_mail(since: Checkpoint, model: Model) {
   }
 }
 
-fn accepted(reply: Reply) -> Bool {
+fn was_accepted(reply: Reply) -> Bool {
   expect reply.status() is 200 | 400
   reply.status() == 200
 }
@@ -362,14 +370,14 @@ test "the server agrees with a plain model" (steps: Steps) {
 
     // None of what happens to Alder may show in Tern.
     alder = published_font(scene.admin, "Alder", "a 0-9 ŋ")
-    _ = helpers.ask(cy, alder, "éøŊŋ")
+    _ = ask(cy, alder, "éøŊŋ")
     scene.admin.send(Server.releases.add(alder, "é"))
     scene.admin.send(Server.declines.add(alder, "ø", "Not in Alder."))
 
     wait(1s)
     since = checkpoint()
     var model = Model {}
-    ask(edit model, scene.font_id, "cy", cy, details_for(:small, 0))
+    add_request(edit model, scene.font_id, "cy", cy, details_for(:small, 0))
     opening: List<Step> = [
       :ask(:ann, :both_cases), :ask(:ann, :three), :ask(:bo, :vowels), :ask(:bo, :ohm),
     ]

@@ -1,14 +1,11 @@
-import server/scenarios { Checkpoint, checkpoint, last_as_reply, wait }
+import server/scenarios { checkpoint, last_as_reply, wait }
 import ./account { joined, signed_in }
+import ./decline_notices { mails_to }
 import ./helpers { ask, published_font, release }
 import ./main { play }
 import ./people { invited }
 
 with scenarios
-
-fn mails_to(name: Str, since: Checkpoint) -> Int {
-  since.outgoing_calls("MAIL {name}@example.com").size
-}
 
 test "a customer gets one mail when a release fulfills their requests, and no other" {
   play(() => {
@@ -22,7 +19,7 @@ test "a customer gets one mail when a release fulfills their requests, and no ot
     release(admin, tern, "ŋ")
     release(admin, tern, "ð")
     wait(1m)
-    expect ["ann", "bo", "cy"].map(name => mails_to(name, since)) == [1, 0, 0]
+    expect ["ann", "bo", "cy"].map(name => mails_to(name, since).size) == [1, 0, 0]
     expect last_as_reply(since.outgoing_calls("MAIL ann@example.com")).body.lines()
       == ["Tern 1.1 is out, and fulfills 2 of your requests.", "", "https://app.example/requests"]
   })

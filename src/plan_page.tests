@@ -7,7 +7,7 @@ import ./declines
 import ./helpers { ask, new_font, published_font, release, spelled }
 import ./main { play }
 import ./people { invited }
-import ./plans { font_with, look_again, next_release, withdraw }
+import ./plans { tern_with_requests, look_again, next_release, withdraw }
 import ./releases
 
 with scenarios, test_tabs
@@ -26,7 +26,7 @@ fn summary_on(tab: BrowserTab) -> Text { tab.texts(css(".plan [role=status]")).j
 test "a plan starts with a budget of 20 in both cases, and follows the designer's choices" {
   play(() => {
     admin = signed_in("admin")
-    tab = admin.open_tab("/desk/{font_with(admin, joined("ann"))}")
+    tab = admin.open_tab("/desk/{tern_with_requests(admin, joined("ann"))}")
     expect not tab.received_text().contains("total_characters")
     tab.click("Plan")
     expect tab.value("Budget") == "20" and tab.is_checked("Both cases")
@@ -50,7 +50,7 @@ test "a plan starts with a budget of 20 in both cases, and follows the designer'
 test "an empty plan says why, and a plan keeps up with changes" {
   play(() => {
     (admin, (ann, ann_id)) = (signed_in("admin"), invited("ann"))
-    tern = font_with(admin, ann)
+    tern = tern_with_requests(admin, ann)
     tab = admin.open_tab("/desk/{tern}?tab=plan&budget=1")
     expect summary_on(tab)
       == "Nothing fits, since each request needs more than 1 character. That leaves 1 of the budget unused."
@@ -69,7 +69,7 @@ test "an empty plan says why, and a plan keeps up with changes" {
 test "the plan isn't worked out for a designer who has moved to another section" {
   play(() => {
     (admin, ann) = (signed_in("admin"), joined("ann"))
-    tern = font_with(admin, ann)
+    tern = tern_with_requests(admin, ann)
     tab = admin.open_tab("/desk/{tern}?tab=plan")
     tab.click("Most wanted")
     wait(2s)
@@ -85,7 +85,7 @@ test "the plan isn't worked out for a designer who has moved to another section"
 test "a budget that's refused shows no plan" {
   play(() => {
     admin = signed_in("admin")
-    tab = admin.open_tab("/desk/{font_with(admin, joined("ann"))}?tab=plan")
+    tab = admin.open_tab("/desk/{tern_with_requests(admin, joined("ann"))}?tab=plan")
     for budget in ["0", "501", "", "-4", "2.5", "ten"] {
       tab.type("Budget", budget)
       expect tab.is_visible("Enter a whole number from 1 to 500.") and tab.count(css(".plan")) == 0
@@ -108,7 +108,7 @@ test "a font with no release has no plan" {
 test "a designer gathers a plan up to a step, and then the rest" {
   play(() => {
     admin = signed_in("admin")
-    tab = admin.open_tab("/desk/{font_with(admin, joined("ann"))}?tab=plan")
+    tab = admin.open_tab("/desk/{tern_with_requests(admin, joined("ann"))}?tab=plan")
     tab.click("Both cases")
     tab.type("Budget", "9")
     tab.click("Add up to here, step 2")
@@ -127,7 +127,9 @@ test "a designer gathers a plan up to a step, and then the rest" {
 test "a designer's own change to the next release doesn't stop them gathering" {
   play(() => {
     admin = signed_in("admin")
-    tab = admin.open_tab("/desk/{font_with(admin, joined("ann"))}?tab=plan&both_cases=false")
+    tab = admin.open_tab(
+      "/desk/{tern_with_requests(admin, joined("ann"))}?tab=plan&both_cases=false"
+    )
     tab.click("Add ä ö")
     wait(1s)
     tab.click("Take out ä")
@@ -140,7 +142,7 @@ test "a designer's own change to the next release doesn't stop them gathering" {
 test "a designer whose screen is behind is told to look again, unless their steps still stand" {
   play(() => {
     (admin, ann) = (signed_in("admin"), joined("ann"))
-    tern = font_with(admin, ann)
+    tern = tern_with_requests(admin, ann)
     tab = admin.open_tab("/desk/{tern}?tab=plan&budget=4&both_cases=false")
     (withdrawn, button, added) = each(
       ("ñ", "Add the whole plan", ""),
@@ -159,7 +161,7 @@ test "a designer whose screen is behind is told to look again, unless their step
 test "a change that has appeared on the screen stops one press, if it's in the steps being gathered" {
   play(() => {
     (admin, ann) = (signed_in("admin"), joined("ann"))
-    tern = font_with(admin, ann)
+    tern = tern_with_requests(admin, ann)
     tab = admin.open_tab("/desk/{tern}?tab=plan&budget=4&both_cases=false")
     withdraw(ann, "ñ")
     expect becomes_true(15s, () => steps_on(tab) == ["äåö 3 3 3", "ü 1 4 4"])
@@ -182,7 +184,7 @@ test "a button that someone else's change has brought is stopped once, if it wou
   play(() => {
     admin = signed_in("admin")
     (first, later) = each(("ŋ", "é"), ("é", "ŋ"))
-    tern = font_with(admin, joined("ann"), [first])
+    tern = tern_with_requests(admin, joined("ann"), [first])
     tab = admin.open_tab("/desk/{tern}?tab=plan&both_cases=false")
     _ = ask(joined("bo"), tern, SampleText.of(later) else panic("it's short"))
     wait(2s)
@@ -203,7 +205,7 @@ test "a button that someone else's change has brought is stopped once, if it wou
 test "a change made while the designer was in another section stops them, until they set a budget" {
   play(() => {
     admin = signed_in("admin")
-    tern = font_with(admin, joined("ann"), ["ŋ"])
+    tern = tern_with_requests(admin, joined("ann"), ["ŋ"])
     tab = admin.open_tab("/desk/{tern}?tab=plan&both_cases=false")
     tab.click("Releases")
     _ = ask(joined("bo"), tern, "é")
@@ -228,7 +230,7 @@ test "a change to the first step stops a button on the next page" {
   play(() => {
     admin = signed_in("admin")
     letters = List.filled_by(30, i => "{Char(0x431 + i)}")
-    tern = font_with(admin, joined("ann"), letters)
+    tern = tern_with_requests(admin, joined("ann"), letters)
     tab = admin.open_tab("/desk/{tern}?tab=plan&budget=30&both_cases=false")
     _ = ask(joined("bo"), tern, "ю")
     wait(2s)
@@ -244,7 +246,7 @@ test "a change to the first step stops a button on the next page" {
 test "a warning covers just the steps that its button would add, and a double click doesn't pass it" {
   play(() => {
     admin = signed_in("admin")
-    tern = font_with(admin, joined("ann"), ["ŋ"])
+    tern = tern_with_requests(admin, joined("ann"), ["ŋ"])
     tab = admin.open_tab("/desk/{tern}?tab=plan&both_cases=false")
     _ = (ask(admin, tern, "é"), ask(admin, tern, "₹"))
     wait(2s)
@@ -263,7 +265,7 @@ test "a warning covers just the steps that its button would add, and a double cl
 test "a change that the page hasn't had stops just one press" {
   play(() => {
     admin = signed_in("admin")
-    tern = font_with(admin, joined("ann"), ["ŋ"])
+    tern = tern_with_requests(admin, joined("ann"), ["ŋ"])
     tab = admin.open_tab("/desk/{tern}?tab=plan&both_cases=false")
     tab.set_network(:late_request(1s))
     tab.click("Add up to here, step 1")
@@ -278,7 +280,7 @@ test "a change that the page hasn't had stops just one press" {
 test "a designer's own change elsewhere on the screen doesn't stop them, or excuse someone else's" {
   play(() => {
     admin = signed_in("admin")
-    tern = font_with(admin, joined("ann"), ["añ", "ø", "ŋ"])
+    tern = tern_with_requests(admin, joined("ann"), ["añ", "ø", "ŋ"])
     admin.send(Server.declines.add(tern, "ø", "No."))
     tab = admin.open_tab("/desk/{tern}?tab=plan&both_cases=false")
     is_warned = each(false, true)
@@ -304,7 +306,7 @@ test "a designer's own change elsewhere on the screen doesn't stop them, or excu
 test "a plan is gathered once, whatever the network does" {
   play(() => {
     admin = signed_in("admin")
-    tern = font_with(admin, joined("ann"))
+    tern = tern_with_requests(admin, joined("ann"))
     tab = admin.open_tab("/desk/{tern}?tab=plan")
     tab.set_network(each(:lost_request(1), :lost_reply(1), :repeat(5s)))
     tab.click("Add up to here, step 1")
@@ -317,7 +319,7 @@ test "a step on a later page gathers all the steps before it" {
   play(() => {
     admin = signed_in("admin")
     han = List.filled_by(30, i => "{Char(0x4e00 + i)}")
-    tern = font_with(admin, joined("ann"), han)
+    tern = tern_with_requests(admin, joined("ann"), han)
     tab = admin.open_tab("/desk/{tern}?tab=plan&budget=30")
     tab.click("Next page")
     tab.click("Add up to here, step 27")
@@ -345,7 +347,7 @@ test "the plan's characters are copied in the order of its steps, from every pag
     admin = signed_in("admin")
     han = List.filled_by(30, i => "{Char(0x4e00 + i)}")
     tab = admin.open_tab(
-      "/desk/{font_with(admin, joined("ann"), han + ["é", ",\u{2126}\u{feff}"])}?tab=plan&budget=35"
+      "/desk/{tern_with_requests(admin, joined("ann"), han + ["é", ",\u{2126}\u{feff}"])}?tab=plan&budget=35"
     )
     expect steps_on(tab).size == 25
     tab.click("Copy the plan")
@@ -484,7 +486,7 @@ test "a plan's button is stopped once just when someone else has changed a step 
   set_time_limit(5m)
   play(() => {
     (eli, bo) = (signed_in("admin"), joined("bo"))
-    tern = font_with(eli, bo, ["ñ", "ø", "₹"])
+    tern = tern_with_requests(eli, bo, ["ñ", "ø", "₹"])
     tab = invited("dee", :designer).0.open_tab("/desk/{tern}?tab=plan&budget=4&both_cases=false")
     var news = List<Char>()
     for number, move in moves + [:dee_presses(1), :dee_presses(none)] {

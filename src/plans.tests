@@ -15,7 +15,11 @@ import ./requests
 with scenarios
 
 // Returns the id of Tern, which has A to Z and a to z, and a request for each of the texts.
-pub fn font_with(designer: TestClient, customer: TestClient, texts: [Text] = anns_texts) -> Text {
+pub fn tern_with_requests(
+  designer: TestClient,
+  customer: TestClient,
+  texts: [Text] = anns_texts,
+) -> Text {
   tern = published_font(designer, "Tern", "A-Z a-z")
   for text in texts {
     _ = ask(customer, tern, SampleText.of(text) else panic("it's short"))
@@ -24,7 +28,12 @@ pub fn font_with(designer: TestClient, customer: TestClient, texts: [Text] = ann
   tern
 }
 
-fn planned(designer: TestClient, font_id: Str, budget: Budget, both_cases: Bool = false) -> Text {
+fn served_plan(
+  designer: TestClient,
+  font_id: Str,
+  budget: Budget,
+  both_cases: Bool = false,
+) -> Text {
   plan = designer.send(Server.plans.for_font(font_id, budget, both_cases))
   "{written(plan.steps)}; {plan.unused} unused"
 }
@@ -32,11 +41,11 @@ fn planned(designer: TestClient, font_id: Str, budget: Budget, both_cases: Bool 
 test "a plan keeps to its budget, and says how much of it is unused" {
   play(() => {
     admin = signed_in("admin")
-    tern = font_with(admin, joined("ann"))
-    expect planned(admin, tern, 4) == "äåö 3, ñ 1; 0 unused"
-    expect planned(admin, tern, 7) == "äåö 3, ñ 1, ü 1; 2 unused"
-    expect planned(admin, tern, 8) == "äåö 3, ñ 1, ü 1, ąęł 1; 0 unused"
-    expect planned(admin, tern, 9) == "äåö 3, ñ 1, ü 1, ąęłż 2; 0 unused"
+    tern = tern_with_requests(admin, joined("ann"))
+    expect served_plan(admin, tern, 4) == "äåö 3, ñ 1; 0 unused"
+    expect served_plan(admin, tern, 7) == "äåö 3, ñ 1, ü 1; 2 unused"
+    expect served_plan(admin, tern, 8) == "äåö 3, ñ 1, ü 1, ąęł 1; 0 unused"
+    expect served_plan(admin, tern, 9) == "äåö 3, ñ 1, ü 1, ąęłż 2; 0 unused"
     expect admin.send(Server.releases.next(tern)).characters.is_empty()
   })
 }
@@ -44,22 +53,22 @@ test "a plan keeps to its budget, and says how much of it is unused" {
 test "the next release costs nothing, and a request that would lack a declined character is left out" {
   play(() => {
     admin = signed_in("admin")
-    tern = font_with(admin, joined("ann"))
+    tern = tern_with_requests(admin, joined("ann"))
     admin.send(Server.releases.add(tern, "ä"))
     admin.send(Server.declines.add(tern, "ü ż", "No room."))
-    expect planned(admin, tern, 9) == "ö 2, å 1, ñ 1, ąęł 1; 3 unused"
+    expect served_plan(admin, tern, 9) == "ö 2, å 1, ñ 1, ąęł 1; 3 unused"
 
     admin.send(Server.releases.add(tern, "ü"))
-    expect planned(admin, tern, 9) == "ö 3, å 1, ñ 1, ąęł 1; 3 unused"
+    expect served_plan(admin, tern, 9) == "ö 3, å 1, ñ 1, ąęł 1; 3 unused"
   })
 }
 
 test "both cases are planned, apart from a partner that's published, gathered or declined" {
   play(() => {
     admin = signed_in("admin")
-    tern = font_with(admin, joined("ann"))
-    expect planned(admin, tern, 8, true) == "ÄÅÖäåö 3, Ññ 1; 0 unused"
-    expect planned(admin, tern, 1, true) == "; 1 unused"
+    tern = tern_with_requests(admin, joined("ann"))
+    expect served_plan(admin, tern, 8, true) == "ÄÅÖäåö 3, Ññ 1; 0 unused"
+    expect served_plan(admin, tern, 1, true) == "; 1 unused"
 
     match each("published", "gathered", "declined") {
       "published" => release(admin, tern, "Ñ")
@@ -67,17 +76,17 @@ test "both cases are planned, apart from a partner that's published, gathered or
       else => admin.send(Server.declines.add(tern, "Ñ", "No room."))
     }
 
-    expect planned(admin, tern, 1, true) == "ñ 1; 0 unused"
+    expect served_plan(admin, tern, 1, true) == "ñ 1; 0 unused"
   })
 }
 
 test "some letters have no partner" {
   play(() => {
     admin = signed_in("admin")
-    tern = font_with(admin, joined("ann"), ["é", "É", "ß", "ı", "ŋ", "\u{2126}"])
+    tern = tern_with_requests(admin, joined("ann"), ["é", "É", "ß", "ı", "ŋ", "\u{2126}"])
     admin.send(Server.declines.add(tern, "Ŋ", "No room."))
-    expect planned(admin, tern, 10, true) == "Éé 2, ß 1, ı 1, ŋ 1, \u{2126} 1; 4 unused"
-    expect planned(admin, tern, 1, true) == "ß 1; 0 unused"
+    expect served_plan(admin, tern, 10, true) == "Éé 2, ß 1, ı 1, ŋ 1, \u{2126} 1; 4 unused"
+    expect served_plan(admin, tern, 1, true) == "ß 1; 0 unused"
   })
 }
 
@@ -97,7 +106,7 @@ test "a budget is a whole number from 1 to 500" {
 test "a customer is refused a plan, and a disabled one's requests aren't in it" {
   play(() => {
     (admin, (ann, ann_id)) = (signed_in("admin"), invited("ann"))
-    tern = font_with(admin, ann)
+    tern = tern_with_requests(admin, ann)
     expect ann.send(Server.plans.for_font(tern, 20, false)) fails e and e.kind is :forbidden
     expect gather_steps(ann, tern, 20, steps_for(admin, tern, 20)) fails e and e.kind is :forbidden
 
@@ -132,12 +141,12 @@ pub const look_again = "The plan has changed since you saw it. Look at it again.
 test "a designer gathers a plan up to a step, and the customer hears nothing" {
   play(() => {
     (admin, ann) = (signed_in("admin"), joined("ann"))
-    tern = font_with(admin, ann)
+    tern = tern_with_requests(admin, ann)
     (shown, since) = (ann.send(Server.requests.mine()), checkpoint())
     gather_steps(admin, tern, 9, steps_for(admin, tern, 9)[..2])
     expect next_release(admin, tern) == "äåñö"
     expect admin.send(Server.desk.totals(tern)).completed_by_next_release == 4
-    expect planned(admin, tern, 9) == "ü 1, ąęłż 2; 4 unused"
+    expect served_plan(admin, tern, 9) == "ü 1, ąęłż 2; 4 unused"
 
     wait(1h)
     expect ann.send(Server.requests.mine()) == shown
@@ -148,7 +157,7 @@ test "a designer gathers a plan up to a step, and the customer hears nothing" {
 test "steps that the plan no longer begins with are refused" {
   play(() => {
     (admin, ann) = (signed_in("admin"), joined("ann"))
-    tern = font_with(admin, ann)
+    tern = tern_with_requests(admin, ann)
     steps = steps_for(admin, tern, 4)
     withdraw(ann, "ñ")
     expect gather_steps(admin, tern, 4, steps) fails e and e.message == look_again
@@ -162,7 +171,7 @@ test "steps that the plan no longer begins with are refused" {
 test "a step whose count has changed is refused" {
   play(() => {
     (admin, ann) = (signed_in("admin"), joined("ann"))
-    tern = font_with(admin, ann)
+    tern = tern_with_requests(admin, ann)
     steps = steps_for(admin, tern, 4)
     if each(true, false) { withdraw(ann, "öä") } else { _ = ask(ann, tern, "öåä") }
     expect gather_steps(admin, tern, 4, steps[..1]) fails e and e.message == look_again
@@ -173,7 +182,7 @@ test "a step whose count has changed is refused" {
 test "steps can't be skipped, added or taken from another plan" {
   play(() => {
     admin = signed_in("admin")
-    tern = font_with(admin, joined("ann"))
+    tern = tern_with_requests(admin, joined("ann"))
     steps = steps_for(admin, tern, 9)
     expect gather_steps(admin, tern, 9, []) fails e and e.message == "Choose at least one step."
     expect gather_steps(admin, tern, 9, steps[1..]) fails e and e.message == look_again
@@ -187,7 +196,7 @@ test "steps can't be skipped, added or taken from another plan" {
 test "of two designers who gather a step at once, one is told to look again" {
   play(() => {
     designers = [signed_in("admin"), invited("dee", :designer).0]
-    tern = font_with(designers[0], joined("ann"))
+    tern = tern_with_requests(designers[0], joined("ann"))
     seen = Seen.of(steps_for(designers[0], tern, 9)[..1].list())
     replies =
       tasks.map_index(2, i => designers[i].post_call(Server.plans.gather(tern, 9, false, seen)))

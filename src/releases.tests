@@ -1,19 +1,16 @@
 import tasks
 import test_tabs { css }
-import server/scenarios { TestClient, becomes_true, wait }
+import server/scenarios { becomes_true, wait }
 import ./account { joined, signed_in }
 import ./helpers { ask, new_font, published_font, release, spelled }
 import ./main { play }
 import ./people { invited }
+import ./plans { next_release }
 import ./catalog
 import ./declines
 import ./requests
 
 with scenarios
-
-fn gathered(designer: TestClient, font_id: Str) -> Text {
-  spelled(designer.send(Server.releases.next(font_id)).characters)
-}
 
 test "the next release gathers what's new, from designers who work at the same time" {
   play(() => {
@@ -21,9 +18,9 @@ test "the next release gathers what's new, from designers who work at the same t
     tern = published_font(admin, "Tern")
     (designers, lists) = ([copy admin, dee], ["a-z ŋ é", "Ŋ é"])
     _ = tasks.map_index(2, i => designers[i].post_call(Server.releases.add(tern, lists[i])))
-    expect gathered(admin, tern) == "éŊŋ"
+    expect next_release(admin, tern) == "éŊŋ"
     admin.send(Server.releases.take_out(tern, "é"))
-    expect gathered(admin, tern) == "Ŋŋ"
+    expect next_release(admin, tern) == "Ŋŋ"
   })
 }
 
@@ -56,11 +53,12 @@ test "an accent that would join the letter before it is refused, until there's a
     expect admin.send(Server.releases.add(tern, "xyz\u{301}")) fails e
       and e.message
         == "U+007A and U+0301 would join. Put a space between them, or type the joined letter."
-    expect gathered(admin, tern) == "a"
+    expect next_release(admin, tern) == "a"
 
     admin.send(Server.releases.add(tern, "xyz \u{301}"))
     admin.send(Server.releases.add(wren, "\u{301}\u{327}"))
-    expect gathered(admin, tern) == "axyz\u{301}" and gathered(admin, wren) == "\u{301}\u{327}"
+    expect next_release(admin, tern) == "axyz\u{301}"
+      and next_release(admin, wren) == "\u{301}\u{327}"
   })
 }
 
@@ -79,7 +77,7 @@ test "a list that's refused changes nothing, wherever it's typed" {
       expect admin.send(call) fails e and e.message.contains(words)
     }
 
-    expect gathered(admin, tern) == "x" and admin.send(Server.declines.list(tern)).is_empty()
+    expect next_release(admin, tern) == "x" and admin.send(Server.declines.list(tern)).is_empty()
     expect admin.send(Server.catalog.list())[0].character_count == 13
   })
 }
@@ -101,7 +99,7 @@ test "a font's limit counts what's published and what's gathered" {
     admin.send(Server.releases.add(tern, "ab"))
     expect admin.send(Server.releases.add(tern, "c")) fails e
       and e.message == "A font can have up to 65,535 characters."
-    expect gathered(admin, tern) == "ab"
+    expect next_release(admin, tern) == "ab"
   })
 }
 
@@ -112,7 +110,7 @@ test "a designer publishes only the characters that they saw" {
     admin.send(Server.releases.add(tern, "ŋŊ"))
     expect admin.send(Server.releases.publish(tern, Seen.of(['ŋ']), "1.1", "")) fails e
       and e.message.starts_with("The next release has changed")
-    expect gathered(admin, tern) == "Ŋŋ"
+    expect next_release(admin, tern) == "Ŋŋ"
   })
 }
 
@@ -191,7 +189,7 @@ test "a colleague's addition doesn't go out with a release unread" with test_tab
     wait(10s)
     expect tab.has_text(css("dialog"), "The next release has changed")
     expect tab.texts(css("dialog form > .tiles .tile")) == ["é", "ŋ"]
-      and gathered(admin, tern) == "éŋ"
+      and next_release(admin, tern) == "éŋ"
   })
 }
 
@@ -205,7 +203,7 @@ test "an addition that appears under an open dialog stops the next press" with t
     admin.send(Server.releases.add(tern, "é"))
     expect becomes_true(15s, () => tab.texts(css("dialog .tile")) == ["é", "ŋ"])
     tab.click("Publish")
-    expect gathered(admin, tern) == "éŋ"
+    expect next_release(admin, tern) == "éŋ"
 
     wait(5s)
     tab.click("Publish")

@@ -1,7 +1,7 @@
 // These tests break each rule in `State.rules` on purpose. The mutations never do, so nothing else
 // would notice if a rule were weakened or removed.
 import ./decline { Reason }
-import ./font { FontName, Release, Version, font_with }
+import ./font { FontName, Release, Version, font_with_releases }
 import ./request { RequestDetails, Title }
 
 fn request_by(customer_id: Str, title: Str = "Signs") -> Private<Request> {
@@ -15,7 +15,7 @@ fn request_by(customer_id: Str, title: Str = "Signs") -> Private<Request> {
 // release.
 fn is_allowed(user_id: Str, make_edit: fn(edit State)) -> Bool {
   var before = State {}
-  var tern = font_with(["ab", "c"])
+  var tern = font_with_releases(["ab", "c"])
   tern.releases[1].struck.add('z')
   before.fonts.insert("tern", tern)
   before.set_unreleased("tern", Set.of(['d']))
@@ -39,8 +39,8 @@ test "only staff can disable someone" {
 }
 
 test "only designers change fonts" {
-  expect is_allowed("dee", db => db.fonts.put("new", font_with([])))
-  expect not is_allowed("ann", db => db.fonts.put("new", font_with([])))
+  expect is_allowed("dee", db => db.fonts.put("new", font_with_releases([])))
+  expect not is_allowed("ann", db => db.fonts.put("new", font_with_releases([])))
   expect is_allowed("dee", db => db.set_unreleased("tern", Set.of(['e'])))
   expect not is_allowed("ann", db => db.set_unreleased("tern", Set.of(['e'])))
   expect is_allowed("dee", db => db.declines.put("tern", []))
@@ -80,7 +80,7 @@ test "a release only loses a character by recording it as struck" {
 // Gives Tern a release for each of `lists`, and clears its next release.
 fn publish(edit db: State, lists: [Str], struck: Str = "") {
   _ = db.fonts.update("tern", tern => {
-    for release in font_with(lists).releases {
+    for release in font_with_releases(lists).releases {
       tern.releases.push(Release { ..release, struck: Set.of(struck.chars.list()) })
     }
   })
@@ -93,7 +93,7 @@ test "a new release is just what had been gathered" {
   expect not is_allowed("dee", db => publish(edit db, [each("", "e", "de")]))
   expect not is_allowed("dee", db => publish(edit db, ["d", each("d", "e")]))
   expect not is_allowed("dee", db => publish(edit db, ["d"], struck: "e"))
-  expect not is_allowed("dee", db => db.fonts.put("new", font_with(["d"])))
+  expect not is_allowed("dee", db => db.fonts.put("new", font_with_releases(["d"])))
 
   // What's published can't stay in the next release, or have been gathered by the same change.
   expect not is_allowed("dee", db => {
