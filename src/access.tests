@@ -1,13 +1,11 @@
 import server/access_test { Customer }
 import server/scenarios { anonymous }
 import server/two_worlds
-import ./account { joined, signed_in }
-import ./helpers
-import ./main { play }
-import ./people { invited }
-import ./plans
-import ./privacy { try_remaining_calls }
 import ./declines
+import ./helpers { ask, invited, joined, signed_in, try_remaining_calls }
+import ./main { play }
+import ./people
+import ./plans
 
 // This fails if a user can see or change what's another's, or use what's only for staff. It finds
 // each export by itself. What the app is meant to share is listed here.
@@ -53,7 +51,7 @@ fn set_up_users(name: Str) -> Customer {
 
   // Fonts are common to all customers, so this one isn't named after the user.
   font_id = helpers.published_font(admin, "Font {name.size}")
-  _ = helpers.ask(user, font_id, "{name}’s ŋ", title: "Signs of {name}")
+  _ = ask(user, font_id, "{name}’s ŋ", title: "Signs of {name}")
   admin.send(Server.declines.add(font_id, "ŋ", "No room."))
   decision = copy admin.send(Server.declines.list(font_id))[0].decision
   admin.send(Server.declines.reconsider(font_id, calls.Seen.of(decision)))

@@ -1,9 +1,8 @@
 import test_tabs { BrowserTab, css }
 import server/scenarios { anonymous, wait }
-import ./account { joined, signed_in }
-import ./helpers { ask, new_font, published_font, release }
-import ./main { play }
 import ./declines
+import ./helpers { ask, joined, new_font, published_font, release, signed_in }
+import ./main { play }
 import ./releases
 
 with scenarios

@@ -2,9 +2,8 @@
 import test_tabs { css, open_tab }
 import server/scenarios { becomes_true, wait }
 import ../share/characters { white_space }
-import ./account { join_by_form, joined, signed_in }
 import ./declines
-import ./helpers { ask, published_font, release }
+import ./helpers { ask, join_by_form, joined, published_font, release, signed_in }
 import ./main { play }
 import ./releases
 import ./requests

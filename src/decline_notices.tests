@@ -5,35 +5,19 @@ import server/scenarios {
   Checkpoint, TestClient, checkpoint, kill, power_loss, set_disk_fault, set_peer, send_sigterm,
   start, start_build, wait,
 }
-import ./account { joined, signed_in }
 import ./decline { Reason }
 import ./declines
-import ./helpers { ask, published_font, release }
+import ./helpers { ask, invited, joined, mails_to, published_font, release, signed_in, tern_mail }
 import ./main { play }
-import ./people { invited }
+import ./people
+import ./releases
 import ./request { RequestDetails }
 import ./requests
-import ./releases
 
 with scenarios
 
 fn tern_and_plover(designer: TestClient) -> (Text, Text) {
   (published_font(designer, "Tern", "A-Z a-z"), published_font(designer, "Plover", "A-Z a-z"))
-}
-
-// The lines of each mail that they've been sent.
-pub fn mails_to(name: Str, since: Checkpoint) -> List<List<Text>> {
-  since.outgoing_calls("MAIL {name}@example.com").map(it => it.body.lines().map(line => Text(line)))
-}
-
-// The lines of a whole mail about Tern.
-pub fn tern_mail(listed: List<Text>, reason: List<Text>, requests: Int) -> List<Text> {
-  opening: List<Text> = ["We've decided not to draw these characters for Tern:", ""]
-  opening
-    + listed
-    + ["", "Our reason:", ""]
-    + reason
-    + ["", "This holds back {requests} of your requests.", "", "https://app.example/requests"]
 }
 
 test "each customer who needs a declined character gets one mail" {

@@ -1,9 +1,7 @@
 import json
 import test_tabs { css }
 import server/scenarios { TestClient, becomes_true }
-import ./account { joined, signed_in }
-import ./desk { busy_font, ranking_on }
-import ./helpers { ask, published_font, release }
+import ./helpers { ask, busy_font, joined, published_font, ranking_on, release, signed_in }
 import ./main { play }
 import ./progress { Status }
 import ./requests

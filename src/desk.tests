@@ -1,35 +1,16 @@
 // The designers' screens, read back against answers that were worked out by hand.
 import test_tabs { BrowserTab, css, role }
 import server/scenarios { TestClient, becomes_true }
-import ./account { joined, signed_in }
-import ./helpers { ask, new_font, published_font, release }
-import ./main { play }
-import ./people { invited }
-import ./releases
 import ./declines
+import ./helpers {
+  ask, busy_font, invited, joined, new_font, published_font, ranking_on, release, signed_in,
+  spelled,
+}
+import ./main { play }
+import ./people
+import ./releases
 
 with scenarios, test_tabs
-
-// Returns the id of Tern, which has a to z. Its requests lack ø, ŋ, áŋ, áč, áč and áđ.
-pub fn busy_font(designer: TestClient) -> Text {
-  (tern, ann, bo) = (published_font(designer, "Tern"), joined("ann"), joined("bo"))
-  for (title, text) in [("Menu", "øl øl øl"), ("Map", "eŋ"), ("Sign", "máŋ"), ("Book", "čá")] {
-    _ = ask(ann, tern, text, title)
-  }
-
-  for (title, text) in [("Song", "áč"), ("Poem", "áđ"), ("List", "plain")] {
-    _ = ask(bo, tern, text, title)
-  }
-
-  _ = ask(bo, published_font(designer, "Alder"), "đ", "Logo")
-  tern
-}
-
-// Gives each row as its character, what it completes, what it helps and its customers.
-pub fn ranking_on(tab: BrowserTab) -> List<Text> {
-  (faces, cells) = (tab.texts(css(".wanted .tile")), tab.texts(css(".wanted .figure")))
-  List.filled_by(faces.size, i => "{faces[i]} {cells[3 * i..3 * i + 3].join(" ")}")
-}
 
 test "the ranking puts completing before helping, and follows each release" {
   play(() => {
@@ -79,7 +60,7 @@ test "a ranking of thousands says that it's cut short" {
     admin = signed_in("admin")
     tern = published_font(admin, "Tern")
     han = List.filled_by(1_200, i => Char.of(u32(0x4e00 + i)) else never)
-    _ = ask(joined("ann"), tern, helpers.spelled(han))
+    _ = ask(joined("ann"), tern, spelled(han))
     expect admin.open_tab("/desk/{tern}").is_visible("These are the first 1,000 of 1,200.")
     expect admin.send(Server.desk.fonts())[0].most_wanted == han[..6]
   })

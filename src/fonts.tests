@@ -1,8 +1,7 @@
 import test_tabs { css }
 import unicode
 import server/scenarios
-import ./account { joined, signed_in }
-import ./helpers { new_font, published_font }
+import ./helpers { joined, new_font, published_font, signed_in }
 import ./main { play }
 import ./releases
 

@@ -1,9 +1,7 @@
 import json
 import test_tabs { BrowserTab, css }
 import server/scenarios { wait }
-import ./account { joined, signed_in }
-import ./desk { busy_font }
-import ./helpers { ask, published_font, release }
+import ./helpers { ask, busy_font, joined, published_font, release, signed_in }
 import ./main { play }
 
 with scenarios, test_tabs

@@ -3,14 +3,12 @@
 import calls { Edit, Seen }
 import extra/data_table { Query }
 import server/scenarios { Checkpoint, Reply, TestClient, checkpoint, kill, start, wait }
-import ./account { joined, signed_in }
-import ./decline_notices { mails_to, tern_mail }
 import ./declines { Decision }
 import ./desk { Totals }
-import ./helpers { ask, published_font, spelled }
+import ./helpers { ask, invited, joined, mails_to, published_font, signed_in, spelled, tern_mail }
 import ./inbox
 import ./main { play }
-import ./people { invited }
+import ./people
 import ./planning
 import ./plans
 import ./progress { Progress }

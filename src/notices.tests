@@ -1,9 +1,7 @@
 import server/scenarios { checkpoint, last_as_reply, wait }
-import ./account { joined, signed_in }
-import ./decline_notices { mails_to }
-import ./helpers { ask, published_font, release }
+import ./helpers { ask, invited, joined, mails_to, published_font, release, signed_in }
 import ./main { play }
-import ./people { invited }
+import ./people
 
 with scenarios
 

@@ -2,12 +2,13 @@
 import test_tabs { BrowserTab, css, role }
 import server/scenarios { TestClient, becomes_true, wait }
 import ../share/sample_text { SampleText }
-import ./account { joined, signed_in }
 import ./declines
-import ./helpers { ask, new_font, published_font, release, spelled }
+import ./helpers {
+  ask, invited, joined, look_again, new_font, next_release, published_font, release, signed_in,
+  spelled, tern_with_requests, withdraw,
+}
 import ./main { play }
-import ./people { invited }
-import ./plans { tern_with_requests, look_again, next_release, withdraw }
+import ./people
 import ./releases
 
 with scenarios, test_tabs

@@ -1,12 +1,7 @@
 import random
 import unicode
-import ./helpers { spelled }
+import ./helpers { anns_texts, spelled, written }
 import ./ranking { gap_of }
-
-// Gives each step as its characters and the requests that it completes.
-pub fn written(listed: [Step]) -> Text {
-  listed.map(step => "{spelled(step.characters)} {step.completes}").join(", ")
-}
 
 fn gaps_of(lacked: [Text]) -> List<Gap> { lacked.map(it => gap_of("ann", it)) }
 
@@ -17,8 +12,6 @@ fn planned(lacked: [Text], budget: Budget) -> Text {
 fn in_both_cases(lacked: [Text], budget: Budget, left_out: Str = "") -> Text {
   written(steps(gaps_of(lacked), budget, partner => not left_out.chars.has(partner)))
 }
-
-pub const anns_texts: List<Text> = ["äö", "öä", "äöü", "åäö", "ñ", "ąęł", "ąęłż"]
 
 expect planned([], 20) == "" and planned([""], 20) == "" and planned(["ab"], 1) == ""
 

@@ -2,31 +2,18 @@ import calls { Seen }
 import tasks
 import server/scenarios { TestClient, checkpoint, wait }
 import ../share/sample_text { SampleText }
-import ./account { joined, signed_in }
 import ./declines
 import ./desk
-import ./helpers { ask, published_font, release, spelled }
+import ./helpers {
+  ask, invited, joined, look_again, next_release, published_font, release, signed_in,
+  tern_with_requests, withdraw, written,
+}
 import ./main { play }
-import ./people { invited }
-import ./planning { anns_texts, written }
+import ./people
 import ./releases
 import ./requests
 
 with scenarios
-
-// Returns the id of Tern, which has A to Z and a to z, and a request for each of the texts.
-pub fn tern_with_requests(
-  designer: TestClient,
-  customer: TestClient,
-  texts: [Text] = anns_texts,
-) -> Text {
-  tern = published_font(designer, "Tern", "A-Z a-z")
-  for text in texts {
-    _ = ask(customer, tern, SampleText.of(text) else panic("it's short"))
-  }
-
-  tern
-}
 
 fn served_plan(
   designer: TestClient,
@@ -125,18 +112,6 @@ fn steps_for(designer: TestClient, font_id: Str, budget: Budget) -> List<Step> {
 fn gather_steps(designer: TestClient, font_id: Str, budget: Budget, steps: [Step]) {
   designer.send(Server.plans.gather(font_id, budget, false, Seen.of(steps.list())))
 }
-
-pub fn next_release(designer: TestClient, font_id: Str) -> Text {
-  spelled(designer.send(Server.releases.next(font_id)).characters)
-}
-
-pub fn withdraw(customer: TestClient, text: Str) {
-  asked = customer.send(Server.requests.mine()).first_where(it => it.details.text == text)
-    else panic("they asked")
-  customer.send(Server.requests.withdraw(asked.id, Seen.of(asked.details)))
-}
-
-pub const look_again = "The plan has changed since you saw it. Look at it again."
 
 test "a designer gathers a plan up to a step, and the customer hears nothing" {
   play(() => {

@@ -4,24 +4,16 @@ import calls { Seen }
 import test_tabs
 import server/scenarios { TestClient, anonymous, wait }
 import server/two_worlds
-import ./account { joined, signed_in }
 import ./declines
 import ./fonts
-import ./helpers { ask, new_font, published_font, release }
+import ./helpers {
+  ask, invited, joined, new_font, published_font, release, signed_in, try_remaining_calls,
+}
 import ./main { play }
-import ./people { invited }
 import ./plans
 import ./releases
 
 with scenarios
-
-// two_worlds can't make up arguments that these would accept.
-pub fn try_remaining_calls(outsider: TestClient, font_id: Str) {
-  _ = outsider.post_call(Server.releases.publish(font_id, Seen.of(['ŋ']), "2.0", ""))
-  _ = outsider.post_call(Server.plans.gather(font_id, 1, false, Seen.of([])))
-  _ = outsider.post_call(Server.releases.strike(font_id, "a"))
-  _ = outsider.post_call(Server.fonts.delete(font_id, Seen.of(['ŋ'])))
-}
 
 test "a customer can't tell what's in the next release, even if it was declined" {
   set_time_limit(5m)

@@ -2,11 +2,9 @@
 import calls { Seen }
 import test_tabs { BrowserTab, css }
 import server/scenarios { TestClient, wait }
-import ./account { signed_in }
 import ./catalog
-import ./helpers { ask, published_font, spelled }
+import ./helpers { ask, invited, published_font, signed_in, spelled }
 import ./main { play }
-import ./people { invited }
 import ./releases
 
 with scenarios, test_tabs

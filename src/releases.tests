@@ -1,13 +1,12 @@
 import tasks
 import test_tabs { css }
 import server/scenarios { becomes_true, wait }
-import ./account { joined, signed_in }
-import ./helpers { ask, new_font, published_font, release, spelled }
-import ./main { play }
-import ./people { invited }
-import ./plans { next_release }
 import ./catalog
 import ./declines
+import ./helpers {
+  ask, invited, joined, new_font, next_release, published_font, release, signed_in, spelled,
+}
+import ./main { play }
 import ./requests
 
 with scenarios

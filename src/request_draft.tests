@@ -1,9 +1,8 @@
 // A half-written request keeps its font, however its customer leaves it and comes back.
 import test_tabs { BrowserTab, css }
 import server/scenarios { TestClient, wait }
-import ./account { joined, signed_in }
 import ./font { FontName }
-import ./helpers { published_font }
+import ./helpers { joined, published_font, signed_in }
 import ./main { play }
 import ./requests
 

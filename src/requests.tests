@@ -1,10 +1,9 @@
 import tasks
 import server/scenarios { TestClient, anonymous, kill, start }
-import ./account { joined, signed_in }
 import ./desk
-import ./helpers { ask, new_font, published_font, release, spelled }
+import ./helpers { ask, invited, joined, new_font, published_font, release, signed_in, spelled }
 import ./main { play }
-import ./people { invited }
+import ./people
 import ./releases
 
 with scenarios
