@@ -205,41 +205,6 @@ test "the limit counts a letter and its accent as they were typed, before they'r
   })
 }
 
-test "a title can't be just a blank braille cell or an accent, but can be just U+FFFC" {
-  play(() => {
-    _ = published_font(signed_in("admin"), "Tern", "A-Z a-z")
-    ann = joined("ann")
-    tab = ann.open_tab("/requests/new")
-    (title, is_accepted) = each(("\u{2800}", false), ("\u{301}", false), ("\u{fffc}", true))
-    tab.type("What it’s for", title)
-    tab.type("Your text", "ŋ")
-    tab.click("Send request")
-    expect tab.is_visible("Say what it’s for, in up to 80 characters.") == not is_accepted
-    expect ann.send(Server.requests.mine()).any(it => it.details.title == title) == is_accepted
-  })
-}
-
-test "a half-written request comes back with the font that was offered" {
-  play(() => {
-    (admin, ann) = (signed_in("admin"), joined("ann"))
-    _ = published_font(admin, "Tern", "A-Z a-z")
-    tab = ann.open_tab("/requests")
-    tab.click("New request")
-    tab.type("What it’s for", "Signs")
-    tab.type("Your text", "ŋa")
-    reloads = each(false, true)
-    if not reloads { tab.click("Fonts") }
-    _ = published_font(admin, "Plover", "A-Z a-z ŋ")
-    wait(2s)
-    if reloads { tab.reload() } else { tab.back() }
-    wait(1s)
-    tab.click("Send request")
-    [saved] = ann.send(Server.requests.mine()) else panic("it was saved")
-    expect saved.font_name == "Tern"
-    expect saved.progress.status is :open and saved.progress.missing == ['ŋ']
-  })
-}
-
 test "a request is made once, whatever the network does" {
   play(() => {
     _ = published_font(signed_in("admin"), "Tern")

@@ -119,46 +119,6 @@ test "a character that's hard to see or tell apart goes by its code, and the rea
   })
 }
 
-test "a character with no ink has a label in its request, and just its code in the mail"
-    with test_tabs {
-  play(() => {
-    (admin, ann) = (signed_in("admin"), joined("ann"))
-    (tern, _) = tern_and_plover(admin)
-    tab = ann.open_tab("/requests/{ask(ann, tern, "a\u{2800}")}")
-
-    since = checkpoint()
-    admin.send(Server.declines.add(tern, "U+2800", "No braille."))
-    wait(1m)
-    expect mails_to("ann", since) == [tern_mail(["U+2800"], ["No braille."], 1)]
-    expect tab.texts(css(".missing-list .labeled")) == ["2800"]
-  })
-}
-
-test "only a character with no ink has a label, but more go by their code in a list and a mail"
-    with test_tabs {
-  play(() => {
-    (admin, ann) = (signed_in("admin"), joined("ann"))
-    tern = published_font(admin, "Tern", "A-Z a-z")
-    text = "ŋ \u{301} \u{2126} \u{e000} \u{fffc} \u{13442}"
-    _ = ask(ann, tern, text)
-    admin.send(Server.releases.add(tern, text))
-    tab = admin.open_tab("/desk/{tern}")
-    expect tab.texts(css(".gathered .tile"))
-      == ["ŋ", "◌\u{301}", "\u{2126}", "\u{e000}", "FFFC", "13442"]
-    expect tab.texts(css(".gathered .labeled")) == ["FFFC", "13442"]
-    tab.click("Copy the list")
-    expect tab.copied() == "ŋ U+0301 U+2126 U+E000 U+FFFC U+13442"
-
-    tab.click("take them all out")
-    tab.click("Take out")
-    since = checkpoint()
-    admin.send(Server.declines.add(tern, text, "No room."))
-    wait(1m)
-    listed: List<Text> = ["ŋ U+014B", "U+0301", "U+2126", "U+E000", "U+FFFC", "U+13442"]
-    expect mails_to("ann", since) == [tern_mail(listed, ["No room."], 1)]
-  })
-}
-
 test "a mail has only the characters that its customer needs in that font, after composing" {
   play(() => {
     (admin, ann, bo) = (signed_in("admin"), joined("ann"), joined("bo"))

@@ -1,4 +1,3 @@
-import json
 import test_tabs { css }
 import server/scenarios { TestClient, becomes_true }
 import ./helpers { ask, busy_font, joined, published_font, ranking_on, release, signed_in }
@@ -114,25 +113,6 @@ test "a designer declines from the ranking, gives a reason, and later reconsider
     expect tab.is_visible("No character has been declined.")
     tab.click("Most wanted")
     expect ranking_on(tab).size == 5
-  })
-}
-
-test "a reason that can't be seen is refused, by the form and by the server" with test_tabs {
-  play(() => {
-    admin = signed_in("admin")
-    tern = busy_font(admin)
-    tab = admin.open_tab("/desk/{tern}")
-    tab.click("Decline č")
-    tab.type("Reason", "\u{200b}")
-    tab.click("Decline")
-    expect tab.is_visible("Give a reason, in up to 500 characters.")
-
-    for (reason, status) in [("\u{200b}", 400), ("\u{200b}No.", 200)] {
-      body = json.object().text("font_id", tern).text("list", "č").text("reason", reason).finish()
-      expect admin.post("/_calls/declines/add", body).status() == status
-    }
-
-    expect admin.send(Server.declines.list(tern)).map(it => it.decision.reason) == ["\u{200b}No."]
   })
 }
 

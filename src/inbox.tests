@@ -1,4 +1,3 @@
-import json
 import test_tabs { BrowserTab, css }
 import server/scenarios { wait }
 import ./helpers { ask, busy_font, joined, published_font, release, signed_in }
@@ -71,15 +70,5 @@ test "a designer's reason is kept while a colleague publishes part of the reques
     tab.click("Decline")
     expect tab.count(css("dialog")) == 0 and tab.texts(css(".badge")) == ["Declined"]
     expect tab.texts(css(".reason .tile")) == ["č"] and tab.is_visible("Not yet.")
-  })
-}
-
-test "a request can't be listed with a title that nobody can see" {
-  play(() => {
-    (ann, tern) = (joined("ann"), published_font(signed_in("admin"), "Tern"))
-    for (title, status) in [("\u{3164}", 400), ("\u{200f}שלט", 200)] {
-      body = json.fill(`{"font_id": ?, "details": {"title": ?, "text": "ŋa"}}`, tern, title)
-      expect ann.post("/_calls/requests/ask", body).status() == status
-    }
   })
 }

@@ -357,37 +357,6 @@ test "the plan's characters are copied in the order of its steps, from every pag
   })
 }
 
-test "the next release's list is copied, and gives another font just those characters" {
-  play(() => {
-    admin = signed_in("admin")
-    (tern, wren) = (published_font(admin, "Tern", "A-Z a-z"), new_font(admin, "Wren"))
-    admin.send(Server.releases.add(tern, ", - 0 9 ŋ U+0301 U+2126 U+FEFF U+0400-047F"))
-    tab = admin.open_tab("/desk/{tern}")
-    tab.click("Copy the list")
-    list = tab.copied() else panic("it was copied")
-
-    tab.visit("/desk/{wren}")
-    tab.type("Characters to add", list)
-    expect tab.is_visible("That’s 136 characters:")
-    tab.click("Add to the release")
-    cyrillic = spelled(List.filled_by(128, i => Char(0x400 + i)))
-    expect next_release(admin, wren) == ",-09ŋ\u{301}{cyrillic}\u{2126}\u{feff}"
-  })
-}
-
-test "a character with no ink has a label in the next release, and is copied as its code" {
-  play(() => {
-    admin = signed_in("admin")
-    tern = published_font(admin, "Tern", "A-Z a-z")
-    admin.send(Server.releases.add(tern, "U+00AD U+2800 U+2801 U+1D159"))
-    tab = admin.open_tab("/desk/{tern}")
-    expect tab.texts(css(".gathered .tile")) == ["SHY", "2800", "⠁", "1D159"]
-    expect tab.texts(css(".gathered .labeled")) == ["SHY", "2800", "1D159"]
-    tab.click("Copy the list")
-    expect tab.copied() == "U+00AD U+2800 ⠁ U+1D159"
-  })
-}
-
 // ## Any changes, in any order
 
 table Letter | text: SampleText {

@@ -1,9 +1,9 @@
 // What a designer is told when they publish a list that someone else has changed.
 import calls { Seen }
 import test_tabs { BrowserTab, css }
-import server/scenarios { TestClient, wait }
+import server/scenarios { TestClient, becomes_true, wait }
 import ./catalog
-import ./helpers { ask, invited, published_font, signed_in, spelled }
+import ./helpers { ask, invited, next_release, published_font, signed_in, spelled }
 import ./main { play }
 import ./releases
 
@@ -173,6 +173,41 @@ test "a change that the page hasn't had stops one press too, and is named" {
     desk.eli_adds("₹")
     expect desk.warning() == ["Added ₹"]
     expect desk.press_publish().is_empty() and desk.releases() == ["ŋ₹"]
+  })
+}
+
+test "a colleague's addition doesn't go out with a release unread" {
+  play(() => {
+    admin = signed_in("admin")
+    tern = published_font(admin, "Tern")
+    admin.send(Server.releases.add(tern, "ŋ"))
+    tab = invited("dee", :designer).0.open_tab("/desk/{tern}")
+    tab.click("Publish 1 character")
+    tab.set_network(:late_request(2s))
+    tab.click("Publish")
+    admin.send(Server.releases.add(tern, "é"))
+    wait(10s)
+    expect tab.has_text(css("dialog"), "The next release has changed")
+    expect tab.texts(css("dialog form > .tiles .tile")) == ["é", "ŋ"]
+      and next_release(admin, tern) == "éŋ"
+  })
+}
+
+test "an addition that appears under an open dialog stops the next press" {
+  play(() => {
+    admin = signed_in("admin")
+    tern = published_font(admin, "Tern")
+    admin.send(Server.releases.add(tern, "ŋ"))
+    tab = invited("dee", :designer).0.open_tab("/desk/{tern}")
+    tab.click("Publish 1 character")
+    admin.send(Server.releases.add(tern, "é"))
+    expect becomes_true(15s, () => tab.texts(css("dialog .tile")) == ["é", "ŋ"])
+    tab.click("Publish")
+    expect next_release(admin, tern) == "éŋ"
+
+    wait(5s)
+    tab.click("Publish")
+    expect admin.send(Server.catalog.one(tern)).releases[0].characters == ['é', 'ŋ']
   })
 }
 

@@ -175,38 +175,22 @@ test "a designer adds a font, types its characters and publishes them" with test
   })
 }
 
-test "a colleague's addition doesn't go out with a release unread" with test_tabs {
+test "the next release's list is copied, and gives another font just those characters"
+    with test_tabs {
   play(() => {
     admin = signed_in("admin")
-    tern = published_font(admin, "Tern")
-    admin.send(Server.releases.add(tern, "ŋ"))
-    tab = invited("dee", :designer).0.open_tab("/desk/{tern}")
-    tab.click("Publish 1 character")
-    tab.set_network(:late_request(2s))
-    tab.click("Publish")
-    admin.send(Server.releases.add(tern, "é"))
-    wait(10s)
-    expect tab.has_text(css("dialog"), "The next release has changed")
-    expect tab.texts(css("dialog form > .tiles .tile")) == ["é", "ŋ"]
-      and next_release(admin, tern) == "éŋ"
-  })
-}
+    (tern, wren) = (published_font(admin, "Tern", "A-Z a-z"), new_font(admin, "Wren"))
+    admin.send(Server.releases.add(tern, ", - 0 9 ŋ U+0301 U+2126 U+FEFF U+0400-047F"))
+    tab = admin.open_tab("/desk/{tern}")
+    tab.click("Copy the list")
+    list = tab.copied() else panic("it was copied")
 
-test "an addition that appears under an open dialog stops the next press" with test_tabs {
-  play(() => {
-    admin = signed_in("admin")
-    tern = published_font(admin, "Tern")
-    admin.send(Server.releases.add(tern, "ŋ"))
-    tab = invited("dee", :designer).0.open_tab("/desk/{tern}")
-    tab.click("Publish 1 character")
-    admin.send(Server.releases.add(tern, "é"))
-    expect becomes_true(15s, () => tab.texts(css("dialog .tile")) == ["é", "ŋ"])
-    tab.click("Publish")
-    expect next_release(admin, tern) == "éŋ"
-
-    wait(5s)
-    tab.click("Publish")
-    expect admin.send(Server.catalog.one(tern)).releases[0].characters == ['é', 'ŋ']
+    tab.visit("/desk/{wren}")
+    tab.type("Characters to add", list)
+    expect tab.is_visible("That’s 136 characters:")
+    tab.click("Add to the release")
+    cyrillic = spelled(List.filled_by(128, i => Char(0x400 + i)))
+    expect next_release(admin, wren) == ",-09ŋ\u{301}{cyrillic}\u{2126}\u{feff}"
   })
 }
 

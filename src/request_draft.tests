@@ -101,3 +101,24 @@ test "an empty form keeps the font that it offered, until it's reloaded" {
     expect ann.send(Server.requests.mine()).map(it => it.font_name) == [font]
   })
 }
+
+test "a half-written request comes back with the font that was offered" {
+  play(() => {
+    (admin, ann) = (signed_in("admin"), joined("ann"))
+    _ = published_font(admin, "Tern", "A-Z a-z")
+    tab = ann.open_tab("/requests")
+    tab.click("New request")
+    tab.type("What it’s for", "Signs")
+    tab.type("Your text", "ŋa")
+    reloads = each(false, true)
+    if not reloads { tab.click("Fonts") }
+    _ = published_font(admin, "Plover", "A-Z a-z ŋ")
+    wait(2s)
+    if reloads { tab.reload() } else { tab.back() }
+    wait(1s)
+    tab.click("Send request")
+    [saved] = ann.send(Server.requests.mine()) else panic("it was saved")
+    expect saved.font_name == "Tern"
+    expect saved.progress.status is :open and saved.progress.missing == ['ŋ']
+  })
+}
