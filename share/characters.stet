@@ -83,25 +83,6 @@ pub fn in_order(characters: Set<Char>) -> List<Char> {
   characters.keys().sorted()
 }
 
-// Whether there's anything to read in it. An accent by itself doesn't count, and nor do the blank
-// braille cell and the null notehead, which Unicode calls symbols though they have no ink.
-pub fn is_legible(character: Char) -> Bool {
-  unicode.is_printable(character)
-    and not character.is_space()
-    and not unicode.is_default_ignorable(character)
-    and unicode.mark_category(character) is none
-    and character is not '\u{2800}' | '\u{1d159}'
-}
-
-// Whether it would be a blank in a list, so it needs a label or its code. Unicode calls the last
-// five symbols or letters: the blank braille cell, the placeholder for an object, two blanks for
-// hieroglyphs and the null notehead.
-pub fn is_invisible(character: Char) -> Bool {
-  unicode.is_default_ignorable(character)
-    or unicode.category(character) is :control | :format
-    or character is '\u{2800}' | '\u{fffc}' | '\u{13441}' | '\u{13442}' | '\u{1d159}'
-}
-
 // The name that's used in font tools, such as U+014B.
 pub fn code_of(character: Char) -> Text { "U+{Int(character).hex(4).upper_ascii()}" }
 

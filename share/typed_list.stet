@@ -6,6 +6,7 @@
 // A comma straight after a run or a code acts as a space.
 import unicode
 import ./characters
+import ./visibility
 
 // An OpenType font has room for no more glyphs than this.
 pub const max_characters = 65_535
@@ -140,17 +141,9 @@ fn between(from: Char, to: Char) -> List<Char> {
   run
 }
 
-// Writes a list that `read` gives the same characters for. It uses a code for any character that
-// would be hard to see, and for a twin, which would be hard to tell from its lookalike.
+// Writes a list that `read` gives the same characters for.
 pub fn write(listed: [Char]) -> Text {
-  listed.map(c => if stands_alone(c) { "{c}" } else { characters.code_of(c) }).join(" ")
-}
-
-pub fn stands_alone(character: Char) -> Bool {
-  unicode.is_printable(character)
-    and not characters.is_invisible(character)
-    and unicode.mark_category(character) is none
-    and not characters.is_twin(character)
+  listed.map(c => if visibility.needs_code(c) { characters.code_of(c) } else { "{c}" }).join(" ")
 }
 
 // ## What the claims mean

@@ -1,9 +1,9 @@
 // Designers' decisions not to draw some characters, as they're saved.
 import server/store
-import ../share/characters { is_legible }
+import ../share/visibility { counts_as_writing }
 
 pub type Reason = Text
-  where it.chars.any(is_legible) and it.char_count() <= 500,
+  where it.chars.any(counts_as_writing) and it.char_count() <= 500,
     "Give a reason, in up to 500 characters."
 
 pub data Decline { characters: Set<Char>, reason: Reason, declined_at: Moment, designer_id: Text }

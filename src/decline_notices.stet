@@ -4,7 +4,7 @@ import json { Json }
 import server/backend { Staff, Tx }
 import server/jobs
 import ../share/characters
-import ../share/typed_list
+import ../share/visibility
 import ./access
 import ./decline { Decline }
 import ./mail_settings
@@ -175,7 +175,7 @@ fn news_in(notice: DeclineNotice) -> Text {
 
 fn line_for(character: Char) -> Text {
   code = characters.code_of(character)
-  if typed_list.stands_alone(character) { "{character} {code}" } else { code }
+  if visibility.needs_code(character) { code } else { "{character} {code}" }
 }
 
 // ## What the claims mean

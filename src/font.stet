@@ -2,15 +2,16 @@
 // function here can give it away.
 import unicode
 import server/store
-import ../share/characters { is_legible }
+import ../share/visibility { counts_as_writing }
 
 pub type FontName = Text
-  where it.chars.any(is_legible) and it.char_count() <= 60, "Enter a name of up to 60 characters."
+  where it.chars.any(counts_as_writing) and it.char_count() <= 60,
+    "Enter a name of up to 60 characters."
 
 pub type Description = Text where it.char_count() <= 300, "Keep this to 300 characters."
 
 pub type Version = Text
-  where it.chars.any(is_legible) and it.char_count() <= 20,
+  where it.chars.any(counts_as_writing) and it.char_count() <= 20,
     "Enter a version of up to 20 characters."
 
 pub type ReleaseNotes = Text where it.char_count() <= 1_000, "Keep the notes to 1,000 characters."

@@ -2,11 +2,11 @@
 // and its font each time, so the two can't disagree.
 import server/private_rows { Private }
 import server/store
-import ../share/characters { is_legible }
 import ../share/sample_text { SampleText }
+import ../share/visibility { counts_as_writing }
 
 pub type Title = Text
-  where it.chars.any(is_legible) and it.char_count() <= 80,
+  where it.chars.any(counts_as_writing) and it.char_count() <= 80,
     "Say what it’s for, in up to 80 characters."
 
 pub data RequestDetails { title: Title, text: SampleText }

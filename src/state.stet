@@ -4,7 +4,7 @@ import server/members
 import server/private_rows { Private }
 import server/saved_state
 import server/store
-import ../share/characters { is_legible }
+import ../share/visibility { counts_as_writing }
 import ./decline { Decline }
 import ./font { Font }
 import ./request { Request, RequestIndexes }
@@ -12,7 +12,8 @@ import ./roles { Role }
 
 // A form shows the message that follows each `where`.
 pub type UserName = Text
-  where it.chars.any(is_legible) and it.char_count() <= 100, "Enter a name of up to 100 characters."
+  where it.chars.any(counts_as_writing) and it.char_count() <= 100,
+    "Enter a name of up to 100 characters."
 
 pub data Name { text: UserName }
 

@@ -1,11 +1,11 @@
 // How a character is drawn and described. Many look alike, such as a Latin a and a Cyrillic а, and
 // some can't be seen at all.
 import unicode
-import ../../share/characters { is_invisible }
+import ../../share/visibility { needs_label }
 
 // An accent is drawn on a dotted circle, and an invisible character as a label.
 pub fn face(character: Char) -> Text {
-  if is_invisible(character) {
+  if needs_label(character) {
     return label(character) else Int(character).hex(4).upper_ascii()
   }
 
@@ -27,7 +27,7 @@ table label(character: Char) -> Str? {
 
 // Gives words such as "Cyrillic capital letter".
 pub fn describe(character: Char) -> Text {
-  if is_invisible(character) { return "Invisible character" }
+  if needs_label(character) { return "Invisible character" }
   noun = kind_of(character).noun
   if script_of(character) is some(script) { "{script} {noun}" } else { capitalized(noun) }
 }

@@ -1,3 +1,4 @@
+import ../../share/characters
 import ../../share/typed_list
 
 expect ['ŋ', '\u{301}', '\u{200c}', '\u{7}'].map(face) == ["ŋ", "◌\u{301}", "ZWNJ", "0007"]
@@ -14,7 +15,7 @@ fn has_no_ink(character: Char) -> Bool {
   may_have_ink = unicode.mark_category(character) is not none
     or unicode.category(character) is :private_use | :unassigned
   unicode.is_default_ignorable(character)
-    or not (characters.is_legible(character) or may_have_ink)
+    or not (visibility.counts_as_writing(character) or may_have_ink)
     or character is '\u{fffc}' | '\u{13441}' | '\u{13442}'
 }
 

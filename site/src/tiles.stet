@@ -1,6 +1,7 @@
 // Characters, drawn like pieces of type.
 import widgets/list_keys
-import ../../share/characters { code_of, is_invisible }
+import ../../share/characters { code_of }
+import ../../share/visibility { needs_label }
 import ./naming
 
 pub type Tone = plain | missing | declined | unreleased | released
@@ -8,7 +9,7 @@ pub type Tone = plain | missing | declined | unreleased | released
 pub view Tile(character: Char, tone: Tone = :plain, ...span) {
   <span
     class="tile tile-{tone.name}"
-    class.labeled={is_invisible(character)}
+    class.labeled={needs_label(character)}
     data-tip={tip_for(character)}
     ...
   >
