@@ -94,7 +94,7 @@ If a browser won't copy a list, a dialog shows it to copy by hand. No test cover
 ## Finding your way
 - share/characters.stet says what a character is, and share/typed_list.stet reads designers' lists. Both the server and the page use them.
 - src/state.stet has the tables and their rules, and src/access.stet says who may see what. src/privacy.stet proves that customers see no more.
-- src/progress.stet, src/ranking.stet, src/bundles.stet and src/planning.stet work out the answers, and src/notices.stet and src/decline_notices.stet mail customers. src/routes.stet lists the files that the page calls.
+- src/progress.stet, src/ranking.stet, src/bundles.stet and src/planning.stet work out the answers, and src/release_notices.stet and src/decline_notices.stet mail customers. src/routes.stet lists the files that the page calls.
 - site/ is the page, which starts in site/src/app.stet. site/src/next_release_editor.stet and site/src/plan_gatherer.stet keep track of what a designer has seen.
 
 The page uses Stet's look, data tables, dialogs, tabs, toasts, tooltips and icons. It leaves out the combobox, since a foundry's fonts fit in a plain select, and its MultiSelect, since designers paste characters by the hundred and don't pick them. It has no menus, since nothing has more than a few buttons.

@@ -6,12 +6,11 @@ import server/jobs
 import ../share/characters
 import ../share/visibility
 import ./access
+import ./customer_mail { News }
 import ./decline { Decline }
-import ./mail_settings
-import ./notices
 import ./progress
 import ./request { Request }
-import ./state { State, database }
+import ./state { State }
 
 const max_listed = 20
 
@@ -146,21 +145,12 @@ fn declined_in(text: Str, decline: Decline) -> List<Char> {
   characters.needed_for(text).filter(character => decline.characters.has(character))
 }
 
-// Runs until the server stops. account_mail.stet logs what's wrong with the settings.
-pub fn send_all() {
-  (mailer, site_url) = (mail_settings.mailer(), mail_settings.site_url()) catch _ { return }
-  DeclineNotices {}.run_calls(database, :one_peer, job => {
-    (customer_id, news) = (job.value.customer_id, news_in(job.value))
-    notices.send_news(mailer, site_url, job.idempotency_key, customer_id, subject, news)
-  })
-}
+pub fn send_all() { customer_mail.send_all(DeclineNotices {}, news_in) }
 
-const subject = "We've declined some characters"
-
-fn news_in(notice: DeclineNotice) -> Text {
+fn news_in(notice: DeclineNotice) -> News {
   var lines = notice.listed.map(line_for)
   if notice.more > 0 { lines.push("and {notice.more.with_commas()} more") }
-  """
+  text = """
     We've decided not to draw these characters for {notice.font_name}:
 
     {lines.join("\n")}
@@ -171,6 +161,7 @@ fn news_in(notice: DeclineNotice) -> Text {
 
     This holds back {notice.requests} of your requests.
     """
+  News { customer_id: notice.customer_id, subject: "We've declined some characters", text }
 }
 
 fn line_for(character: Char) -> Text {

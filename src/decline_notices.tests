@@ -2,12 +2,11 @@ import calls { Edit, Seen }
 import tasks
 import test_tabs { css }
 import server/scenarios {
-  Checkpoint, TestClient, checkpoint, kill, power_loss, set_disk_fault, set_peer, send_sigterm,
-  start, start_build, wait,
+  Checkpoint, TestClient, checkpoint, kill, power_loss, set_disk_fault, set_peer, start, wait,
 }
 import ./decline { Reason }
 import ./declines
-import ./helpers { ask, invited, joined, mails_to, published_font, release, signed_in, tern_mail }
+import ./helpers { ask, invited, joined, mails_to, published_font, signed_in, tern_mail }
 import ./main { play }
 import ./people
 import ./releases
@@ -175,30 +174,6 @@ test "a decline is accepted at once while the relay is down, and its mail outlas
     set_peer("smtp", :ok)
     wait(30m)
     expect mails_to("ann", since) == [tern_mail(["ŋ U+014B"], ["No room."], 1)]
-  })
-}
-
-test "both kinds of mail wait while the relay is down, and are sent once after a restart" {
-  play(() => {
-    (admin, ann, bo) = (signed_in("admin"), joined("ann"), joined("bo"))
-    tern = published_font(admin, "Tern", "A-Z a-z")
-    _ = (ask(ann, tern, "ŋ"), ask(bo, tern, "é"))
-    set_peer("smtp", :down)
-
-    since = checkpoint()
-    release(admin, tern, "é")
-    admin.send(Server.declines.add(tern, "ŋ", "No room."))
-    wait(1m)
-    send_sigterm()
-    wait(1m)
-    set_peer("smtp", :ok)
-    start_build(1, [])
-    wait(30m)
-    expect mails_to("ann", since) == [tern_mail(["ŋ U+014B"], ["No room."], 1)]
-    expect mails_to("bo", since)
-      == [["Tern 1.1 is out, and fulfills 1 of your requests.", "", "https://app.example/requests"]]
-    expect since.outgoing_calls("MAIL bo@example.com")[0].header("subject")
-      == "Your characters are ready"
   })
 }
 

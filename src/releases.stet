@@ -7,8 +7,8 @@ import ../share/typed_list
 import ./access
 import ./decline
 import ./font { Font, Release, ReleaseNotes, Version, key_of }
-import ./notices
 import ./progress
+import ./release_notices
 import ./state { State }
 
 pub data NextRelease { characters: List<Char>, suggested_version: Text }
@@ -131,7 +131,7 @@ export mutation publish(
 
   var extended = copy font
   extended.releases.push(Release { version, notes, published_at: tx.now, characters: additions })
-  notices.add(edit tx, access.requests_for(db, designer, font_id), font, extended)
+  release_notices.add(edit tx, access.requests_for(db, designer, font_id), font, extended)
   db.fonts.put(font_id, extended)
 }
 

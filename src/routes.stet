@@ -9,9 +9,9 @@ import ./declines
 import ./desk
 import ./fonts
 import ./inbox
-import ./notices
 import ./people
 import ./plans
+import ./release_notices
 import ./releases
 import ./requests
 import ./reset
@@ -40,7 +40,7 @@ pub fn add(edit router: backend.Router) {
   backend.add_sign_out(edit router, database)
   router.background(() => account_mail.send_codes(database))
   router.background(() => account_mail.send_links(database))
-  router.background(() => notices.send_all())
+  router.background(() => release_notices.send_all())
   router.background(() => decline_notices.send_all())
 }
 

@@ -22,3 +22,6 @@ test "a customer gets one mail when a release fulfills their requests, and no ot
       == ["Tern 1.1 is out, and fulfills 2 of your requests.", "", "https://app.example/requests"]
   })
 }
+
+// A scene restarts with the same code, so none would notice that a new name had stranded old mail.
+expect ReleaseNotices.name == "notices"
