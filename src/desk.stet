@@ -47,7 +47,7 @@ export query fonts(designer: Staff, db: State) -> List<DeskFont> {
       details: font.details,
       version: font.latest_version(),
       waiting: count_waiting(gaps, declines),
-      most_wanted: first(still_wanted(gaps, declines), max_on_card).map(demand => demand.character),
+      most_wanted: still_wanted(gaps, declines).first_items(max_on_card).map(it => it.character),
       unreleased: access.unreleased(db, designer, id).size,
     }
   })
@@ -123,7 +123,7 @@ fn rows_for(demands: [Demand], unreleased: Set<Char>) -> List<Wanted> {
   claim every row in result { row.is_in_next_release == unreleased.has(row.character) }
 
   var rows = List<Wanted>()
-  for i, Demand { character, completes, helps, customers } in first(demands, max_ranked) {
+  for i, Demand { character, completes, helps, customers } in demands.first_items(max_ranked) {
     is_in_next_release = unreleased.has(character)
     rows.push(Wanted { place: i + 1, character, completes, helps, customers, is_in_next_release })
   }
@@ -175,8 +175,6 @@ fn gaps_in(font: Font, requests: [OwnedRequest]) -> List<Gap> {
 
   requests.map(it => Gap(it.customer_id, progress.missing_from(font, it.request.details.text)))
 }
-
-fn first<T>(items: [T], count: Size) -> [T] { items[..min(count, items.size)] }
 
 // ## What the claims above mean
 
