@@ -7,7 +7,7 @@ pub fn needed_for(text: Str) -> List<Char> {
     result.has(c) == (composed_spec(text).has(c) and not c.is_space())
   }
 
-  claim every i in 1..result.size { result[i - 1] < result[i] }
+  claim is_in_order(result)
 
   in_order(Set.of(composed(text).chars.list().filter(c => not c.is_space())))
 }
@@ -18,14 +18,9 @@ pub fn missing_for(text: Str, is_released: fn(Char) -> Bool) -> List<Char> {
     result.has(c) == (composed_spec(text).has(c) and not c.is_space() and not is_released(c))
   }
 
-  claim every i in 1..result.size { result[i - 1] < result[i] }
+  claim is_in_order(result)
 
-  needed = needed_for(text)
-  prove every j in 0..needed.size {
-    every i in 0..j { needed[i] < needed[j] }
-  }
-
-  needed.filter(character => not is_released(character))
+  needed_for(text).filter(character => not is_released(character))
 }
 
 // Some keyboards send é as one character, and others as an e and an accent. This makes them agree,
@@ -78,7 +73,7 @@ pub fn partner_of(character: Char) -> Char? {
 
 pub fn in_order(characters: Set<Char>) -> List<Char> {
   claim every c: Char { result.has(c) == characters.has(c) }
-  claim every i in 1..result.size { result[i - 1] < result[i] }
+  claim is_in_order(result)
 
   characters.keys().sorted()
 }
@@ -86,7 +81,14 @@ pub fn in_order(characters: Set<Char>) -> List<Char> {
 // The name that's used in font tools, such as U+014B.
 pub fn code_of(character: Char) -> Text { "U+{Int(character).hex(4).upper_ascii()}" }
 
-// ## What the claims mean by composing
+// ## What the claims mean
+
+// They're in Unicode's order, and none is listed twice.
+pub spec fn is_in_order(listed: [Char]) -> Bool {
+  every j in 0..listed.size {
+    every i in 0..j { listed[i] < listed[j] }
+  }
+}
 
 // Text that NFC wouldn't change stays as it is. Otherwise each twin does, and NFC is applied to the
 // text between them.

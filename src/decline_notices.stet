@@ -193,8 +193,7 @@ spec fn is_notice(
 }
 
 spec fn are_needed(needed: [Char], requests: [Request], decline: Decline) -> Bool {
-  is_in_order = every i in 1..needed.size { needed[i - 1] < needed[i] }
-  is_in_order and every c: Char {
+  characters.is_in_order(needed) and every c: Char {
     needed.has(c)
       == (decline.characters.has(c)
         and any request in requests { progress.needs(request.details.text, c) })

@@ -1,6 +1,7 @@
 // What designers see of the requests as a whole.
 import fields
 import server/backend { Staff }
+import ../share/characters { is_in_order }
 import ./access { OwnedRequest }
 import ./bundles { Bundle }
 import ./decline { Decline }
@@ -183,8 +184,7 @@ spec fn are_gaps(gaps: [Gap], db: State, font_id: Text, looks_ahead: Bool) -> Bo
   font = db.fonts.row(font_id) else return false
   counted = db.counted_requests(font_id)
   gaps.size == counted.size and every i, gap in gaps {
-    has_no_repeats = every j in 1..gap.missing.size { gap.missing[j - 1] < gap.missing[j] }
-    has_no_repeats and gap.customer_id == counted[i].1.owner and every c: Char {
+    is_in_order(gap.missing) and gap.customer_id == counted[i].1.owner and every c: Char {
       gap.missing.has(c)
         == (progress.lacks(font, state.inside(counted[i].1).details.text, c)
           and not (looks_ahead and db.is_gathered(font_id, c)))
@@ -199,11 +199,11 @@ spec fn is_ranking(demands: [Demand], gaps: [Gap], declines: [Decline]) -> Bool 
       == (gaps.any(gap => gap.missing.has(c)) and not progress.is_declined(declines, c))
   }
 
-  is_in_order = every j in 0..demands.size {
+  is_ranked = every j in 0..demands.size {
     every i in 0..j { ranking.outranks(demands[i], demands[j]) }
   }
 
-  has_each and is_in_order and every demand in demands { ranking.is_exact(demand, gaps) }
+  has_each and is_ranked and every demand in demands { ranking.is_exact(demand, gaps) }
 }
 
 // They're the first thousand demands, numbered from 1.

@@ -1,6 +1,6 @@
 // Which characters to draw when there's only time for some. A language needs several at once, so a
 // plan goes a whole set at a time. Each step takes what's best by itself, and doesn't look ahead.
-import ../share/characters
+import ../share/characters { is_in_order }
 import ./ranking { Gap }
 
 const max_tried = 200
@@ -23,7 +23,7 @@ pub fn steps(gaps: [Gap], budget: Budget, may_bring: fn(Char) -> Bool) -> List<S
   var offers = List<List<Char>>()
   for gap in gaps {
     invariant every offer in offers {
-      is_ascending(offer) and every c in offer { may_bring(c) or gaps.any(it => it.missing.has(c)) }
+      is_in_order(offer) and every c in offer { may_bring(c) or gaps.any(it => it.missing.has(c)) }
     }
 
     if gap.missing.size <= budget { offers.push(with_partners(gap.missing, may_bring)) }
@@ -35,7 +35,7 @@ pub fn steps(gaps: [Gap], budget: Budget, may_bring: fn(Char) -> Bool) -> List<S
 // This is only done once. A step takes a character and its partner together, so what's left of an
 // offer is still what its request lacks, with their partners.
 fn with_partners(missing: [Char], may_bring: fn(Char) -> Bool) -> List<Char> {
-  claim is_ascending(result)
+  claim is_in_order(result)
   claim every c in result { missing.has(c) or may_bring(c) }
 
   partners = missing.filter_map(characters.partner_of).filter(may_bring)
@@ -79,7 +79,7 @@ fn counted(sets: [List<Char>], gaps: [Gap]) -> List<Step> {
 
 // There's an offer for each request, in Unicode's order. Returns the set that each step takes.
 fn choose(take offers: List<List<Char>>, budget: Budget) -> List<List<Char>> {
-  proved require every offer in offers { is_ascending(offer) }
+  proved require every offer in offers { is_in_order(offer) }
   claim result.sum(set => set.size) <= budget
   claim has_no_repeats(result)
   claim every set in result {
@@ -90,7 +90,7 @@ fn choose(take offers: List<List<Char>>, budget: Budget) -> List<List<Char>> {
   loop {
     invariant unused >= 0 and unused == budget - sets.sum(set => set.size) and has_no_repeats(sets)
     invariant every offer in offers {
-      is_ascending(offer)
+      is_in_order(offer)
         and every c in offer { is_in_any(old offers, c) and not is_in_any(sets, c) }
     }
 
@@ -144,18 +144,18 @@ fn is_inside(part: [Char], whole: [Char]) -> Bool {
 }
 
 fn remove_from_each(edit offers: List<List<Char>>, drawn: [Char]) {
-  proved require every offer in offers { is_ascending(offer) }
+  proved require every offer in offers { is_in_order(offer) }
   claim offers.size == old offers.size
   claim every i, offer in offers {
-    is_ascending(offer) and every c in offer { (old offers)[i].has(c) and not drawn.has(c) }
+    is_in_order(offer) and every c in offer { (old offers)[i].has(c) and not drawn.has(c) }
   }
 
   for edit offer in offers { remove_all(edit offer, drawn) }
 }
 
 fn remove_all(edit offer: List<Char>, drawn: [Char]) {
-  proved require is_ascending(offer)
-  claim is_ascending(offer)
+  proved require is_in_order(offer)
+  claim is_in_order(offer)
   claim every c: Char { offer.has(c) == ((old offer).has(c) and not drawn.has(c)) }
 
   for character in drawn {
@@ -187,7 +187,7 @@ pub spec fn are_counted(listed: [Step], gaps: [Gap]) -> Bool {
 // Each set is in Unicode's order, and no character is in two of them.
 pub spec fn has_no_repeats(sets: [List<Char>]) -> Bool {
   every j, set in sets {
-    is_ascending(set) and every i in 0..j {
+    is_in_order(set) and every i in 0..j {
       every c in set { not sets[i].has(c) }
     }
   }
@@ -195,10 +195,4 @@ pub spec fn has_no_repeats(sets: [List<Char>]) -> Bool {
 
 spec fn is_in_any(sets: [List<Char>], character: Char) -> Bool {
   any set in sets { set.has(character) }
-}
-
-spec fn is_ascending(set: [Char]) -> Bool {
-  every j in 0..set.size {
-    every i in 0..j { set[i] < set[j] }
-  }
 }

@@ -100,7 +100,7 @@ pub spec fn is_progress(
 
 pub fn of(request: Request, font: Font, declines: [Decline]) -> Progress {
   claim is_progress(result, request, font, declines)
-  claim every i in 1..result.missing.size { result.missing[i - 1] < result.missing[i] }
+  claim characters.is_in_order(result.missing)
   claim (result.status is :fulfilled) == every c: Char { not lacks(font, request.details.text, c) }
 
   // No lookalike stands in for a twin, and a twin that's published is never called missing.
@@ -132,7 +132,7 @@ pub fn of(request: Request, font: Font, declines: [Decline]) -> Progress {
 
 pub fn missing_from(font: Font, text: Str) -> List<Char> {
   claim every c: Char { result.has(c) == lacks(font, text, c) }
-  claim every i in 1..result.size { result[i - 1] < result[i] }
+  claim characters.is_in_order(result)
 
   characters.missing_for(text, character => font.has(character))
 }

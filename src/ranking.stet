@@ -1,13 +1,14 @@
 // Which missing characters would do the most good.
+import ../share/characters { is_in_order }
 
 // What one request lacks. A call holds one of these for every request, and a Set would take ten
 // times the memory.
 pub type Gap { pub readonly customer_id: Text, pub readonly missing: List<Char> }
   // So each character is listed once.
-  claim every i in 1..@missing.size { @missing[i - 1] < @missing[i] }
+  claim is_in_order(@missing)
 
 pub fn Gap.new(take customer_id: Text, take missing: List<Char>) -> Gap {
-  proved require every i in 1..missing.size { missing[i - 1] < missing[i] }
+  proved require is_in_order(missing)
 
   Gap { customer_id, missing }
 }
@@ -17,10 +18,6 @@ pub fn Gap.without(self, additions: Set<Char>) -> Gap {
   claim result.customer_id == @customer_id
   claim every c: Char {
     result.missing.has(c) == (@missing.has(c) and not additions.has(c))
-  }
-
-  prove every j in 0..@missing.size {
-    every i in 0..j { @missing[i] < @missing[j] }
   }
 
   Gap { customer_id: @customer_id, missing: @missing.filter(c => not additions.has(c)) }

@@ -136,8 +136,9 @@ export mutation publish(
 }
 
 spec fn is_up_to_date(seen: [Char], db: State, font_id: Text) -> Bool {
-  is_in_order = every i in 1..seen.size { seen[i - 1] < seen[i] }
-  seen.size > 0 and is_in_order and every c: Char { seen.has(c) == db.is_gathered(font_id, c) }
+  seen.size > 0
+    and characters.is_in_order(seen)
+    and every c: Char { seen.has(c) == db.is_gathered(font_id, c) }
 }
 
 // Takes back characters that a release listed by mistake. The release goes on showing them as
