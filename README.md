@@ -1,12 +1,57 @@
 # The Letters We're Missing
 
-A type foundry's request desk. A customer picks a font and pastes the text that they need to set, sees which characters it lacks, and watches that list shrink. Designers see the missing characters ranked by the requests they'd complete and then by those they'd help. They plan the next release for the time that they have, gather its characters in private and publish it, or decline a character with a reason. Customers get a mail when a release fulfills a request, and when a character that one needs is declined. NOTES.md has the rules.
+This is a request desk for a type foundry. It tells the foundry's designers which characters to draw next.
 
-    ADMIN_EMAIL=you@example.com ADMIN_PASSWORD=… stet run --watch    # serves it at http://127.0.0.1:8081
-    stet test                                                        # needs Node 22.15 or later
-    stet prove
+A customer picks a font, and pastes the text that they need to set. The desk works out which characters the font lacks, and shows designers the ones that would satisfy the most requests. Designers draw those and publish them in a release, or decline them with a reason. The customer watches their missing list shrink, and gets a mail when their request is fulfilled, or when a character that it needs is declined.
 
-Sign in as the admin, add a font at the Desk, and publish its characters. Invite designers under People. Customers join by themselves, with a code that's mailed to them, and `stet run` prints that mail. Designers can invite and disable customers. Admins give roles, and can demote or disable each other.
+## Running it
+Run this in the project's folder, and open http://127.0.0.1:8080 once it says that it's ready.
+
+    ADMIN_EMAIL=admin@example.com ADMIN_PASSWORD=try-the-desk stet run
+
+That makes an admin with this address and password, and saves everything in the folder data/. It prints each mail in the terminal, and doesn't send it. To serve other people, see [Putting it online](#putting-it-online).
+
+## An example
+1. **Publish a font.** Sign in as the admin, which opens the Desk. Press "New font", name it `Tern`, and press "Add font". Type `A-Z a-z` under "Characters to add", and press "Add to the release". Press "Publish 52 characters", and then "Publish". Tern 1.0 is out, and its screen says "No character is waiting to be drawn."
+
+2. **Make three requests.** Open the same address in a private window, and press "Create an account". Join as `ann@example.com`, with the code that's printed in the terminal. For each row below, go to "My requests", press "New request", fill in the form and press "Send request".
+
+   | What it’s for | Your text | The preview says |
+   |-|-|-|
+   | `Menu` | `café` | Tern is missing 1 character |
+   | `Poster` | `señoría` | Tern is missing 2 characters |
+   | `Map` | `cañón` | Tern is missing 2 characters |
+
+3. **Read the ranking.** In the admin's window, "Most wanted" fills in by itself. Two requests need ñ, but é comes first, since it would complete a request with no other character.
+
+   | Character | Completes | Helps | Customers |
+   |-|-|-|-|
+   | é | 1 | 1 | 1 |
+   | ñ | 0 | 2 | 1 |
+   | í | 0 | 1 | 1 |
+   | ó | 0 | 1 | 1 |
+
+4. **Publish a character.** Press "Add" beside é. The next release now says "It would complete 1 request.", and Ann can't see that yet. Press "Publish 1 character", and then "Publish". Tern 1.1 is out, and é leaves the ranking.
+
+5. **See the request fulfilled.** In Ann's window, "My requests" shows Menu as "Fulfilled", and the other two as "Open". Open Menu, and it says "Tern has every character in this text." The terminal has her mail, which says "Tern 1.1 is out, and fulfills 1 of your requests."
+
+## What's proved, in short
+A rule that's proved holds for every input, and one that's only tested holds for the inputs that were tried. The proofs are about what the server saves and replies. **The screens, accounts and the sending of mail are only tested.**
+
+| Subject | It's proved that | It's only tested that |
+|-|-|-|
+| Requests | A request lists exactly the characters that its font hasn't published, and is fulfilled exactly when there are none. Only its customer can change it. | A half-written request keeps its font, and a pasted book gets a message. |
+| Privacy | The calls for fonts and requests tell a customer nothing of unpublished work, or of other people's requests. | Designers' calls refuse a customer, and nothing leaks by ids, accounts, mail or an open page. |
+| The ranking | Its counts and its order are exact. | The desk's cards, the list of requests and the suggested sets are right. |
+| Plans | A plan keeps to its budget, and its counts are exact. Gathering adds just the steps that the page sent. | It's a good plan, and a press is stopped after someone else's change. |
+| Releases | Only designers publish, and a release has just the characters that the page sent. It never disappears or gains a character. | A designer is warned of a colleague's change, and the right customers are mailed. |
+| Declines | Declining changes no font, and a customer is sent just the reasons for what they lack. The list of who should be mailed is right. | Those mails are worded and delivered. |
+| Typed lists | A list gives no character that wasn't typed, or isn't within a code or a range in it. | Runs and codes are read as described below, and nothing is left out. |
+
+[What's proved, in full](#whats-proved-in-full) gives each rule with its gaps. `stet prove` checks the proofs. `stet test` runs the tests, and needs Node 22.15 or later.
+
+## Accounts
+Customers join by themselves, with a code that's mailed to them. An admin invites designers under People. Designers can invite and disable customers. Admins give roles, and can demote or disable each other.
 
 ## Planning a release
 A language needs several characters at once, so the ranking is a poor guide to a whole release. Open **Plan** on a published font's screen at the Desk, and give a budget of 1 to 500 characters. Each step takes the set that completes the most requests for each character in it. "Both cases" brings É with é. That gives a good plan, and not always the best possible, since a step doesn't look ahead, and tries only the 200 smallest sets that requests lack.
@@ -33,7 +78,24 @@ A list is refused, and changes nothing, if it has:
 - A word that starts with `U+` and isn't a code or a range.
 - More than 65,535 different characters, or none.
 
-## What's proved
+## Known limits
+- **A customer can keep 100 requests,** and the ranking shows its first 1,000 characters.
+- **A plan's warning has a gap.** Your own change to a plan never stops you, and a plan doesn't say who changed it. So the first plan that you're shown after your own save is taken as your own work. If someone else's change reaches your page only with that plan, you aren't warned of it. That's a gap in rule 11 of NOTES.md. Publishing has no such gap.
+- **Three invisible characters count as seen.** U+FFFC, U+13441 and U+13442 get a label in a list, but still count as seen in a title, a reason, a version or a name. So one of those can look blank.
+
+## Putting it online
+Stet's pages are experimental, and `stet doc KNOWN.pages` lists their known bugs.
+
+For a hosting service, run `stet release --verify --target x86_64-linux-gnu` and then `stet deploy docker`, which adds a Dockerfile and out/backup. Ship everything in out/, and give it these settings. `stet doc DEPLOY BACKUPS` has the rest.
+- HOST=0.0.0.0 serves other machines, and PORT is 8080 by default. HOSTS lists the names that people call it by, separated by commas, such as notes.example.com or a router's nas.lan or nas.fritz.box. The server refuses any other, apart from an address or a local name such as localhost.
+- STET_BEHIND_PROXY=https says that a proxy in front of it handles TLS. With no proxy, as on a local network, set it to `none`. Passwords and cookies then travel unencrypted.
+- DATA is the folder that it saves in, which has to be on a disk that lasts. After the first start, set DATA_THERE=1, so that it won't start empty if that disk is missing. Back it up with `out/backup --from FOLDER --to NEW_FOLDER`, and never with cp. Do that before an upgrade, since an older build may refuse what a newer one has saved.
+- ADMIN_EMAIL and ADMIN_PASSWORD add an admin. Use an address that's yours, since its mail can reset the password. If no admin can sign in, a new address adds another.
+- SMTP is the mail relay's HOST:PORT, and SMTP_LOGIN is user:password@HOST if it needs a login. MAIL_FROM is the sender's address, and SITE_URL is where a mail's links lead. If the server or the connection stops just as the relay takes a mail about a release or a decline, it's sent again with the same Message-ID, by which many mailboxes hide the repeat.
+
+Designers' screens read all of a font's requests, and a call may use 256 MiB. So somewhere past 3,000 of the longest requests for one font, the Desk and that font's screen stop opening. With hundreds of declines, a flood slows the Desk well before 3,000 requests. People still opens, and shows how many requests each account has. Sort it by Requests, and disable the accounts that made them to bring the screens back. Declining reads all of a font's requests too, but a customer at a time. With 15,000 of the longest it takes about four seconds, while other saves wait, and it's refused if it would take ten.
+
+## What's proved, in full
 The proofs are about the server's replies and what it saves. These gaps apply to several of the rules below.
 - **The page is only tested.** So where a rule speaks of what a designer saw, the proof is about the list that their page sent. That the page warns them of someone else's change before it sends that is only tested.
 - **That a fair change is accepted is only tested,** unless its rule says otherwise. The proofs say what it does if it is.
@@ -78,35 +140,22 @@ Everything else, such as what gathering a list and reconsidering do, that a copi
 - src/planning.tests compares plans with a plain model of the steps, and share/typed_list.tests writes and reads back every character.
 - Scenes run the real page and server with several people, stale screens, lost replies and crashes. Most of those in src/privacy.tests run twice, with a secret and without it, and compare what each route sends an outsider.
 - src/publish_page.tests and src/plan_page.tests have several people make random changes under an open screen, and compare which presses are stopped with a model. src/request_draft.tests tries each way of leaving a half-written request and coming back.
-- site/src/naming.tests checks that every invisible character has a label and a code. Which ones are invisible comes from Unicode's tables, and a list of five more.
+- site/src/naming.tests checks that every invisible character has a label and a code. Which ones are invisible comes from Unicode's tables, and five more that share/visibility.stet lists.
+- src/readme.tests plays the example above, and reads back what the screens say.
 - slow/pasted_book.mjs, which is run by hand, pastes 1,000,000 characters into a request in Chromium, and gets the message within two seconds. The browser itself is slower if that's one unbroken paragraph in a script that the system's font lacks: 3 seconds for Japanese, and 11 for Hindi, against under 2 with paragraphs.
-- src/decline_notices.tests reads whole mails, and sends them through outages and crashes. A scene in src/desk.tests measures the sections at a phone's width, and needs Chromium.
+- src/decline_notices.tests reads whole mails, and sends them through outages and crashes, and src/customer_mail.tests sends both kinds after a restart. A scene in src/desk.tests measures the sections at a phone's width, and needs Chromium.
 - test/largest.mjs runs the built server with the largest font, and a hundred of the longest requests.
 - test/large_plans.mjs gets a plan for 500 from 2,000 requests within two seconds, and another from requests that are made to be slow.
 - test/flood.mjs works at the desk while 25 accounts each have a hundred of those, and declines something that each of them needs. slow/disabled_flood.mjs, which is run by hand, declines and reads the counts under People while there are 150 such accounts, and works at the desk after disabling them.
 
 If a browser won't copy a list, a dialog shows it to copy by hand. No test covers that.
 
-## Known limits
-- **A plan's warning has a gap.** Your own change to a plan never stops you, and a plan doesn't say who changed it. So the first plan that you're shown after your own save is taken as your own work. If someone else's change reaches your page only with that plan, you aren't warned of it. That's a gap in rule 11 of NOTES.md. Publishing has no such gap.
-- **Three invisible characters count as seen.** U+FFFC, U+13441 and U+13442 get a label in a list, but still count as seen in a title, a reason, a version or a name. So one of those can look blank.
-
 ## Finding your way
-- share/characters.stet says what a character is, and share/typed_list.stet reads designers' lists. Both the server and the page use them.
-- src/state.stet has the tables and their rules, and src/access.stet says who may see what. src/privacy.stet proves that customers see no more.
-- src/progress.stet, src/ranking.stet, src/bundles.stet and src/planning.stet work out the answers, and src/release_notices.stet and src/decline_notices.stet mail customers. src/routes.stet lists the files that the page calls.
-- site/ is the page, which starts in site/src/app.stet. site/src/next_release_editor.stet and site/src/plan_gatherer.stet keep track of what a designer has seen.
+NOTES.md has the program's rules, and AGENTS.md says what to keep in step when you change it. `stet run --watch`, with the same settings, serves the page at http://127.0.0.1:8081 and takes each edit.
+- share/ is used by both the server and the page. characters.stet says what a character is, visibility.stet says which ones can be seen, and typed_list.stet reads designers' lists.
+- src/state.stet has the tables and their rules, and src/access.stet says who may see what. src/privacy.stet proves that customers see no more. src/routes.stet lists the files that the page calls.
+- src/progress.stet, src/ranking.stet, src/bundles.stet and src/planning.stet work out the answers.
+- src/release_notices.stet and src/decline_notices.stet say who is mailed and in what words, and src/customer_mail.stet sends both.
+- site/ is the page, which starts in site/src/app.stet. site/src/next_release_editor.stet says when "Publish" is stopped, and site/src/plan_gatherer.stet says when a plan's button is.
 
 The page uses Stet's look, data tables, dialogs, tabs, toasts, tooltips and icons. It leaves out the combobox, since a foundry's fonts fit in a plain select, and its MultiSelect, since designers paste characters by the hundred and don't pick them. It has no menus, since nothing has more than a few buttons.
-
-## Putting it online
-Stet's pages are experimental, and `stet doc KNOWN.pages` lists their known bugs.
-
-For a hosting service, run `stet release --verify --target x86_64-linux-gnu` and then `stet deploy docker`, which adds a Dockerfile and out/backup. Ship everything in out/, and give it these settings. `stet doc DEPLOY BACKUPS` has the rest.
-- HOST=0.0.0.0 serves other machines, and PORT is 8080 by default. HOSTS lists the names that people call it by, separated by commas, such as notes.example.com or a router's nas.lan or nas.fritz.box. The server refuses any other, apart from an address or a local name such as localhost.
-- STET_BEHIND_PROXY=https says that a proxy in front of it handles TLS. With no proxy, as on a local network, set it to `none`. Passwords and cookies then travel unencrypted.
-- DATA is the folder that it saves in, which has to be on a disk that lasts. After the first start, set DATA_THERE=1, so that it won't start empty if that disk is missing. Back it up with `out/backup --from FOLDER --to NEW_FOLDER`, and never with cp. Do that before an upgrade, since an older build may refuse what a newer one has saved.
-- ADMIN_EMAIL and ADMIN_PASSWORD add an admin. Use an address that's yours, since its mail can reset the password. If no admin can sign in, a new address adds another.
-- SMTP is the mail relay's HOST:PORT, and SMTP_LOGIN is user:password@HOST if it needs a login. MAIL_FROM is the sender's address, and SITE_URL is where a mail's links lead. If the server or the connection stops just as the relay takes a mail about a release or a decline, it's sent again with the same Message-ID, by which many mailboxes hide the repeat.
-
-Designers' screens read all of a font's requests, and a call may use 256 MiB. So somewhere past 3,000 of the longest requests for one font, the Desk and that font's screen stop opening. With hundreds of declines, a flood slows the Desk well before 3,000 requests. People still opens, and shows how many requests each account has. Sort it by Requests, and disable the accounts that made them to bring the screens back. Declining reads all of a font's requests too, but a customer at a time. With 15,000 of the longest it takes about four seconds, while other saves wait, and it's refused if it would take ten.
