@@ -110,9 +110,9 @@ repeats and designers' lists.
   pass its limit.
 
 ### Stopped presses
-Someone else's change stops one press of "Publish" or of a plan's button, by rules 9 and 11. A
-designer's own changes on that screen never stop them, and don't excuse an earlier one by someone else.
-Their own in another tab count as someone else's.
+Once a designer has a font's screen open, someone else's change stops one press of "Publish" or of a
+plan's button, by rules 9 and 11. Their own changes on that screen never stop them, and don't excuse an
+earlier one by someone else. Their own in another tab count as someone else's.
 
 | | "Publish" | A plan's button |
 |-|-|-|
@@ -120,7 +120,7 @@ Their own in another tab count as someone else's.
 | Even if | They type a character that the colleague had added | The button is new or on another page, or they've been to another section since |
 | But not by | A change that anyone has since undone | A change to later steps alone |
 | The warning | Lists what was added, taken out and already published: up to 20 of each, and how many more | Covers that button's steps, so no other button stops for them |
-| It starts afresh | When they publish, or open the font's screen | When they gather from the plan, or change the budget or the switch |
+| It starts afresh | When they publish | When they gather from the plan, or change the budget or the switch |
 
 ### Mail about requests
 - Only publishing and declining send mail about requests. So reconsidering sends none, and nor does

@@ -41,12 +41,12 @@ A rule that's proved holds for every input, and one that's only tested holds for
 | Subject | It's proved that | It's only tested that |
 |-|-|-|
 | Requests | A request lists exactly the characters that its font hasn't published, and is fulfilled exactly when there are none. Only its customer can change it. | A half-written request keeps its font, and a pasted book gets a message. |
-| Privacy | The calls for fonts and requests tell a customer nothing of unpublished work, or of other people's requests. | Designers' calls refuse a customer, and nothing leaks by ids, accounts, mail or an open page. |
+| Privacy | A customer learns nothing of unpublished work or of other people's requests by reading fonts and requests, or by changing their own. | Designers' calls refuse a customer, and nothing leaks by ids, accounts, mail or an open page. |
 | The ranking | Its counts and its order are exact. | The desk's cards, the list of requests and the suggested sets are right. |
 | Plans | A plan keeps to its budget, and its counts are exact. Gathering adds just the steps that the page sent. | It's a good plan, and a press is stopped after someone else's change. |
 | Releases | Only designers publish, and a release has just the characters that the page sent. It never disappears or gains a character. | A designer is warned of a colleague's change, and the right customers are mailed. |
 | Declines | Declining changes no font, and a customer is sent just the reasons for what they lack. The list of who should be mailed is right. | Those mails are worded and delivered. |
-| Typed lists | A list gives no character that wasn't typed, or isn't within a code or a range in it. | Runs and codes are read as described below, and nothing is left out. |
+| Typed lists | A list gives only characters that were typed in it, or that its codes and dashes span. | Runs and codes are read as described below, and nothing is left out. |
 
 [What's proved, in full](#whats-proved-in-full) gives each rule with its gaps. `stet prove` checks the proofs. `stet test` runs the tests, and needs Node 22.15 or later.
 
